@@ -8,6 +8,15 @@ pub data Image { order: Text, number: Int, photo: Text, place: Place, is_rework:
 
 pub data Move { from: Image, to: Image }
 
+// One image has changed its place, and no other has changed at all.
+spec fn Move.is_all_that_changed(self, before: Line, after: Line) -> Bool {
+  after.limits == before.limits
+    and @to == Image { ..@from, place: @to.place, is_rework: @to.is_rework }
+    and any index in 0..before.images.size {
+      before.images[index] == @from and after.images == before.images.with_item_at(index, @to)
+    }
+}
+
 pub type Refusal =
   | already_holding(Image)
   | nothing_waiting(Stage)
@@ -19,10 +28,11 @@ pub type Refusal =
 pub type Line { pub readonly limits: Limits, pub readonly images: List<Image> }
   // No stage exceeds its limit, counting reserved places.
   claim is_within_limits(@limits, @images)
+  claim has_slack(@limits, @images)
 
 // Returns none if the images don't fit these limits.
 pub fn Line.of(limits: Limits, take images: List<Image>) -> Line? {
-  if not is_within_limits(limits, images) { return none }
+  if not (is_within_limits(limits, images) and has_slack(limits, images)) { return none }
   Line { limits, images }
 }
 
@@ -41,6 +51,16 @@ fn is_within_limits(limits: Limits, images: [Image]) -> Bool {
     and load(images, :inspection) <= limits.inspection
 }
 
+// A rejection sends an image round a loop, which is either the last two stages or all three. A loop
+// with every place filled could never turn again, so neither holds more images than it has ordinary
+// places. Rework may fill a stage's spare places, but then as many are free further on.
+fn has_slack(limits: Limits, images: [Image]) -> Bool {
+  short_loop = i128(limits.ordinary_at(:retouching)) + limits.inspection
+  long_loop = short_loop + limits.ordinary_at(:outlining)
+  images.count(image => image.place.is_in_short_loop()) <= short_loop
+    and images.count(image => image.place.is_in_long_loop()) <= long_loop
+}
+
 // The places that are taken at a stage, including reserved ones.
 pub fn Line.load(self, stage: Stage) -> Int { load(@images, stage) }
 
@@ -55,9 +75,16 @@ pub fn Image.is_waiting_for(self, stage: Stage) -> Bool {
   @place == :waiting(stage) or (@place is :incoming and stage is :outlining)
 }
 
-// The position of the image that's next at this stage: the oldest rework, or else the oldest image.
+fn Image.is_rework_waiting_at(self, stage: Stage) -> Bool {
+  @is_rework and @place == :waiting(stage)
+}
+
+// The position of the image that's next at this stage. Rework comes first, then whatever else has a
+// place there already, and then photos that nobody has started. Among equals, the oldest goes
+// first.
 fn Line.next_in_queue(self, stage: Stage) -> Int? {
-  @images.find_where(image => image.is_waiting_for(stage) and image.is_rework)
+  @images.find_where(image => image.is_rework_waiting_at(stage))
+    else @images.find_where(image => image.place == :waiting(stage))
     else @images.find_where(image => image.is_waiting_for(stage))
 }
 
@@ -73,21 +100,55 @@ fn Line.full_stage(self, stage: Stage, image: Image) -> Stage? {
   }
 }
 
+fn Line.image_held_by(self, worker: Str) -> read Image? {
+  @images.first_where(image => image.place.is_claimed_by(worker))
+}
+
+// Whether a worker who came to this stage now would get an image.
+pub fn Line.can_claim(self, stage: Stage) -> Bool {
+  @next_in_queue(stage) is some(index) and @full_stage(stage, @images[index]) is none
+}
+
+// The line can't jam. While any image is waiting, either somebody is at work, and can always hand
+// over, or a worker can claim an image.
+pub proof fn never_jams(line: Line) {
+  require line.images.any(image => image.place is :incoming | :waiting(_))
+  require not line.images.any(image => image.place is :claimed(_, _))
+
+  claim line.can_claim(:outlining) or line.can_claim(:retouching) or line.can_claim(:inspection)
+
+  // With nobody at work, nothing is reserved, so every count is made of the three queues.
+  images = line.images
+  outlining = images.count(image => image.place == :waiting(:outlining))
+  retouching = images.count(image => image.place == :waiting(:retouching))
+  inspection = images.count(image => image.place == :waiting(:inspection))
+  prove load(images, :outlining) == outlining and committed(images, :outlining) == outlining
+  prove load(images, :retouching) == retouching and committed(images, :retouching) == retouching
+  prove load(images, :inspection) == inspection and committed(images, :inspection) == inspection
+  prove images.count(image => image.place.is_in_short_loop()) == retouching + inspection
+  prove images.count(image => image.place.is_in_long_loop()) == outlining + retouching + inspection
+}
+
 // Gives the worker the next image at this stage, along with the places that it may need next.
 pub fn Line.claim_next(edit self, stage: Stage, worker: Str) -> Move {
+  claim succeeds
+    == ((old self).can_claim(stage)
+      and not (old @images).any(image => image.place.is_claimed_by(worker)))
+  claim if succeeds { result.is_all_that_changed(old self, self) } else { self == old self }
+
   // The worker gets an image that was waiting, and it's rework if any was waiting.
   claim if succeeds {
     result.from.is_waiting_for(stage) and result.to.place == :claimed(stage, worker)
   }
 
   claim if succeeds
-      and (old @images).any(image => image.is_waiting_for(stage) and image.is_rework) {
+      and (old @images).any(image => image.is_rework and image.place == :waiting(stage)) {
     result.from.is_rework
   }
 
-  if @images.first_where(image => image.place.is_claimed_by(worker)) is some(held) {
-    fail Refusal.already_holding(held)
-  }
+  claim if succeeds { result.to.is_rework == result.from.is_rework }
+
+  if @image_held_by(worker) is some(held) { fail Refusal.already_holding(held) }
 
   index = @next_in_queue(stage) else fail Refusal.nothing_waiting(stage)
   from = @images[index]
@@ -117,6 +178,32 @@ fn Image.after(self, stage: Stage, outcome: Outcome) -> Image? {
 
 // Moves the worker's image on. It never has to look for room, since the claim reserved it.
 pub fn Line.hand_over(edit self, worker: Str, outcome: Outcome) -> Move {
+  claim if succeeds { result.is_all_that_changed(old self, self) } else { self == old self }
+  claim if succeeds { result.from.place.is_claimed_by(worker) }
+
+  // However full the line is, work can be finished, and an inspector can send an image back.
+  claim if (old self).image_held_by(worker) is some(held) and held.place is :claimed(stage, _) {
+    match outcome {
+      :finished => if stage.following is some(next) {
+        succeeds and result.to.place == :waiting(next)
+      }
+      :passed => if stage is :inspection { succeeds and result.to.place is :passed }
+      :rejected(back_to) => if stage is :inspection and back_to is not :inspection {
+        succeeds and result.to.place == :waiting(back_to) and result.to.is_rework
+      }
+      :put_back => succeeds and result.to.is_waiting_for(stage)
+    }
+  }
+
+  // Only an inspector passes an image, and rework stays rework.
+  claim if succeeds and result.to.place is :passed {
+    outcome is :passed and result.from.place.is_at(:inspection)
+  }
+
+  claim if succeeds and result.from.is_rework {
+    result.to.is_rework and result.to.place is not :incoming
+  }
+
   index =
     @images.find_where(image => image.place.is_claimed_by(worker)) else fail Refusal.holding_nothing
   from = @images[index]

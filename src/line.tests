@@ -89,3 +89,39 @@ test "a worker holds one image, and can only do their stage's job with it" {
   expect line.hand_over("mita", :finished) fails Refusal.wrong_stage(:inspection)
   expect line.hand_over("mita", :rejected(:inspection)) fails Refusal.wrong_stage(:inspection)
 }
+
+test "rework drains out of a line whose spare places are all in use" {
+  var line = line_with([
+    :waiting(:retouching),
+    :waiting(:retouching),
+    :waiting(:inspection),
+    :waiting(:inspection),
+  ])
+
+  _ = line.claim_next(:inspection, "mita")
+  _ = line.hand_over("mita", :rejected(:retouching))
+  expect Stage.all.filter(stage => line.can_claim(stage)) == [Stage.retouching]
+
+  expect line.claim_next(:retouching, "rafi").from.number == 3
+  _ = line.hand_over("rafi", :finished)
+  expect line.can_claim(:inspection)
+}
+
+test "images that fit each stage, but could never move, aren't a line" {
+  tiny = Limits { outlining: 2, retouching: 2, inspection: 1, spare: 1 }
+  jammed = line_with([:waiting(:retouching), :waiting(:retouching), :waiting(:inspection)])
+  expect Line.of(tiny, jammed.images) is none
+}
+
+test "the largest limits don't overflow" {
+  most = Int.max_value()
+  var line =
+    line_with([:incoming], Limits { outlining: most, retouching: most, inspection: most, spare: 1 })
+  _ = line.claim_next(:outlining, "asha")
+}
+
+// The prover found this jam in an earlier draft. Only a move by hand can bring it about.
+test "an image that has a place at outlining isn't stuck behind one that hasn't" {
+  var line = line_with([:incoming, :waiting(:outlining), :waiting(:outlining)])
+  expect line.claim_next(:outlining, "asha").from.number == 2
+}

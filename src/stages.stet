@@ -58,3 +58,10 @@ pub fn Place.has_way_back_to(self, stage: Stage) -> Bool {
 pub fn Place.reserves(self, stage: Stage) -> Bool {
   @is_bound_for(stage) or @has_way_back_to(stage)
 }
+
+// The short loop is the one that an image goes round when it's sent back to retouching.
+pub fn Place.is_in_short_loop(self) -> Bool {
+  @is_bound_for(:retouching) or @is_at(:retouching) or @is_at(:inspection)
+}
+
+pub fn Place.is_in_long_loop(self) -> Bool { @is_at(:outlining) or @is_in_short_loop() }
