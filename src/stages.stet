@@ -1,18 +1,26 @@
 // The three stages, their limits, and the places where an image can be.
+import cli
+import json { Json }
 
-pub table Stage | following: Stage?  | takes_rejects: Bool {
-  outlining     | some(:retouching)  | true
-  retouching    | some(:inspection)  | true
-  inspection    | none               | false
+pub table Stage | following: Stage? | takes_rejects: Bool {
+  outlining     | some(:retouching) | true
+  retouching    | some(:inspection) | true
+  inspection    | none              | false
 }
 
 pub type Limit = Int where it >= 1, "must be at least 1"
 
-// The most images that each stage may hold. At outlining and at retouching, `spare` of those places
-// are kept for images that inspectors send back.
-pub data Limits { outlining: Limit, retouching: Limit, inspection: Limit, spare: Limit }
+pub data Limits {
+  outlining: Limit,   // the most images at outlining
+  retouching: Limit,  // the most images at retouching
+  inspection: Limit,  // the most images at inspection
+  spare: Limit,       // how many places at outlining and at retouching are kept for rework
+}
   where spare < outlining and spare < retouching,
     "outlining and retouching each need more places than the spare ones"
+
+pub Limits is cli.Cli
+pub Limits is Json { is_saved = true }
 
 pub fn Limits.at(self, stage: Stage) -> Int {
   match stage {
@@ -22,7 +30,9 @@ pub fn Limits.at(self, stage: Stage) -> Int {
   }
 }
 
-pub fn Limits.spare_at(self, stage: Stage) -> Int { if stage.takes_rejects { @spare } else { 0 } }
+pub fn Limits.spare_at(self, stage: Stage) -> Int {
+  if stage.takes_rejects { @spare } else { 0 }
+}
 
 // The places that work may fill on its way forward.
 pub fn Limits.ordinary_at(self, stage: Stage) -> Int { @at(stage) - @spare_at(stage) }
