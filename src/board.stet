@@ -1,9 +1,13 @@
 // The board, which shows the state of the line.
 import unicode
-import ./line { Line }
+import ./line { Image, Line }
 import ./stages { Stage }
 
-pub fn render(line: Line) -> Text { stage_table(line) }
+pub fn render(line: Line) -> Text {
+  var sections: List<Text> = [stage_table(line)]
+  if not line.images.is_empty() { sections.push(order_table(line)) }
+  sections.join("\n")
+}
 
 fn stage_table(line: Line) -> Text {
   var rows: List<List<Text>> = [
@@ -22,4 +26,25 @@ fn stage_table(line: Line) -> Text {
   }
 
   unicode.format_table(rows, [])
+}
+
+fn order_table(line: Line) -> Text {
+  var rows: List<List<Text>> = [["ORDER", "PASSED", "STATUS"]]
+  for order, images in line.images.group_by(image => image.order) {
+    passed = images.count(image => image.place is :passed)
+    rows.push([order, "{passed}/{images.size}", order_status(images)])
+  }
+
+  unicode.format_table(rows, [])
+}
+
+fn order_status(images: [Image]) -> Text {
+  missing = images.filter(image => image.place is :missing)
+  if not missing.is_empty() {
+    "missing {missing.map(image => "{image.order}.{image.number} ({image.photo})").join(", ")}"
+  } else if images.all(image => image.place is :incoming) {
+    "not started"
+  } else {
+    "in progress"
+  }
 }

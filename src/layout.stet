@@ -9,6 +9,8 @@ import ./stages { Place, Stage }
 
 pub const limits_file = "limits.json"
 pub const lock_file = "lock"
+pub const office_lock_file = "office-lock"
+pub const draft = ".draft"
 pub const open_orders = "orders"
 
 const rework_suffix = ".rework"

@@ -3,6 +3,8 @@ import cli
 import io
 import system
 import ./board
+import ./layout { Name }
+import ./office
 import ./shared_folder { LimitsTooLow, NotALine }
 import ./stages { Limits }
 import ./survey { Damage }
@@ -11,8 +13,11 @@ import ./survey { Damage }
 data Options { line: cli.File, command: Command }
 
 type Command =
-  | setup(Limits)  // create the line, or change its limits
-  | board          // show each stage's load
+  | setup(Limits)                    // create the line, or change its limits
+  | add(order: Name, photos: Files)  // copy in a customer's order
+  | board                            // show each stage's load
+
+type Files = List<cli.File> where it.size > 0
 
 Options is cli.Cli { line as "LINE", command as "COMMAND" }
 
@@ -28,7 +33,25 @@ fn run(path: Path, command: Command) -> Text {
       shared_folder.set_up(path, limits)
       ""
     }
+    :add(order, photos) => {
+      office.add_order(shared_folder.open(path), order, photos.map(source))
+      "added {order}, with {photos.size.with_noun("photo", "photos")}\n"
+    }
     :board => board.render(shared_folder.look(shared_folder.open(path)))
+  }
+}
+
+fn source(file: cli.File) -> office.Source {
+  (before, name) = file.text().cut_last('/')
+  office.Source { path: file.path(), name: name else before }
+}
+
+fn describe_office_refusal(refusal: office.Refusal) -> Text {
+  match refusal {
+    :name_taken(order) => "there's already an order called {order}"
+    :left_over(path) => "{path} is left from an earlier order of that name: remove it first"
+    :bad_photo_name(name) => "a photo can't be called \"{name}\""
+    :same_photo_name(name) => "two of the photos are called {name}"
   }
 }
 
@@ -49,6 +72,7 @@ fn main() -> u8 {
   output = run(options.line.path(), options.command) catch e {
     return match e {
       LimitsTooLow(_) => report(refused, "the work in progress doesn't fit those limits")
+      office.Refusal(refusal) => report(refused, describe_office_refusal(refusal))
       NotALine(_) => report(broken, "{options.line.text()} isn't a line: create one with setup")
       Damage(damage) => report(broken, describe_damage(damage))
       io.Error(error) => report(broken, error.unquoted())

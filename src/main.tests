@@ -1,5 +1,6 @@
 // These tests run the real main on a simulated machine, whose line is in the folder "line".
-import server/scenarios { CommandResult, run_command, write_file }
+import io
+import server/scenarios { CommandResult, main_host, read_file, run_command, write_file }
 
 fn retouch(arguments: Str) -> CommandResult { run_command("line {arguments}") }
 
@@ -14,9 +15,15 @@ fn failure(exit_code: Int, message: Str) -> CommandResult {
   CommandResult { exit_code, stderr: "retouch: {message}\n" }
 }
 
+// Does something to the files behind the program's back.
+fn by_hand(action: fn() fails io.Error) {
+  main_host().run_function(() => action() catch e { panic("{e}") })
+}
+
 // Each of outlining and retouching has two ordinary places and a spare one.
 fn with_line(scene: fn()) {
   scenarios.run(main, autostart: false, () => {
+    for name in ["a", "b", "c", "d"] { write_file("in/{name}.jpg", "photo {name}") }
     _ = ok("setup --outlining 3 --retouching 3 --inspection 2 --spare 1")
     scene()
   })
@@ -53,5 +60,71 @@ test "a folder that isn't a line, or whose limits are damaged, is refused" with 
 
     write_file("line/limits.json", `{"outlining":3,"retouching":3,"inspection":2,"spare":0}`)
     expect retouch("board") == failure(3, "limits.json is damaged: \"spare\": must be at least 1")
+  })
+}
+
+test "orders are copied in, and listed in the order that they came" with scenarios {
+  with_line(() => {
+    expect ok("add zara in/a.jpg in/b.jpg") == "added zara, with 2 photos\n"
+    expect ok("add ঢাকা in/a.jpg") == "added ঢাকা, with 1 photo\n"
+    _ = ok("add acme in/c.jpg")
+
+    expect read_file("line/orders/zara/incoming/zara.2/b.jpg") == "photo b"
+    expect read_file("in/b.jpg") == "photo b"
+    expect ok("board").lines().last_items(3).map(row => Text(row.cut(' ').0))
+      == ["zara", "ঢাকা", "acme"]
+  })
+}
+
+test "an order with anything wrong isn't added at all" with scenarios {
+  with_line(() => {
+    _ = ok("add acme in/a.jpg")
+    before = ok("board")
+
+    expect retouch("add acme in/b.jpg") == failure(1, "there's already an order called acme")
+    expect retouch("add zara in/a.jpg ./in/a.jpg")
+      == failure(1, "two of the photos are called a.jpg")
+    expect retouch("add zara in/a.jpg in/x.jpg") == failure(3, "in/x.jpg: no such file or folder")
+    expect retouch("add zara in/") == failure(1, "a photo can't be called \"\"")
+    for arguments in ["zara", "../zara in/a.jpg", ".zara in/a.jpg", "'' in/a.jpg"] {
+      expect retouch("add {arguments}").exit_code == 2
+    }
+
+    expect ok("board") == before
+    expect read_file("line/.draft/incoming/zara.1/a.jpg") is none
+  })
+}
+
+test "stray files are ignored, and an image that's taken away is shown as missing" with scenarios {
+  with_line(() => {
+    _ = ok("add acme in/a.jpg in/b.jpg")
+    for folder in ["orders", "orders/acme/incoming", "retouching/waiting", "retouching/workers"] {
+      write_file("line/{folder}/Thumbs.db", "")
+    }
+
+    expect ok("board").ends_with("acme   0/2     not started\n")
+    by_hand(() => io.rename("line/orders/acme/incoming/acme.2", "desktop"))
+    expect ok("board").ends_with("acme   0/2     missing acme.2 (b.jpg)\n")
+  })
+}
+
+test "an image that's in two places stops the line" with scenarios {
+  with_line(() => {
+    _ = ok("add acme in/a.jpg")
+    write_file("line/retouching/waiting/acme.1/a.jpg", "a copy")
+    expect retouch("board") == failure(
+      3,
+      "retouching/waiting/acme.1 and orders/acme/incoming/acme.1 are the same image: remove one of them",
+    )
+  })
+}
+
+test "a new order doesn't inherit the images of one that was deleted" with scenarios {
+  with_line(() => {
+    write_file("line/inspection/waiting/acme.1/a.jpg", "an old photo")
+    expect retouch("add acme in/a.jpg") == failure(
+      1,
+      "inspection/waiting/acme.1 is left from an earlier order of that name: remove it first",
+    )
   })
 }

@@ -13,8 +13,7 @@ pub data LimitsTooLow {}
 // Creates a line, or changes the limits of one that exists.
 pub fn set_up(path: Path, limits: Limits) {
   folder = io.Folder.open_or_create(path)
-  lock = folder.open_to_write(layout.lock_file)
-  lock.lock()
+  _turn = lock(folder, layout.lock_file)
 
   for fixed in layout.fixed_folders() { folder.make_folders(fixed) }
   if Line.of(limits, survey.read_images(folder)) is none { fail LimitsTooLow {} }
@@ -29,9 +28,17 @@ pub fn open(path: Path) -> io.Folder {
   folder
 }
 
+// Waits for the lock, and holds it until the result is dropped. Unlike `io.lock`, this creates a
+// file that other users can open, and unlike a lock on the folder, it works across NFS.
+pub fn lock(folder: io.Folder, name: Str) -> io.File {
+  file = folder.open_to_write(name, durable: false)
+  file.lock()
+  file
+}
+
 // Returns the line as it is between other commands' turns.
 pub fn look(folder: io.Folder) -> Line {
-  lock = folder.open(layout.lock_file)
-  lock.lock(shared: true)
+  turn = folder.open(layout.lock_file)
+  turn.lock(shared: true)
   survey.read_line(folder)
 }

@@ -51,6 +51,12 @@ pub fn read_orders(folder: io.Folder) -> List<(Text, Manifest)> {
   orders
 }
 
+// Returns the path of any image at a stage that has this order's name, even if no such order is
+// open.
+pub fn find_at_stages(folder: io.Folder, order: Str) -> Text? {
+  sightings_at_stages(folder).first_where(sighting => sighting.label.order == order)?.path()
+}
+
 fn locate(orders: [(Text, Manifest)], sightings: [Sighting]) -> List<Image> {
   by_image = sightings.group_by(sighting => (sighting.label.order, sighting.label.number))
   var images = List<Image>()

@@ -1,0 +1,85 @@
+// Takes orders in. Copying photos is slow, so that's done in a draft, under the office's own lock,
+// and the workers only wait for the rename that ends it.
+import file_details
+import io
+import json
+import ./layout { Label, Name }
+import ./shared_folder
+import ./survey { Manifest, Photo, Photos }
+
+pub type Refusal =
+  | name_taken(order: Text)
+  | left_over(path: Text)
+  | bad_photo_name(Text)
+  | same_photo_name(Text)
+
+// A file to copy in, and the name that it will have on the line.
+pub data Source { path: Path, name: Text }
+
+// Adds an order with all of its photos, or adds nothing.
+pub fn add_order(folder: io.Folder, order: Name, sources: [Source]) {
+  require sources.size > 0
+
+  photos = photo_names(sources)
+  _office = shared_folder.lock(folder, layout.office_lock_file)
+  if folder.exists(layout.order_folder(order)) { fail Refusal.name_taken(order) }
+
+  last_sequence = survey.read_orders(folder).map(((_, manifest)) => manifest.sequence).max() else 0
+  manifest = Manifest { sequence: last_sequence + 1, photos }
+  write_draft(folder, layout.draft, () => fill_order(folder, order, manifest, sources))
+
+  _turn = shared_folder.lock(folder, layout.lock_file)
+  if survey.find_at_stages(folder, order) is some(path) { fail Refusal.left_over(path) }
+  folder.rename_new(layout.draft, layout.order_folder(order))
+}
+
+// The photos are delivered in one folder, so no two may have the same name.
+fn photo_names(sources: [Source]) -> Photos {
+  require sources.size > 0
+
+  var seen = Set<Text>()
+  sources.map(source => {
+    photo = Photo.of(source.name) else fail Refusal.bad_photo_name(source.name)
+    if seen.has(photo) { fail Refusal.same_photo_name(photo) }
+    seen.add(photo)
+    photo
+  })
+}
+
+fn fill_order(folder: io.Folder, order: Str, manifest: Manifest, sources: [Source]) {
+  for index, source in sources {
+    label = Label { order, number: index + 1 }
+    image_folder = "{layout.incoming_in(layout.draft)}/{label.folder_name()}"
+    original = file_details.open_regular_file(source.path)
+    folder.make_folders(image_folder, durable: false)
+    copy_photo(original, folder, "{image_folder}/{source.name}")
+  }
+
+  folder.make_folders(layout.passed_in(layout.draft), durable: false)
+  folder.save(layout.manifest_in(layout.draft), "{json.encode(manifest)}\n", durable: false)
+}
+
+// Has `fill` write a new folder at `path`, and makes that durable. One that an interrupted command
+// left there is discarded. So is this one if it fails, since it may be what has filled the disk.
+fn write_draft(folder: io.Folder, path: Str, fill: fn() fails io.Error) {
+  folder.remove_tree(path)
+  {
+    folder.make_folders(path)
+    fill()
+    folder.sync_tree(path)
+  } catch e {
+    folder.remove_tree(path) catch cleanup {
+      Log.line("retouch: a draft is left behind: {cleanup}")
+    }
+
+    fail e
+  }
+}
+
+// The copy gets the permissions of any new file, and not the original's, so that every worker can
+// edit it even if the original was read-only.
+fn copy_photo(original: io.File, folder: io.Folder, path: Str) {
+  duplicate = folder.create_new(path, replacing: none)
+  original.fail_if_changed(() => original.read_with(chunk => duplicate.add(chunk)))
+  duplicate.close()
+}
