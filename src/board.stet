@@ -1,5 +1,6 @@
 // The board, which shows the state of the line.
 import unicode
+import ./layout
 import ./line { Image, Line }
 import ./stages { Stage }
 
@@ -41,7 +42,7 @@ fn order_table(line: Line) -> Text {
 fn order_status(images: [Image]) -> Text {
   missing = images.filter(image => image.place is :missing)
   if not missing.is_empty() {
-    "missing {missing.map(image => "{image.order}.{image.number} ({image.photo})").join(", ")}"
+    "missing {missing.map(image => "{layout.id(image)} ({image.photo})").join(", ")}"
   } else if images.all(image => image.place is :incoming) {
     "not started"
   } else {

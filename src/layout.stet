@@ -32,12 +32,16 @@ pub fn incoming_in(order_folder: Str) -> Text { "{order_folder}/incoming" }
 pub fn passed_in(order_folder: Str) -> Text { "{order_folder}/passed" }
 pub fn queue(stage: Stage) -> Text { "{stage.name}/waiting" }
 pub fn workers(stage: Stage) -> Text { "{stage.name}/workers" }
+pub fn reserved(stage: Stage) -> Text { "reserved/{stage.name}" }
 pub fn desk(stage: Stage, worker: Str) -> Text { "{workers(stage)}/{worker}" }
 
 // The folders that a line has even when it's empty.
 pub fn fixed_folders() -> List<Text> {
   var folders: List<Text> = [open_orders]
-  for stage in Stage.all { folders.extend([queue(stage), workers(stage)]) }
+  for stage in Stage.all {
+    folders.extend([queue(stage), workers(stage), reserved(stage)])
+  }
+
   folders
 }
 
@@ -75,8 +79,22 @@ pub fn Label.parse(name: Str) -> Label? {
   if label.folder_name() == name { label } else { none }
 }
 
+// What people call the image, as in "acme.7".
+pub fn id(image: Image) -> Text {
+  Label { order: image.order, number: image.number }.folder_name()
+}
+
 pub fn image_folder(image: Image) -> Text {
   "{shelf(image.order, image.place)}/{Label.of(image).folder_name()}"
+}
+
+pub fn photo_file(image: Image) -> Text { "{image_folder(image)}/{image.photo}" }
+
+// The files that stand for the places that this image has reserved.
+pub fn reservations(image: Image) -> List<Text> {
+  Stage.all
+    .filter(stage => image.place.reserves(stage))
+    .map(stage => "{reserved(stage)}/{id(image)}")
 }
 
 test "a label reads back, whatever the order is called" (label: Label) {

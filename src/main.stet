@@ -3,19 +3,25 @@ import cli
 import io
 import system
 import ./board
+import ./floor { PhotoProblem }
 import ./layout { Name }
+import ./line { Outcome }
 import ./office
 import ./shared_folder { LimitsTooLow, NotALine }
-import ./stages { Limits }
+import ./stages { Limits, Stage }
 import ./survey { Damage }
 
 // Moves photos through outlining, retouching and inspection. LINE is the folder that workers share.
 data Options { line: cli.File, command: Command }
 
 type Command =
-  | setup(Limits)                    // create the line, or change its limits
-  | add(order: Name, photos: Files)  // copy in a customer's order
-  | board                            // show each stage's load
+  | setup(Limits)                      // create the line, or change its limits
+  | add(order: Name, photos: Files)    // copy in a customer's order
+  | claim(stage: Stage, worker: Name)  // take the next image at a stage, and print its photo's path
+  | finish(worker: Name)               // send an outlined or retouched image on
+  | pass(worker: Name)                 // approve an inspected image
+  | put_back(worker: Name)             // return an image to its queue, unfinished
+  | board                              // show each stage's load
 
 type Files = List<cli.File> where it.size > 0
 
@@ -24,10 +30,12 @@ Options is cli.Cli { line as "LINE", command as "COMMAND" }
 // cli.report exits with 2 for a bad command line.
 const refused: u8 = 1
 const broken: u8 = 3
+const try_later: u8 = 4
 
 // Returns the text to print. It's printed after the lock is released, so that a slow reader doesn't
 // hold up the line.
-fn run(path: Path, command: Command) -> Text {
+fn run(line_folder: cli.File, command: Command) -> Text {
+  path = line_folder.path()
   match command {
     :setup(limits) => {
       shared_folder.set_up(path, limits)
@@ -37,13 +45,50 @@ fn run(path: Path, command: Command) -> Text {
       office.add_order(shared_folder.open(path), order, photos.map(source))
       "added {order}, with {photos.size.with_noun("photo", "photos")}\n"
     }
+    :claim(stage, worker) => {
+      image = floor.claim_next(shared_folder.open(path), stage, worker)
+      "{line_folder.text()}/{layout.photo_file(image)}\n"
+    }
+    :finish(worker) => hand_over(path, worker, :finished)
+    :pass(worker) => hand_over(path, worker, :passed)
+    :put_back(worker) => hand_over(path, worker, :put_back)
     :board => board.render(shared_folder.look(shared_folder.open(path)))
   }
+}
+
+fn hand_over(path: Path, worker: Str, outcome: Outcome) -> Text {
+  image = floor.hand_over(shared_folder.open(path), worker, outcome)
+  status = match image.place {
+    :incoming => "is waiting to be started"
+    :waiting(stage) => "is waiting for {stage.name}"
+    :passed => "has passed"
+    :claimed(_, _) | :missing => panic("an image that's handed over is in a queue, or has passed")
+  }
+
+  "{layout.id(image)} {status}\n"
 }
 
 fn source(file: cli.File) -> office.Source {
   (before, name) = file.text().cut_last('/')
   office.Source { path: file.path(), name: name else before }
+}
+
+fn report_refusal(refusal: line.Refusal) -> u8 {
+  match refusal {
+    :nothing_waiting(stage) => report(try_later, "nothing is waiting for {stage.name}")
+    :full(stage) => report(try_later, "there's no place free at {stage.name}")
+    :already_holding(image) => report(refused, "that worker already has {layout.photo_file(image)}")
+    :holding_nothing => report(refused, "that worker hasn't claimed an image")
+    :wrong_stage(:inspection) => report(refused, "that image is at inspection: use pass or reject")
+    :wrong_stage(stage) => report(refused, "that image is at {stage.name}: use finish")
+  }
+}
+
+fn describe_photo_problem(problem: PhotoProblem) -> Text {
+  match problem {
+    :absent(path) => "the photo isn't there: save it as {path}"
+    :being_written(path) => "{path} is still being saved"
+  }
 }
 
 fn describe_office_refusal(refusal: office.Refusal) -> Text {
@@ -69,10 +114,12 @@ fn report(exit_code: u8, message: Str) -> u8 {
 
 fn main() -> u8 {
   options = cli.read<Options>("retouch") catch e { return cli.report(e) }
-  output = run(options.line.path(), options.command) catch e {
+  output = run(options.line, options.command) catch e {
     return match e {
       LimitsTooLow(_) => report(refused, "the work in progress doesn't fit those limits")
       office.Refusal(refusal) => report(refused, describe_office_refusal(refusal))
+      line.Refusal(refusal) => report_refusal(refusal)
+      PhotoProblem(problem) => report(refused, describe_photo_problem(problem))
       NotALine(_) => report(broken, "{options.line.text()} isn't a line: create one with setup")
       Damage(damage) => report(broken, describe_damage(damage))
       io.Error(error) => report(broken, error.unquoted())

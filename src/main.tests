@@ -1,6 +1,8 @@
 // These tests run the real main on a simulated machine, whose line is in the folder "line".
 import io
-import server/scenarios { CommandResult, main_host, read_file, run_command, write_file }
+import server/scenarios {
+  CommandResult, main_host, read_file, remove_file, run_command, write_file,
+}
 
 fn retouch(arguments: Str) -> CommandResult { run_command("line {arguments}") }
 
@@ -126,5 +128,112 @@ test "a new order doesn't inherit the images of one that was deleted" with scena
       1,
       "inspection/waiting/acme.1 is left from an earlier order of that name: remove it first",
     )
+  })
+}
+
+// The reservations that are in the shared folder, as in "retouching/acme.1".
+fn reservations() -> List<Text> {
+  main_host().run_function(() => {
+    entries = io.walk("line/reserved", _ => true) catch e { panic("{e}") }
+    entries.filter(entry => entry.stat.kind is :file).map(entry => entry.name)
+  })
+}
+
+// Has a worker claim the next image at each of these stages in turn, and finish it.
+fn work_at(stages: [Stage]) {
+  for stage in stages {
+    _ = ok("claim {stage.name} helper")
+    _ = ok(if stage is :inspection { "pass helper" } else { "finish helper" })
+  }
+}
+
+test "a photo goes through the three stages, with its next place reserved" with scenarios {
+  with_line(() => {
+    _ = ok("add acme in/a.jpg")
+    expect ok("claim outlining asha") == "line/outlining/workers/asha/acme.1/a.jpg\n"
+    expect reservations() == ["retouching/acme.1"]
+    write_file("line/outlining/workers/asha/acme.1/a.jpg", "outlined")
+    expect ok("finish asha") == "acme.1 is waiting for retouching\n"
+    expect reservations() == []
+
+    expect ok("claim retouching rafi") == "line/retouching/workers/rafi/acme.1/a.jpg\n"
+    expect reservations() == ["inspection/acme.1"]
+    expect ok("finish rafi") == "acme.1 is waiting for inspection\n"
+
+    expect ok("claim inspection mita") == "line/inspection/workers/mita/acme.1/a.jpg\n"
+    expect reservations() == ["outlining/acme.1", "retouching/acme.1"]
+    expect ok("pass mita") == "acme.1 has passed\n"
+    expect reservations() == []
+    expect read_file("line/orders/acme/passed/acme.1/a.jpg") == "outlined"
+  })
+}
+
+test "a claim is refused while the next stage is full, counting reservations" with scenarios {
+  with_line(() => {
+    _ = ok("add acme in/a.jpg in/b.jpg in/c.jpg")
+    expect retouch("claim retouching rafi") == failure(4, "nothing is waiting for retouching")
+    work_at([:outlining])
+    _ = ok("claim outlining asha")
+    expect retouch("claim outlining nila") == failure(4, "there's no place free at retouching")
+
+    expect ok("put-back asha") == "acme.2 is waiting to be started\n"
+    expect ok("claim outlining nila") == "line/outlining/workers/nila/acme.2/b.jpg\n"
+  })
+}
+
+test "a worker's mistakes are explained" with scenarios {
+  with_line(() => {
+    _ = ok("add acme in/a.jpg in/b.jpg")
+    expect retouch("finish asha") == failure(1, "that worker hasn't claimed an image")
+    work_at([:outlining, :retouching])
+    _ = ok("claim inspection mita")
+    _ = ok("claim outlining asha")
+
+    expect retouch("claim outlining asha")
+      == failure(1, "that worker already has outlining/workers/asha/acme.2/b.jpg")
+    expect retouch("pass asha") == failure(1, "that image is at outlining: use finish")
+    expect retouch("finish mita") == failure(1, "that image is at inspection: use pass or reject")
+  })
+}
+
+test "an image whose photo is gone keeps its places, and can't go forward" with scenarios {
+  with_line(() => {
+    _ = ok("add acme in/a.jpg")
+    _ = ok("claim outlining asha")
+    before = ok("board")
+    remove_file("line/outlining/workers/asha/acme.1/a.jpg")
+
+    expect ok("board") == before
+    expect retouch("finish asha")
+      == failure(1, "the photo isn't there: save it as outlining/workers/asha/acme.1/a.jpg")
+  })
+}
+
+test "reservations that are stale or lost are put right" with scenarios {
+  with_line(() => {
+    _ = ok("add acme in/a.jpg in/b.jpg")
+    _ = ok("claim outlining asha")
+    remove_file("line/reserved/retouching/acme.1")
+    write_file("line/reserved/inspection/acme.2", "")
+
+    expect retouch("claim inspection mita").exit_code == 4
+    expect reservations() == ["retouching/acme.1"]
+  })
+}
+
+test "limits can change, as long as the work in progress fits" with scenarios {
+  with_line(() => {
+    _ = ok("add acme in/a.jpg in/b.jpg in/c.jpg in/d.jpg")
+    _ = ok("setup --outlining 2 --retouching 4 --inspection 2 --spare 1")
+    work_at([:outlining, :outlining, :outlining])
+    expect retouch("setup --outlining 2 --retouching 2 --inspection 2 --spare 1")
+      == failure(1, "the work in progress doesn't fit those limits")
+
+    _ = ok("setup --outlining 2 --retouching 3 --inspection 2 --spare 1")
+    by_hand(() => io.rename("line/orders/acme/incoming/acme.4", "line/retouching/waiting/acme.4"))
+    expect retouch("claim retouching rafi").stderr.contains("more than the limits allow")
+
+    _ = ok("setup --outlining 2 --retouching 4 --inspection 2 --spare 1")
+    _ = ok("claim retouching rafi")
   })
 }

@@ -57,6 +57,18 @@ pub fn find_at_stages(folder: io.Folder, order: Str) -> Text? {
   sightings_at_stages(folder).first_where(sighting => sighting.label.order == order)?.path()
 }
 
+// Returns the path of every reservation.
+pub fn read_reservations(folder: io.Folder) -> Set<Text> {
+  var paths = Set<Text>()
+  for stage in Stage.all {
+    for name in folder.list_names(layout.reserved(stage)) {
+      if Label.parse(name) is not none { paths.add("{layout.reserved(stage)}/{name}") }
+    }
+  }
+
+  paths
+}
+
 fn locate(orders: [(Text, Manifest)], sightings: [Sighting]) -> List<Image> {
   by_image = sightings.group_by(sighting => (sighting.label.order, sighting.label.number))
   var images = List<Image>()

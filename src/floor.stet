@@ -1,0 +1,66 @@
+// Carries out the workers' moves in the shared folder.
+//
+// A move is made by one rename. Reservations are empty files, which are written before the rename
+// that claims an image, and removed after the one that hands it over. So a command that's
+// interrupted can only leave a reservation for an image that nobody has claimed, and the next
+// command removes it.
+import io
+import ./layout
+import ./line { Image, Line, Move, Outcome }
+import ./shared_folder
+import ./stages { Stage }
+import ./survey
+
+pub type PhotoProblem = absent(path: Text) | being_written(path: Text)
+
+pub fn claim_next(folder: io.Folder, stage: Stage, worker: Str) -> Image {
+  make_move(folder, (edit line) => {
+    move = line.claim_next(stage, worker)
+    folder.make_folders(layout.desk(stage, worker))
+    move
+  })
+}
+
+pub fn hand_over(folder: io.Folder, worker: Str, outcome: Outcome) -> Image {
+  make_move(folder, (edit line) => {
+    move = line.hand_over(worker, outcome)
+    if outcome is :finished | :passed { check_photo(folder, move.from) }
+    move
+  })
+}
+
+// An image only goes forward with its photo in it, and not while an editor is still saving that.
+fn check_photo(folder: io.Folder, image: Image) {
+  path = layout.photo_file(image)
+  if folder.stat(path)?.kind != :file { fail PhotoProblem.absent(path) }
+  if folder.is_open_for_writing(path) == true { fail PhotoProblem.being_written(path) }
+}
+
+// Takes a turn at the line, and makes the move that `choose` returns. Returns the image as it then
+// is.
+fn make_move<E>(folder: io.Folder, choose: fn(edit Line) -> Move fails E) -> Image {
+  _turn = shared_folder.lock(folder, layout.lock_file)
+  var line = survey.read_line(folder)
+  record_reservations(folder, line)
+
+  move = choose(edit line)
+  for path in layout.reservations(move.to) { reserve(folder, path) }
+  folder.rename_new(layout.image_folder(move.from), layout.image_folder(move.to))
+
+  // The move has been made, so a failure here mustn't be reported as its own.
+  record_reservations(folder, line) catch e {
+    Log.line("retouch: the next command will have to clear a reservation: {e}")
+  }
+
+  move.to
+}
+
+// Makes the reservations in the folder exactly those of the line's claimed images.
+fn record_reservations(folder: io.Folder, line: Line) {
+  wanted = Set.of(line.images.flat_map(layout.reservations))
+  found = survey.read_reservations(folder)
+  for path in found.difference(wanted) { folder.remove(path) }
+  for path in wanted.difference(found) { reserve(folder, path) }
+}
+
+fn reserve(folder: io.Folder, path: Str) { folder.open_to_write(path).close() }
