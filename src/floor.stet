@@ -29,6 +29,14 @@ pub fn hand_over(folder: io.Folder, worker: Str, outcome: Outcome) -> Image {
   })
 }
 
+pub fn reject(folder: io.Folder, worker: Str, back_to: Stage, note: Str) -> Image {
+  make_move(folder, (edit line) => {
+    move = line.hand_over(worker, :rejected(back_to))
+    folder.save(layout.note_file(move.from), "{note}\n")
+    move
+  })
+}
+
 // An image only goes forward with its photo in it, and not while an editor is still saving that.
 fn check_photo(folder: io.Folder, image: Image) {
   path = layout.photo_file(image)

@@ -13,6 +13,9 @@ pub const office_lock_file = "office-lock"
 pub const draft = ".draft"
 pub const open_orders = "orders"
 
+// The inspector's reason for sending an image back, which is kept beside its photo.
+pub const note_name = "sent-back.txt"
+
 const rework_suffix = ".rework"
 
 // An order's or a worker's name. Linux allows a file's name 255 bytes, and an image's folder needs
@@ -88,6 +91,7 @@ pub fn image_folder(image: Image) -> Text {
   "{shelf(image.order, image.place)}/{Label.of(image).folder_name()}"
 }
 
+pub fn note_file(image: Image) -> Text { "{image_folder(image)}/{note_name}" }
 pub fn photo_file(image: Image) -> Text { "{image_folder(image)}/{image.photo}" }
 
 // The files that stand for the places that this image has reserved.

@@ -5,7 +5,7 @@ import system
 import ./board
 import ./floor { PhotoProblem }
 import ./layout { Name }
-import ./line { Outcome }
+import ./line { Image }
 import ./office
 import ./shared_folder { LimitsTooLow, NotALine }
 import ./stages { Limits, Stage }
@@ -20,12 +20,24 @@ type Command =
   | claim(stage: Stage, worker: Name)  // take the next image at a stage, and print its photo's path
   | finish(worker: Name)               // send an outlined or retouched image on
   | pass(worker: Name)                 // approve an inspected image
+  | reject(worker: Name, Rejection)    // send an inspected image back
   | put_back(worker: Name)             // return an image to its queue, unfinished
   | board                              // show each stage's load
+
+data Rejection {
+  to: ReworkStage = :retouching,  // where it goes
+  note: Text,                     // what's wrong with it
+}
+
+table ReworkStage | stage: Stage {
+  outlining       | :outlining
+  retouching      | :retouching
+}
 
 type Files = List<cli.File> where it.size > 0
 
 Options is cli.Cli { line as "LINE", command as "COMMAND" }
+Rejection is cli.Cli { to as "--to" }
 
 // cli.report exits with 2 for a bad command line.
 const refused: u8 = 1
@@ -47,17 +59,22 @@ fn run(line_folder: cli.File, command: Command) -> Text {
     }
     :claim(stage, worker) => {
       image = floor.claim_next(shared_folder.open(path), stage, worker)
+      if image.is_rework {
+        io.print_error("This is rework: see {line_folder.text()}/{layout.note_file(image)}")
+      }
+
       "{line_folder.text()}/{layout.photo_file(image)}\n"
     }
-    :finish(worker) => hand_over(path, worker, :finished)
-    :pass(worker) => hand_over(path, worker, :passed)
-    :put_back(worker) => hand_over(path, worker, :put_back)
+    :finish(worker) => describe_move(floor.hand_over(shared_folder.open(path), worker, :finished))
+    :pass(worker) => describe_move(floor.hand_over(shared_folder.open(path), worker, :passed))
+    :reject(worker, Rejection { to, note }) =>
+      describe_move(floor.reject(shared_folder.open(path), worker, to.stage, note))
+    :put_back(worker) => describe_move(floor.hand_over(shared_folder.open(path), worker, :put_back))
     :board => board.render(shared_folder.look(shared_folder.open(path)))
   }
 }
 
-fn hand_over(path: Path, worker: Str, outcome: Outcome) -> Text {
-  image = floor.hand_over(shared_folder.open(path), worker, outcome)
+fn describe_move(image: Image) -> Text {
   status = match image.place {
     :incoming => "is waiting to be started"
     :waiting(stage) => "is waiting for {stage.name}"

@@ -87,6 +87,8 @@ test "an order with anything wrong isn't added at all" with scenarios {
     expect retouch("add zara in/a.jpg ./in/a.jpg")
       == failure(1, "two of the photos are called a.jpg")
     expect retouch("add zara in/a.jpg in/x.jpg") == failure(3, "in/x.jpg: no such file or folder")
+    expect retouch("add zara sent-back.txt")
+      == failure(1, "a photo can't be called \"sent-back.txt\"")
     expect retouch("add zara in/") == failure(1, "a photo can't be called \"\"")
     for arguments in ["zara", "../zara in/a.jpg", ".zara in/a.jpg", "'' in/a.jpg"] {
       expect retouch("add {arguments}").exit_code == 2
@@ -142,7 +144,7 @@ fn reservations() -> List<Text> {
 // Has a worker claim the next image at each of these stages in turn, and finish it.
 fn work_at(stages: [Stage]) {
   for stage in stages {
-    _ = ok("claim {stage.name} helper")
+    expect retouch("claim {stage.name} helper").exit_code == 0
     _ = ok(if stage is :inspection { "pass helper" } else { "finish helper" })
   }
 }
@@ -235,5 +237,41 @@ test "limits can change, as long as the work in progress fits" with scenarios {
 
     _ = ok("setup --outlining 2 --retouching 4 --inspection 2 --spare 1")
     _ = ok("claim retouching rafi")
+  })
+}
+
+test "a rejected image gets back into a stage that's full, and is taken first" with scenarios {
+  with_line(() => {
+    _ = ok("add early in/a.jpg in/b.jpg in/c.jpg in/d.jpg")
+    _ = ok("add late in/a.jpg")
+    work_at([:outlining, :outlining, :retouching, :retouching, :outlining, :outlining])
+    expect retouch("claim outlining asha") == failure(4, "there's no place free at retouching")
+
+    _ = ok("claim inspection mita")
+    expect ok("reject mita --note 'halo on the sleeve'") == "early.1 is waiting for retouching\n"
+    expect retouch("claim inspection mita") == failure(4, "there's no place free at retouching")
+
+    desk = "line/retouching/workers/rafi/early.1.rework"
+    expect retouch("claim retouching rafi") == CommandResult {
+      stdout: "{desk}/a.jpg\n",
+      stderr: "This is rework: see {desk}/sent-back.txt\n",
+    }
+
+    expect read_file("{desk}/sent-back.txt") == "halo on the sleeve\n"
+  })
+}
+
+test "an image can go back to outlining, and stays rework if it's put back" with scenarios {
+  with_line(() => {
+    _ = ok("add acme in/a.jpg in/b.jpg")
+    work_at([:outlining, :retouching])
+    _ = ok("claim inspection mita")
+    expect retouch("reject mita --to inspection --note no").exit_code == 2
+    expect ok("reject mita --to outlining --note jagged") == "acme.1 is waiting for outlining\n"
+    expect reservations() == []
+
+    expect retouch("claim outlining asha").stdout.contains("acme.1.rework")
+    expect ok("put-back asha") == "acme.1 is waiting for outlining\n"
+    expect retouch("claim outlining nila").stdout.contains("acme.1.rework")
   })
 }

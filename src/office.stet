@@ -40,6 +40,7 @@ fn photo_names(sources: [Source]) -> Photos {
   var seen = Set<Text>()
   sources.map(source => {
     photo = Photo.of(source.name) else fail Refusal.bad_photo_name(source.name)
+    if photo == layout.note_name { fail Refusal.bad_photo_name(photo) }
     if seen.has(photo) { fail Refusal.same_photo_name(photo) }
     seen.add(photo)
     photo
