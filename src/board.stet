@@ -1,7 +1,7 @@
 // The board, which shows the state of the line.
 import unicode
 import ./layout
-import ./line { Image, Line }
+import ./line { Image, Line, is_ready }
 import ./stages { Stage }
 
 pub fn render(line: Line) -> Text {
@@ -43,6 +43,8 @@ fn order_status(images: [Image]) -> Text {
   missing = images.filter(image => image.place is :missing)
   if not missing.is_empty() {
     "missing {missing.map(image => "{layout.id(image)} ({image.photo})").join(", ")}"
+  } else if is_ready(images) {
+    "ready to deliver"
   } else if images.all(image => image.place is :incoming) {
     "not started"
   } else {

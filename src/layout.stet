@@ -12,6 +12,7 @@ pub const lock_file = "lock"
 pub const office_lock_file = "office-lock"
 pub const draft = ".draft"
 pub const open_orders = "orders"
+pub const released_orders = "released"
 
 // The inspector's reason for sending an image back, which is kept beside its photo.
 pub const note_name = "sent-back.txt"
@@ -30,6 +31,8 @@ pub fn is_file_name(text: Str) -> Bool {
 }
 
 pub fn order_folder(order: Str) -> Text { "{open_orders}/{order}" }
+pub fn released_folder(order: Str) -> Text { "{released_orders}/{order}" }
+pub fn delivery_in(order_folder: Str) -> Text { "{order_folder}/delivery" }
 pub fn manifest_in(order_folder: Str) -> Text { "{order_folder}/order.json" }
 pub fn incoming_in(order_folder: Str) -> Text { "{order_folder}/incoming" }
 pub fn passed_in(order_folder: Str) -> Text { "{order_folder}/passed" }
@@ -40,7 +43,7 @@ pub fn desk(stage: Stage, worker: Str) -> Text { "{workers(stage)}/{worker}" }
 
 // The folders that a line has even when it's empty.
 pub fn fixed_folders() -> List<Text> {
-  var folders: List<Text> = [open_orders]
+  var folders: List<Text> = [open_orders, released_orders]
   for stage in Stage.all {
     folders.extend([queue(stage), workers(stage), reserved(stage)])
   }

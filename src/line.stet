@@ -213,3 +213,30 @@ pub fn Line.hand_over(edit self, worker: Str, outcome: Outcome) -> Move {
   @images[index] = to
   Move { from, to }
 }
+
+// Whether these, which are all the images of one order, may be delivered.
+pub fn is_ready(images: [Image]) -> Bool {
+  claim result == (images.size > 0 and every image in images { image.place is :passed })
+
+  not images.is_empty() and images.all(image => image.place is :passed)
+}
+
+pub type NotReady = no_such_order | unfinished(passed: Int, of: Int)
+
+// Returns the images of an order that may be released.
+pub fn Line.images_to_release(self, order: Str) -> List<Image> {
+  claim succeeds
+    == (@images.any(image => image.order == order) and every image in @images {
+      if image.order == order { image.place is :passed }
+    })
+
+  claim if succeeds { result == @images.filter(image => image.order == order) }
+
+  images = @images.filter(image => image.order == order)
+  if images.is_empty() { fail NotReady.no_such_order }
+  if not is_ready(images) {
+    fail NotReady.unfinished(images.count(image => image.place is :passed), images.size)
+  }
+
+  images
+}

@@ -5,7 +5,7 @@ import system
 import ./board
 import ./floor { PhotoProblem }
 import ./layout { Name }
-import ./line { Image }
+import ./line { Image, NotReady }
 import ./office
 import ./shared_folder { LimitsTooLow, NotALine }
 import ./stages { Limits, Stage }
@@ -15,14 +15,15 @@ import ./survey { Damage }
 data Options { line: cli.File, command: Command }
 
 type Command =
-  | setup(Limits)                      // create the line, or change its limits
-  | add(order: Name, photos: Files)    // copy in a customer's order
+  | setup(Limits)  // create the line, or change its limits
+  | add(order: Name, photos: Files)  // copy in a customer's order
   | claim(stage: Stage, worker: Name)  // take the next image at a stage, and print its photo's path
-  | finish(worker: Name)               // send an outlined or retouched image on
-  | pass(worker: Name)                 // approve an inspected image
-  | reject(worker: Name, Rejection)    // send an inspected image back
-  | put_back(worker: Name)             // return an image to its queue, unfinished
-  | board                              // show each stage's load
+  | finish(worker: Name)  // send an outlined or retouched image on
+  | pass(worker: Name)  // approve an inspected image
+  | reject(worker: Name, Rejection)  // send an inspected image back
+  | put_back(worker: Name)  // return an image to its queue, unfinished
+  | board  // show each stage's load
+  | release(order: Name)  // deliver an order whose images have all passed, and print its folder
 
 data Rejection {
   to: ReworkStage = :retouching,  // where it goes
@@ -71,6 +72,10 @@ fn run(line_folder: cli.File, command: Command) -> Text {
       describe_move(floor.reject(shared_folder.open(path), worker, to.stage, note))
     :put_back(worker) => describe_move(floor.hand_over(shared_folder.open(path), worker, :put_back))
     :board => board.render(shared_folder.look(shared_folder.open(path)))
+    :release(order) => {
+      office.release(shared_folder.open(path), order)
+      "{line_folder.text()}/{layout.delivery_in(layout.released_folder(order))}\n"
+    }
   }
 }
 
@@ -101,6 +106,14 @@ fn report_refusal(refusal: line.Refusal) -> u8 {
   }
 }
 
+fn report_not_ready(reason: NotReady) -> u8 {
+  match reason {
+    :no_such_order => report(refused, "there's no such order")
+    :unfinished(passed, total) =>
+      report(try_later, "that order isn't ready: {passed} of {total} passed")
+  }
+}
+
 fn describe_photo_problem(problem: PhotoProblem) -> Text {
   match problem {
     :absent(path) => "the photo isn't there: save it as {path}"
@@ -111,6 +124,7 @@ fn describe_photo_problem(problem: PhotoProblem) -> Text {
 fn describe_office_refusal(refusal: office.Refusal) -> Text {
   match refusal {
     :name_taken(order) => "there's already an order called {order}"
+    :already_released(order) => "{order} has already been released"
     :left_over(path) => "{path} is left from an earlier order of that name: remove it first"
     :bad_photo_name(name) => "a photo can't be called \"{name}\""
     :same_photo_name(name) => "two of the photos are called {name}"
@@ -136,6 +150,7 @@ fn main() -> u8 {
       LimitsTooLow(_) => report(refused, "the work in progress doesn't fit those limits")
       office.Refusal(refusal) => report(refused, describe_office_refusal(refusal))
       line.Refusal(refusal) => report_refusal(refusal)
+      NotReady(reason) => report_not_ready(reason)
       PhotoProblem(problem) => report(refused, describe_photo_problem(problem))
       NotALine(_) => report(broken, "{options.line.text()} isn't a line: create one with setup")
       Damage(damage) => report(broken, describe_damage(damage))

@@ -133,13 +133,15 @@ test "a new order doesn't inherit the images of one that was deleted" with scena
   })
 }
 
-// The reservations that are in the shared folder, as in "retouching/acme.1".
-fn reservations() -> List<Text> {
+// The path of each file below a folder.
+fn files_in(folder: Path) -> List<Text> {
   main_host().run_function(() => {
-    entries = io.walk("line/reserved", _ => true) catch e { panic("{e}") }
+    entries = io.walk(folder, _ => true) catch e { panic("{e}") }
     entries.filter(entry => entry.stat.kind is :file).map(entry => entry.name)
   })
 }
+
+fn reservations() -> List<Text> { files_in("line/reserved") }
 
 // Has a worker claim the next image at each of these stages in turn, and finish it.
 fn work_at(stages: [Stage]) {
@@ -273,5 +275,47 @@ test "an image can go back to outlining, and stays rework if it's put back" with
     expect retouch("claim outlining asha").stdout.contains("acme.1.rework")
     expect ok("put-back asha") == "acme.1 is waiting for outlining\n"
     expect retouch("claim outlining nila").stdout.contains("acme.1.rework")
+  })
+}
+
+test "an order is released once every image has passed, with just its photos" with scenarios {
+  with_line(() => {
+    _ = ok("add acme in/a.jpg in/b.jpg")
+    _ = ok("add zara in/c.jpg")
+    work_at(Stage.all)
+    work_at([:outlining, :retouching])
+    _ = ok("claim inspection mita")
+    expect retouch("release acme") == failure(4, "that order isn't ready: 1 of 2 passed")
+
+    _ = ok("reject mita --note dusty")
+    write_file(retouch("claim retouching rafi").stdout.trim(), "cleaned")
+    _ = ok("finish rafi")
+    work_at([:inspection])
+    expect ok("board").ends_with("acme   2/2     ready to deliver\nzara   0/1     not started\n")
+
+    expect ok("release acme") == "line/released/acme/delivery\n"
+    expect files_in("line/released/acme/delivery") == ["a.jpg", "b.jpg"]
+    expect read_file("line/released/acme/delivery/b.jpg") == "cleaned"
+    expect not ok("board").contains("acme")
+
+    expect retouch("release acme") == failure(1, "acme has already been released")
+    expect retouch("add acme in/a.jpg") == failure(1, "acme has already been released")
+    expect retouch("release nobody") == failure(1, "there's no such order")
+  })
+}
+
+test "an order isn't released without an image or a photo that was taken away" with scenarios {
+  with_line(() => {
+    _ = ok("add acme in/a.jpg in/b.jpg")
+    for _ in 0..2 { work_at(Stage.all) }
+
+    by_hand(() => io.rename("line/orders/acme/passed/acme.2", "desktop"))
+    expect retouch("release acme") == failure(4, "that order isn't ready: 1 of 2 passed")
+
+    by_hand(() => io.rename("desktop", "line/orders/acme/passed/acme.2"))
+    remove_file("line/orders/acme/passed/acme.2/b.jpg")
+    expect retouch("release acme")
+      == failure(3, "line/orders/acme/passed/acme.2/b.jpg: no such file or folder")
+    expect files_in("line/released") == []
   })
 }

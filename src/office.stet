@@ -1,14 +1,16 @@
-// Takes orders in. Copying photos is slow, so that's done in a draft, under the office's own lock,
-// and the workers only wait for the rename that ends it.
+// Takes orders in, and releases them. Copying photos is slow, so that's done in a draft, under the
+// office's own lock, and the workers only wait for the rename that ends it.
 import file_details
 import io
 import json
 import ./layout { Label, Name }
+import ./line { Line }
 import ./shared_folder
 import ./survey { Manifest, Photo, Photos }
 
 pub type Refusal =
   | name_taken(order: Text)
+  | already_released(order: Text)
   | left_over(path: Text)
   | bad_photo_name(Text)
   | same_photo_name(Text)
@@ -23,6 +25,7 @@ pub fn add_order(folder: io.Folder, order: Name, sources: [Source]) {
   photos = photo_names(sources)
   _office = shared_folder.lock(folder, layout.office_lock_file)
   if folder.exists(layout.order_folder(order)) { fail Refusal.name_taken(order) }
+  if folder.exists(layout.released_folder(order)) { fail Refusal.already_released(order) }
 
   last_sequence = survey.read_orders(folder).map(((_, manifest)) => manifest.sequence).max() else 0
   manifest = Manifest { sequence: last_sequence + 1, photos }
@@ -58,6 +61,31 @@ fn fill_order(folder: io.Folder, order: Str, manifest: Manifest, sources: [Sourc
 
   folder.make_folders(layout.passed_in(layout.draft), durable: false)
   folder.save(layout.manifest_in(layout.draft), "{json.encode(manifest)}\n", durable: false)
+}
+
+// Gathers a finished order's photos in one folder for the customer, and takes the order off the
+// line.
+pub fn release(folder: io.Folder, order: Str) {
+  claim before io.Folder.rename_new(_, _, _, _, _) {
+    any Line.images_to_release(_, checked) returned _ { checked == order }
+  }
+
+  _office = shared_folder.lock(folder, layout.office_lock_file)
+  if folder.exists(layout.released_folder(order)) { fail Refusal.already_released(order) }
+
+  // No command moves an image that has passed, so this stays true while the workers carry on.
+  images = shared_folder.look(folder).images_to_release(order)
+  delivery = layout.delivery_in(layout.order_folder(order))
+  write_draft(
+    folder,
+    delivery,
+    () => for image in images {
+      copy_photo(folder.open(layout.photo_file(image)), folder, "{delivery}/{image.photo}")
+    },
+  )
+
+  _turn = shared_folder.lock(folder, layout.lock_file)
+  folder.rename_new(layout.order_folder(order), layout.released_folder(order))
 }
 
 // Has `fill` write a new folder at `path`, and makes that durable. One that an interrupted command
