@@ -5,38 +5,82 @@ import ./line { Image, Line, is_ready }
 import ./stages { Stage }
 
 pub fn render(line: Line) -> Text {
-  var sections: List<Text> = [stage_table(line)]
-  if not line.images.is_empty() { sections.push(order_table(line)) }
-  sections.join("\n")
+  sections: List<Text> = [
+    stage_table(line),
+    "Bottleneck: {describe_bottleneck(line)}\n",
+    worker_table(line),
+    order_table(line),
+  ]
+
+  sections.filter(section => not section.is_empty()).join("\n")
+}
+
+// The stage that's holding the line up. That's the one with the longest queue, among those where
+// another worker could start now, since a stage that's waiting for room isn't at fault. If none
+// could, then everything is waiting for work in hand, so it's the last stage that has any.
+fn bottleneck(line: Line) -> Stage? {
+  if Stage.all.all(stage => queue_length(line, stage) == 0) { return none }
+
+  // Of equal queues this picks the later stage's, which holds up more of the line.
+  open = Stage.all.reversed().filter(stage => line.can_claim(stage))
+  open.max_by(stage => queue_length(line, stage))
+    else Stage.all.last_where(stage => claimed_count(line, stage) > 0)
+}
+
+// At outlining, this includes the photos that nobody has started.
+fn queue_length(line: Line, stage: Stage) -> Int {
+  line.images.count(image => image.is_waiting_for(stage))
+}
+
+fn claimed_count(line: Line, stage: Stage) -> Int {
+  line.images.count(image => image.place is :claimed(at, _) and at == stage)
+}
+
+fn describe_bottleneck(line: Line) -> Text {
+  stage = bottleneck(line) else return "none"
+  "{stage.name}, with {queue_length(line, stage)} waiting and {claimed_count(line, stage)} claimed"
+}
+
+// A table with no rows is left out.
+fn format(take headings: List<Text>, rows: [List<Text>]) -> Text {
+  if rows.is_empty() { "" } else { unicode.format_table([headings] + rows, []) }
 }
 
 fn stage_table(line: Line) -> Text {
-  var rows: List<List<Text>> = [
-    ["STAGE", "LOAD", "WAITING", "CLAIMED", "RESERVED", "REWORK", "SPARE"],
+  rows = Stage.all.map(stage => stage_row(line, stage))
+  format(["STAGE", "LOAD", "WAITING", "CLAIMED", "RESERVED", "REWORK", "SPARE"], rows)
+}
+
+fn stage_row(line: Line, stage: Stage) -> List<Text> {
+  [
+    stage.name,
+    "{line.load(stage)}/{line.limits.at(stage)}",
+    "{line.images.count(image => image.place == :waiting(stage))}",
+    "{claimed_count(line, stage)}",
+    "{line.images.count(image => image.place.reserves(stage))}",
+    "{line.images.count(image => image.place.is_at(stage) and image.is_rework)}",
+    "{line.limits.spare_at(stage)}",
   ]
-  for stage in Stage.all {
-    rows.push([
-      stage.name,
-      "{line.load(stage)}/{line.limits.at(stage)}",
-      "{line.images.count(image => image.place == :waiting(stage))}",
-      "{line.images.count(image => image.place is :claimed(at, _) and at == stage)}",
-      "{line.images.count(image => image.place.reserves(stage))}",
-      "{line.images.count(image => image.place.is_at(stage) and image.is_rework)}",
-      "{line.limits.spare_at(stage)}",
-    ])
+}
+
+fn worker_table(line: Line) -> Text {
+  var rows = List<List<Text>>()
+  for image in line.images {
+    :claimed(stage, worker) = image.place else continue
+    rows.push([worker, stage.name, layout.Label.of(image).folder_name(), image.photo])
   }
 
-  unicode.format_table(rows, [])
+  format(["WORKER", "STAGE", "IMAGE", "PHOTO"], rows)
 }
 
 fn order_table(line: Line) -> Text {
-  var rows: List<List<Text>> = [["ORDER", "PASSED", "STATUS"]]
+  var rows = List<List<Text>>()
   for order, images in line.images.group_by(image => image.order) {
     passed = images.count(image => image.place is :passed)
     rows.push([order, "{passed}/{images.size}", order_status(images)])
   }
 
-  unicode.format_table(rows, [])
+  format(["ORDER", "PASSED", "STATUS"], rows)
 }
 
 fn order_status(images: [Image]) -> Text {

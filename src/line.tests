@@ -1,13 +1,4 @@
-// Each of outlining and retouching has two ordinary places and a spare one.
-const small = Limits { outlining: 3, retouching: 3, inspection: 2, spare: 1 }
-
-fn line_with(places: [Place], limits: Limits = small) -> Line {
-  images = List.filled_by(places.size, index => {
-    Image { order: "acme", number: index + 1, photo: "{index + 1}.jpg", place: places[index] }
-  })
-
-  Line.of(limits, images) else panic("the test's images don't fit")
-}
+import ./samples { line_with }
 
 fn Line.loads(self) -> List<Int> { Stage.all.map(stage => @load(stage)) }
 

@@ -22,7 +22,7 @@ type Command =
   | pass(worker: Name)  // approve an inspected image
   | reject(worker: Name, Rejection)  // send an inspected image back
   | put_back(worker: Name)  // return an image to its queue, unfinished
-  | board  // show each stage's load
+  | board  // show each stage's load, the bottleneck and the orders
   | release(order: Name)  // deliver an order whose images have all passed, and print its folder
 
 data Rejection {

@@ -39,6 +39,8 @@ test "a new line is empty" with scenarios {
       retouching  0/3   0        0        0         0       1
       inspection  0/2   0        0        0         0       0
 
+      Bottleneck: none
+
       """
   })
 }
