@@ -321,3 +321,129 @@ test "an order isn't released without an image or a photo that was taken away" w
     expect files_in("line/released") == []
   })
 }
+
+// Checks the rules from the files alone, for the limits of `with_line`. `photos` is how many were
+// added.
+fn audit(photos: Int) {
+  files = files_in("line")
+  for (stage, limit) in [("outlining", 3), ("retouching", 3), ("inspection", 2)] {
+    // An image that has just arrived may still have its reservation, which is the same place.
+    var places = Set<Text>()
+    for file in files {
+      match file.split('/').list() {
+        [at, .., image, _] if at == stage => _ = places.add(image.trim_suffix(".rework"))
+        ["reserved", at, image] if at == stage => _ = places.add(image)
+        else => {}
+      }
+    }
+
+    expect places.size <= limit
+  }
+
+  var images = List<Text>()
+  for file in files {
+    if not file.ends_with(".jpg") or file.contains("/delivery/") { continue }
+    parts = file.split('/').list()
+    image = parts[parts.size - 2].trim_suffix(".rework")
+    images.push(image)
+    expect read_file("line/{file}") == "photo {parts[parts.size - 1].trim_suffix(".jpg")}"
+
+    needs: List<Text> = match parts {
+      ["outlining", "workers", ..] => ["retouching"]
+      ["retouching", "workers", ..] => ["inspection"]
+      ["inspection", "workers", ..] => ["outlining", "retouching"]
+      else => []
+    }
+
+    for stage in needs { expect files.has("reserved/{stage}/{image}") }
+    if parts[0] == "released" { expect parts[2] == "passed" }
+  }
+
+  expect images.size == photos and Set.of(images).size == photos
+}
+
+type Worker = asha | rafi | mita
+
+// Takes back what the workers hold, and has one helper do all the work that's left.
+fn drain(orders: [Str]) {
+  for worker in Worker.all { expect retouch("put-back {worker.name}").exit_code is 0 | 1 }
+  while Stage.all.first_where(stage => retouch("claim {stage.name} helper").exit_code == 0)
+      is some(stage) {
+    _ = ok(if stage is :inspection { "pass helper" } else { "finish helper" })
+  }
+
+  for order in orders { _ = ok("release {order}") }
+}
+
+type Step = claim(Stage, Worker) | send_on(Worker) | reject(Worker, ReworkStage) | put_back(Worker)
+type Steps = List<Step> where it.size <= 30
+
+fn take_step(step: Step) {
+  match step {
+    :claim(stage, worker) => {
+      has_rework = files_in("line/{stage.name}/waiting").any(file => file.contains(".rework/"))
+      ran = retouch("claim {stage.name} {worker.name}")
+      if ran.exit_code == 0 { expect ran.stdout.contains(".rework/") == has_rework }
+    }
+    :send_on(worker) => if holds_at(:inspection, worker) {
+      _ = ok("pass {worker.name}")
+    } else if holds_at(:outlining, worker) or holds_at(:retouching, worker) {
+      _ = ok("finish {worker.name}")
+    }
+    :reject(worker, to) => {
+      is_inspecting = holds_at(:inspection, worker)
+      ran = retouch("reject {worker.name} --to {to.name} --note again")
+      expect ran.exit_code == if is_inspecting { 0 } else { 1 }
+    }
+    :put_back(worker) => _ = retouch("put-back {worker.name}")
+  }
+}
+
+fn holds_at(stage: Stage, worker: Worker) -> Bool {
+  files_in("line/{stage.name}/workers").any(file => file.starts_with("{worker.name}/"))
+}
+
+// Eight photos, of which four fill the ordinary places at retouching and inspection.
+fn with_full_line(scene: fn()) {
+  with_line(() => {
+    for order in ["acme", "zara"] { _ = ok("add {order} in/a.jpg in/b.jpg in/c.jpg in/d.jpg") }
+    work_at([:outlining, :outlining, :retouching, :retouching, :outlining, :outlining])
+    scene()
+  })
+}
+
+test "whatever the workers do, the rules hold and the orders can be finished" (steps: Steps)
+    with scenarios {
+  set_time_limit(120s)
+  with_full_line(() => {
+    _ = ok("claim inspection mita")
+    for step in steps {
+      take_step(step)
+      audit(8)
+    }
+
+    drain(["acme", "zara"])
+    audit(8)
+  })
+}
+
+test "an inspector who rejects everything can't jam the line" with scenarios {
+  with_full_line(() => {
+    to = each(ReworkStage.all)
+    stages = if each(true, false) { copy Stage.all[..] } else { Stage.all.reversed() }
+    for _ in 0..20 {
+      stage = stages.first_where(stage => retouch("claim {stage.name} helper").exit_code == 0)
+      expect stage is not none
+      _ = ok(
+        if stage == :inspection {
+          "reject helper --to {to.name} --note no"
+        } else {
+          "finish helper"
+        }
+      )
+      audit(8)
+    }
+
+    drain(["acme", "zara"])
+  })
+}
