@@ -7,7 +7,7 @@
 import io
 import ./layout
 import ./line { Image, Line, Move, Outcome }
-import ./shared_folder
+import ./shared_folder { Turn }
 import ./stages { Stage }
 import ./survey
 
@@ -47,16 +47,18 @@ fn check_photo(folder: io.Folder, image: Image) {
 // Takes a turn at the line, and makes the move that `choose` returns. Returns the image as it then
 // is.
 fn make_move<E>(folder: io.Folder, choose: fn(edit Line) -> Move fails E) -> Image {
-  _turn = shared_folder.lock(folder, layout.lock_file)
+  turn = shared_folder.take_turn(folder)
   var line = survey.read_line(folder)
-  record_reservations(folder, line)
+  record_reservations(folder, turn, line)
 
   move = choose(edit line)
-  for path in layout.reservations(move.to) { reserve(folder, path) }
-  folder.rename_new(layout.image_folder(move.from), layout.image_folder(move.to))
+  turn.change(() => {
+    for path in layout.reservations(move.to) { reserve(folder, path) }
+    folder.rename_new(layout.image_folder(move.from), layout.image_folder(move.to))
+  })
 
   // The move has been made, so a failure here mustn't be reported as its own.
-  record_reservations(folder, line) catch e {
+  record_reservations(folder, turn, line) catch e {
     Log.line("retouch: the next command will have to clear a reservation: {e}")
   }
 
@@ -64,11 +66,15 @@ fn make_move<E>(folder: io.Folder, choose: fn(edit Line) -> Move fails E) -> Ima
 }
 
 // Makes the reservations in the folder exactly those of the line's claimed images.
-fn record_reservations(folder: io.Folder, line: Line) {
+fn record_reservations(folder: io.Folder, turn: Turn, line: Line) {
   wanted = Set.of(line.images.flat_map(layout.reservations))
   found = survey.read_reservations(folder)
-  for path in found.difference(wanted) { folder.remove(path) }
-  for path in wanted.difference(found) { reserve(folder, path) }
+  if found == wanted { return }
+
+  turn.change(() => {
+    for path in found.difference(wanted) { folder.remove(path) }
+    for path in wanted.difference(found) { reserve(folder, path) }
+  })
 }
 
 fn reserve(folder: io.Folder, path: Str) { folder.open_to_write(path).close() }

@@ -1,7 +1,9 @@
 // These tests run the real main on a simulated machine, whose line is in the folder "line".
 import io
+import tasks
 import server/scenarios {
-  CommandResult, main_host, read_file, remove_file, run_command, write_file,
+  CommandResult, check_all_or_nothing, check_concurrent, main_host, power_loss, read_file,
+  remove_file, run_command, write_file,
 }
 
 fn retouch(arguments: Str) -> CommandResult { run_command("line {arguments}") }
@@ -445,5 +447,88 @@ test "an inspector who rejects everything can't jam the line" with scenarios {
     }
 
     drain(["acme", "zara"])
+  })
+}
+
+// Each of these can be run on the line that `with_busy_line` makes.
+table Busy    | arguments: Str {
+  add         | "add nova in/a.jpg in/b.jpg"
+  setup       | "setup --outlining 3 --retouching 2 --inspection 3 --spare 1"
+  outline     | "claim outlining asha"
+  outline_too | "claim outlining nila"
+  inspect     | "claim inspection tanvir"
+  finish      | "finish rafi"
+  put_back    | "put-back rafi"
+  pass        | "pass mita"
+  reject      | "reject mita --to outlining --note jagged"
+  release     | "release done"
+  board       | "board"
+}
+
+// One order is ready. Of another, rafi is retouching an image and mita is inspecting one.
+fn with_busy_line(scene: fn()) {
+  with_line(() => {
+    _ = ok("setup --outlining 4 --retouching 4 --inspection 3 --spare 2")
+    _ = ok("add done in/a.jpg")
+    _ = ok("add acme in/a.jpg in/b.jpg in/c.jpg in/d.jpg")
+    work_at(Stage.all)
+    work_at([:outlining, :retouching, :outlining, :retouching, :outlining])
+    _ = ok("claim retouching rafi")
+    _ = ok("claim inspection mita")
+    scene()
+  })
+}
+
+test "two commands at once act as if one ran after the other" (first: Busy, second: Busy)
+    with scenarios {
+  set_time_limit(120s)
+  with_busy_line(() => {
+    check_concurrent("line {first.arguments}", "line {second.arguments}", reads: ["line board"])
+  })
+}
+
+test "whatever fails, a command happens completely or not at all" with scenarios {
+  set_time_limit(120s)
+  command = each(Busy.all)
+  with_busy_line(() => check_all_or_nothing("line {command.arguments}", reads: ["line board"]))
+}
+
+test "workers who all act at once, while things fail, keep the rules" with scenarios {
+  set_time_limit(120s)
+  with_full_line(() => {
+    _ = simulate(() => tasks.map_index(3, index => {
+      (stage, worker) = (Stage.all[index], Worker.all[index])
+      for _ in 0..3 {
+        _ = retouch("claim {stage.name} {worker.name}")
+        _ = retouch(
+          if stage is :inspection {
+            "reject {worker.name} --note no"
+          } else {
+            "finish {worker.name}"
+          }
+        )
+      }
+    }))
+
+    if each(false, true) { power_loss() }
+    audit(8)
+    drain(["acme", "zara"])
+    audit(8)
+  })
+}
+
+// The test above found this. A move whose sync had failed was built on, and then undone.
+test "a power cut doesn't undo an interrupted move that another worker has relied on"
+    with scenarios {
+  set_time_limit(120s)
+  with_full_line(() => {
+    _ = ok("claim inspection mita")
+    _ = simulate(() => retouch("pass mita"))
+    _ = retouch("claim retouching rafi")
+    before = ok("board")
+
+    power_loss()
+    expect ok("board") == before
+    audit(8)
   })
 }

@@ -23,7 +23,7 @@ pub fn add_order(folder: io.Folder, order: Name, sources: [Source]) {
   require sources.size > 0
 
   photos = photo_names(sources)
-  _office = shared_folder.lock(folder, layout.office_lock_file)
+  _office = shared_folder.lock_office(folder)
   if folder.exists(layout.order_folder(order)) { fail Refusal.name_taken(order) }
   if folder.exists(layout.released_folder(order)) { fail Refusal.already_released(order) }
 
@@ -31,9 +31,9 @@ pub fn add_order(folder: io.Folder, order: Name, sources: [Source]) {
   manifest = Manifest { sequence: last_sequence + 1, photos }
   write_draft(folder, layout.draft, () => fill_order(folder, order, manifest, sources))
 
-  _turn = shared_folder.lock(folder, layout.lock_file)
+  turn = shared_folder.take_turn(folder)
   if survey.find_at_stages(folder, order) is some(path) { fail Refusal.left_over(path) }
-  folder.rename_new(layout.draft, layout.order_folder(order))
+  turn.change(() => folder.rename_new(layout.draft, layout.order_folder(order)))
 }
 
 // The photos are delivered in one folder, so no two may have the same name.
@@ -70,7 +70,7 @@ pub fn release(folder: io.Folder, order: Str) {
     any Line.images_to_release(_, checked) returned _ { checked == order }
   }
 
-  _office = shared_folder.lock(folder, layout.office_lock_file)
+  _office = shared_folder.lock_office(folder)
   if folder.exists(layout.released_folder(order)) { fail Refusal.already_released(order) }
 
   // No command moves an image that has passed, so this stays true while the workers carry on.
@@ -84,8 +84,8 @@ pub fn release(folder: io.Folder, order: Str) {
     },
   )
 
-  _turn = shared_folder.lock(folder, layout.lock_file)
-  folder.rename_new(layout.order_folder(order), layout.released_folder(order))
+  turn = shared_folder.take_turn(folder)
+  turn.change(() => folder.rename_new(layout.order_folder(order), layout.released_folder(order)))
 }
 
 // Has `fill` write a new folder at `path`, and makes that durable. One that an interrupted command

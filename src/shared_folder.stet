@@ -13,13 +13,13 @@ pub data LimitsTooLow {}
 // Creates a line, or changes the limits of one that exists.
 pub fn set_up(path: Path, limits: Limits) {
   folder = io.Folder.open_or_create(path)
-  _turn = lock(folder, layout.lock_file)
-
   for fixed in layout.fixed_folders() { folder.make_folders(fixed) }
+
+  turn = take_turn(folder)
   if Line.of(limits, survey.read_images(folder)) is none { fail LimitsTooLow {} }
 
   // This comes last, since it's what makes the folder a line.
-  folder.save(layout.limits_file, "{json.encode(limits)}\n")
+  turn.change(() => folder.save(layout.limits_file, "{json.encode(limits)}\n"))
 }
 
 pub fn open(path: Path) -> io.Folder {
@@ -28,9 +28,37 @@ pub fn open(path: Path) -> io.Folder {
   folder
 }
 
+// One command's turn to change the line. The others wait until it's dropped.
+//
+// The lock file is empty unless a change is under way. If a command is killed or fails during one,
+// what it did may be visible without being on the disk. The next turn sees that, and syncs it
+// before building on it. Otherwise a power cut could undo a move, and keep a later one that took
+// its place.
+pub type Turn { lock_file: io.File }
+
+pub fn take_turn(folder: io.Folder) -> Turn {
+  turn = Turn { lock_file: lock(folder, layout.lock_file) }
+  if turn.lock_file.size() > 0 {
+    turn.change(() => for path in survey.state_folders(folder) { folder.sync(path) })
+  }
+
+  turn
+}
+
+// `write` has to have made its work durable by the time that it returns.
+pub fn Turn.change(self, write: fn() fails io.Error) {
+  @lock_file.resize(1)
+  write()
+  @lock_file.resize(0)
+}
+
+// Keeps out other commands that add or release orders, until the result is dropped. Take this
+// before a turn, and never during one.
+pub fn lock_office(folder: io.Folder) -> io.File { lock(folder, layout.office_lock_file) }
+
 // Waits for the lock, and holds it until the result is dropped. Unlike `io.lock`, this creates a
 // file that other users can open, and unlike a lock on the folder, it works across NFS.
-pub fn lock(folder: io.Folder, name: Str) -> io.File {
+fn lock(folder: io.Folder, name: Str) -> io.File {
   file = folder.open_to_write(name, durable: false)
   file.lock()
   file
@@ -38,7 +66,7 @@ pub fn lock(folder: io.Folder, name: Str) -> io.File {
 
 // Returns the line as it is between other commands' turns.
 pub fn look(folder: io.Folder) -> Line {
-  turn = folder.open(layout.lock_file)
-  turn.lock(shared: true)
+  lock_file = folder.open(layout.lock_file)
+  lock_file.lock(shared: true)
   survey.read_line(folder)
 }

@@ -69,6 +69,22 @@ pub fn read_reservations(folder: io.Folder) -> Set<Text> {
   paths
 }
 
+// Returns every folder whose entries are part of the line's state.
+pub fn state_folders(folder: io.Folder) -> List<Text> {
+  var paths = layout.fixed_folders() + [""]
+  for stage in Stage.all {
+    for worker in subfolders(folder, layout.workers(stage)) {
+      paths.push(layout.desk(stage, worker))
+    }
+  }
+
+  for order in subfolders(folder, layout.open_orders) {
+    paths.extend([layout.shelf(order, :incoming), layout.shelf(order, :passed)])
+  }
+
+  paths
+}
+
 fn locate(orders: [(Text, Manifest)], sightings: [Sighting]) -> List<Image> {
   by_image = sightings.group_by(sighting => (sighting.label.order, sighting.label.number))
   var images = List<Image>()
