@@ -1,8 +1,57 @@
 #!/bin/sh
-# Tries the built program, $PROGRAM, on a real disk. It runs in an empty folder.
+# Tries the built program, $PROGRAM, on what only a real disk shows. It runs in an empty folder.
 set -eu
 
 retouch() { "$PROGRAM" line "$@"; }
+fail() { echo "$1"; exit 1; }
 
+umask 002
 retouch setup --outlining 3 --retouching 3 --inspection 2 --spare 1
-retouch board | grep -q '^retouching  0/3'
+
+# A name that isn't UTF-8 couldn't be shown to a worker.
+latin=$(printf 'caf\351.jpg')
+echo photo > "$latin"
+if retouch add acme "$latin" 2> err; then fail "a name that can't be printed was accepted"; fi
+grep -q "can't be called" err
+
+# The longest names that are allowed, and a Bengali one that has a zero-width joiner in it.
+order=$(printf '%0200d' 1)
+worker=$(printf '%0200d' 2)
+long=$(printf '%0251d.jpg' 3)
+bengali=$(printf 'র\342\200\215্যাক.jpg')
+echo first > "$long"
+echo second > "$bengali"
+chmod 400 "$long"
+retouch add "$order" "$long" "$bengali" > /dev/null
+
+photo=$(retouch claim outlining "$worker")
+[ "$(stat -c %a "$photo")" = 664 ] || fail "the other workers can't edit the photo"
+
+# A photo that an editor still has open for writing doesn't move on.
+exec 3>> "$photo"
+if retouch finish "$worker" 2> err; then fail "a photo moved on while it was being saved"; fi
+grep -q 'still being saved' err
+echo outlined >&3
+exec 3>&-
+
+# Nor does a link that has been put in its place.
+mv "$photo" aside
+ln -s "$PWD/aside" "$photo"
+if retouch finish "$worker" 2> err; then fail "a link moved on as a photo"; fi
+mv aside "$photo"
+retouch finish "$worker" > /dev/null
+
+for stage in outlining retouching retouching; do
+  photo=$(retouch claim "$stage" "$worker")
+  [ -f "$photo" ] || fail "claim printed a path that isn't the photo's"
+  retouch finish "$worker" > /dev/null
+done
+
+for _ in 1 2; do
+  retouch claim inspection mita > /dev/null
+  retouch pass mita > /dev/null
+done
+
+delivery=$(retouch release "$order")
+printf 'first\noutlined\n' | cmp - "$delivery/$long"
+cmp "$bengali" "$delivery/$bengali"

@@ -1,0 +1,22 @@
+#!/bin/sh
+# Runs each command on a line with a backlog of 10,000 photos, and releases an order of that size.
+set -eu
+
+retouch() { "$PROGRAM" line "$@"; }
+
+mkdir in
+seq 10000 | (cd in && split -l 1 -a 5 -d --additional-suffix=.jpg - '')
+retouch setup --outlining 20 --retouching 40 --inspection 10 --spare 4
+retouch add big in/*.jpg > /dev/null
+
+retouch claim outlining asha > /dev/null
+retouch finish asha > /dev/null
+retouch claim retouching rafi > /dev/null
+retouch finish rafi > /dev/null
+retouch claim inspection mita > /dev/null
+retouch pass mita > /dev/null
+retouch board | grep -q '^big  *1/10000  *in progress$'
+
+# The rest pass by hand, since taking each through the stages would take too long here.
+mv line/orders/big/incoming/* line/orders/big/passed/
+diff -r in "$(retouch release big)"
