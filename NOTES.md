@@ -18,3 +18,20 @@ SPEC.md is a short brief. These are the places where it's silent, and what was d
 5. An order is released only when every one of its images has passed.
 6. No photo is lost or given to two workers, even if commands run at once, or one is killed, or the
    power fails.
+
+## Other rules
+- After rework, the oldest order goes first, and its photos go in the order that they were given.
+- The bottleneck is the stage with the longest queue, among those where another worker could start
+  now. The later stage wins a tie, and photos that nobody has started count as outlining's queue. If
+  nobody could start, it's the last stage with a claimed image. If nothing is waiting, there's none.
+- A claim never expires, and workers' names aren't checked, so anyone can put anyone's image back.
+- `finish` and `pass` are refused if the photo is gone or isn't a regular file, or if Linux can tell
+  that it's still open for writing. It can only tell for the user's own files on a local disk.
+- A rejection needs a note. The latest one is kept beside the photo, in sent-back.txt.
+- An order is added whole, and can't be added to. Its photos need different names, which have to be
+  printable UTF-8 and not sent-back.txt. The originals are left alone.
+- An order's name can't be used again while released/ still has it. Nothing there is ever deleted.
+- An image whose folder has been taken away shows as missing, gives up its places, and holds up its
+  order. Putting the folder in the order's incoming/ starts it again.
+- If moves by hand leave an image in two places, or the stages too full, the workers' commands, the
+  board and `release` stop with exit code 3 until that's put right. Other stray files are ignored.
