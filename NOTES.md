@@ -34,4 +34,7 @@ SPEC.md is a short brief. These are the places where it's silent, and what was d
 - An image whose folder has been taken away shows as missing, gives up its places, and holds up its
   order. Putting the folder in the order's incoming/ starts it again.
 - If moves by hand leave an image in two places, or the stages too full, the workers' commands, the
-  board and `release` stop with exit code 3 until that's put right. Other stray files are ignored.
+  board and `release` stop with exit code 3 until that's put right. So they do if a folder in
+  orders/ has only some of order.json, incoming/ and passed/.
+- Other stray files and folders are ignored. Only a folder can be an image, and only a plain file can
+  be a reservation.

@@ -116,6 +116,64 @@ test "stray files are ignored, and an image that's taken away is shown as missin
   })
 }
 
+test "a stray folder isn't taken for an order" with scenarios {
+  with_line(() => {
+    _ = ok("add acme in/a.jpg")
+    before = ok("board")
+    by_hand(() => io.make_folders("line/orders/New folder"))
+    write_file("line/orders/scans/page.jpg", "a scan")
+
+    expect ok("board") == before
+    _ = ok("add zara in/b.jpg")
+    _ = ok("setup --outlining 4 --retouching 3 --inspection 2 --spare 1")
+    work_at(Stage.all)
+    _ = ok("release acme")
+  })
+}
+
+test "an order that has lost its list isn't taken for a stray" with scenarios {
+  with_line(() => {
+    _ = ok("add acme in/a.jpg")
+    remove_file("line/orders/acme/order.json")
+    expect retouch("board") == failure(3, "line/orders/acme/order.json: no such file or folder")
+  })
+}
+
+test "a plain file isn't taken for the image that it's named after" with scenarios {
+  with_line(() => {
+    _ = ok("add acme in/a.jpg")
+    if each(false, true) {
+      by_hand(() => io.rename("line/orders/acme/incoming/acme.1", "desktop"))
+    }
+
+    before = ok("board")
+
+    shelf = each(
+      "retouching/waiting",
+      "inspection/workers/mita",
+      "orders/acme/incoming",
+      "orders/acme/passed",
+    )
+    write_file("line/{shelf}/acme.1.rework", "")
+    write_file("line/retouching/waiting/acme.1", "")
+    write_file("line/retouching/waiting/zara.1", "")
+
+    expect ok("board") == before
+    expect retouch("claim retouching rafi") == failure(4, "nothing is waiting for retouching")
+    expect retouch("release acme") == failure(4, "that order isn't ready: 0 of 1 passed")
+    _ = ok("add zara in/b.jpg")
+  })
+}
+
+test "a folder isn't taken for a reservation" with scenarios {
+  with_line(() => {
+    _ = ok("add acme in/a.jpg")
+    write_file("line/reserved/inspection/backup.2026/notes.txt", "keep this")
+    _ = ok("claim outlining asha")
+    expect reservations() == ["inspection/backup.2026/notes.txt", "retouching/acme.1"]
+  })
+}
+
 test "an image that's in two places stops the line" with scenarios {
   with_line(() => {
     _ = ok("add acme in/a.jpg")

@@ -1,6 +1,7 @@
 // Reads a line's state from its folders. The caller has to hold the line's lock.
 import io
 import json { Json }
+import unix { FileInfo }
 import ./layout { Label }
 import ./line { Image, Line }
 import ./stages { Limits, Place, Stage }
@@ -15,7 +16,7 @@ pub type Photos = List<Photo> where it.size > 0
 // Something that only a change by hand can cause. Nothing moves until it's put right.
 pub type Damage = unreadable(path: Text, reason: Text) | in_two_places(Text, Text) | overfull
 
-// An entry whose name is a label. Anything else in the folders, such as Thumbs.db, is ignored.
+// A folder whose name is a label. Anything else in the folders, such as Thumbs.db, is ignored.
 data Sighting { label: Label, place: Place }
 
 fn Sighting.path(self) -> Text {
@@ -43,7 +44,7 @@ pub fn read_images(folder: io.Folder) -> List<Image> {
 
 // Returns the open orders, oldest first.
 pub fn read_orders(folder: io.Folder) -> List<(Text, Manifest)> {
-  var orders = subfolders(folder, layout.open_orders).map(order => {
+  var orders = order_names(folder).map(order => {
     (order, read_json<Manifest>(folder, layout.manifest_in(layout.order_folder(order))))
   })
 
@@ -61,8 +62,10 @@ pub fn find_at_stages(folder: io.Folder, order: Str) -> Text? {
 pub fn read_reservations(folder: io.Folder) -> Set<Text> {
   var paths = Set<Text>()
   for stage in Stage.all {
-    for name in folder.list_names(layout.reserved(stage)) {
-      if Label.parse(name) is not none { paths.add("{layout.reserved(stage)}/{name}") }
+    for entry in folder.list(layout.reserved(stage)) {
+      if entry.stat.kind is :file and Label.parse(entry.name) is not none {
+        paths.add("{layout.reserved(stage)}/{entry.name}")
+      }
     }
   }
 
@@ -73,12 +76,12 @@ pub fn read_reservations(folder: io.Folder) -> Set<Text> {
 pub fn state_folders(folder: io.Folder) -> List<Text> {
   var paths = layout.fixed_folders() + [""]
   for stage in Stage.all {
-    for worker in subfolders(folder, layout.workers(stage)) {
+    for worker in named_folders(folder, layout.workers(stage)) {
       paths.push(layout.desk(stage, worker))
     }
   }
 
-  for order in subfolders(folder, layout.open_orders) {
+  for order in order_names(folder) {
     paths.extend([layout.shelf(order, :incoming), layout.shelf(order, :passed)])
   }
 
@@ -106,7 +109,7 @@ fn sightings_at_stages(folder: io.Folder) -> List<Sighting> {
   var sightings = List<Sighting>()
   for stage in Stage.all {
     sightings.append(sightings_in(folder, layout.queue(stage), :waiting(stage)))
-    for worker in subfolders(folder, layout.workers(stage)) {
+    for worker in named_folders(folder, layout.workers(stage)) {
       sightings.append(sightings_in(folder, layout.desk(stage, worker), :claimed(stage, worker)))
     }
   }
@@ -115,13 +118,38 @@ fn sightings_at_stages(folder: io.Folder) -> List<Sighting> {
 }
 
 fn sightings_in(folder: io.Folder, path: Str, place: Place) -> List<Sighting> {
-  folder.list_names(path).filter_map(name => Sighting { label: try Label.parse(name), place })
+  subfolders(folder, path).filter_map(name => Sighting { label: try Label.parse(name), place })
 }
 
+// A folder that has none of an order's parts is a stray. One that has only some of them is a
+// damaged order, and ignoring that would hide its images from the limits.
+fn order_names(folder: io.Folder) -> List<Text> {
+  named_folders(folder, layout.open_orders).filter(order => {
+    folder.exists(layout.manifest_in(layout.order_folder(order)))
+      or folder.exists(layout.shelf(order, :incoming))
+      or folder.exists(layout.shelf(order, :passed))
+  })
+}
+
+// The folders that could be an order's or a worker's.
+fn named_folders(folder: io.Folder, path: Str) -> List<Text> {
+  subfolders(folder, path).filter(name => layout.Name.of(name) is not none).sorted()
+}
+
+// Returns their names, in no particular order. This takes each entry's kind from the listing, where
+// the disk gives it. `list` looks each one up, which more than doubles a move's time in a large
+// order.
 fn subfolders(folder: io.Folder, path: Str) -> List<Text> {
-  folder.list(path)
-    .filter(entry => entry.stat.kind is :folder and layout.Name.of(entry.name) is not none)
-    .map(entry => entry.name)
+  entries = match FileInfo.read_folder(folder.subfolder(path).handle) {
+    :ok(listed) => listed
+    :failed(reason) => fail folder.error(path, reason)
+  }
+
+  entries.filter_map(entry => {
+    name = entry.text()
+    kind = if entry.kind is :unknown { try folder.stat("{path}/{name}")?.kind } else { entry.kind }
+    if kind is :folder { name } else { none }
+  })
 }
 
 fn read_json<T: Json + Owned>(folder: io.Folder, path: Str) -> T {
