@@ -37,4 +37,5 @@ SPEC.md is a short brief. These are the places where it's silent, and what was d
   board and `release` stop with exit code 3 until that's put right. So they do if a folder in
   orders/ has only some of order.json, incoming/ and passed/.
 - Other stray files and folders are ignored. Only a folder can be an image, and only a plain file can
-  be a reservation.
+  be a reservation. A stray that has a name which a move needs is renamed to NAME.stray-1, or the
+  next free number. `add` is refused if one in orders/ has the new order's name.

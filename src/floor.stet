@@ -5,6 +5,7 @@
 // interrupted can only leave a reservation for an image that nobody has claimed, and the next
 // command removes it.
 import io
+import system { FileKind }
 import ./layout
 import ./line { Image, Line, Move, Outcome }
 import ./shared_folder { Turn }
@@ -14,11 +15,7 @@ import ./survey
 pub type PhotoProblem = absent(path: Text) | being_written(path: Text)
 
 pub fn claim_next(folder: io.Folder, stage: Stage, worker: Str) -> Image {
-  make_move(folder, (edit line) => {
-    move = line.claim_next(stage, worker)
-    folder.make_folders(layout.desk(stage, worker))
-    move
-  })
+  make_move(folder, (edit line) => line.claim_next(stage, worker))
 }
 
 pub fn hand_over(folder: io.Folder, worker: Str, outcome: Outcome) -> Image {
@@ -32,6 +29,7 @@ pub fn hand_over(folder: io.Folder, worker: Str, outcome: Outcome) -> Image {
 pub fn reject(folder: io.Folder, worker: Str, back_to: Stage, note: Str) -> Image {
   make_move(folder, (edit line) => {
     move = line.hand_over(worker, :rejected(back_to))
+    set_aside_stray(folder, layout.note_file(move.from), :file)
     folder.save(layout.note_file(move.from), "{note}\n")
     move
   })
@@ -53,6 +51,7 @@ fn make_move<E>(folder: io.Folder, choose: fn(edit Line) -> Move fails E) -> Ima
 
   move = choose(edit line)
   turn.change(() => {
+    clear_way(folder, move.to)
     for path in layout.reservations(move.to) { reserve(folder, path) }
     folder.rename_new(layout.image_folder(move.from), layout.image_folder(move.to))
   })
@@ -77,4 +76,28 @@ fn record_reservations(folder: io.Folder, turn: Turn, line: Line) {
   })
 }
 
-fn reserve(folder: io.Folder, path: Str) { folder.open_to_write(path).close() }
+fn reserve(folder: io.Folder, path: Str) {
+  set_aside_stray(folder, path, :file)
+  folder.open_to_write(path).close()
+}
+
+// Makes sure that the image's folder can be renamed to where this image is.
+fn clear_way(folder: io.Folder, image: Image) {
+  if image.place is :claimed(stage, worker) {
+    set_aside_stray(folder, layout.desk(stage, worker), :folder)
+    folder.make_folders(layout.desk(stage, worker))
+  }
+
+  set_aside_stray(folder, layout.image_folder(image), :folder)
+}
+
+// The line needs `path` for something of this kind. Anything of another kind there is a stray,
+// which mustn't block a move. It's renamed and not removed, since it may be somebody's work.
+fn set_aside_stray(folder: io.Folder, path: Str, kind: FileKind) {
+  found = folder.stat(path) else return
+  if found.kind == kind { return }
+
+  var number = 1
+  while folder.exists(layout.set_aside(path, number)) { number += 1 }
+  folder.rename_new(path, layout.set_aside(path, number))
+}

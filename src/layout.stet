@@ -41,6 +41,9 @@ pub fn workers(stage: Stage) -> Text { "{stage.name}/workers" }
 pub fn reserved(stage: Stage) -> Text { "reserved/{stage.name}" }
 pub fn desk(stage: Stage, worker: Str) -> Text { "{workers(stage)}/{worker}" }
 
+// Where a stray goes if it's in the way. No label ends like this.
+pub fn set_aside(path: Str, number: Int) -> Text { "{path}.stray-{number}" }
+
 // The folders that a line has even when it's empty.
 pub fn fixed_folders() -> List<Text> {
   var folders: List<Text> = [open_orders, released_orders]

@@ -125,6 +125,7 @@ fn describe_office_refusal(refusal: office.Refusal) -> Text {
   match refusal {
     :name_taken(order) => "there's already an order called {order}"
     :already_released(order) => "{order} has already been released"
+    :in_the_way(path) => "{path} isn't an order, but it's in the way: move it first"
     :left_over(path) => "{path} is left from an earlier order of that name: remove it first"
     :bad_photo_name(name) => "a photo can't be called \"{name}\""
     :same_photo_name(name) => "two of the photos are called {name}"

@@ -124,6 +124,8 @@ test "a stray folder isn't taken for an order" with scenarios {
     write_file("line/orders/scans/page.jpg", "a scan")
 
     expect ok("board") == before
+    expect retouch("add scans in/b.jpg")
+      == failure(1, "orders/scans isn't an order, but it's in the way: move it first")
     _ = ok("add zara in/b.jpg")
     _ = ok("setup --outlining 4 --retouching 3 --inspection 2 --spare 1")
     work_at(Stage.all)
@@ -171,6 +173,36 @@ test "a folder isn't taken for a reservation" with scenarios {
     write_file("line/reserved/inspection/backup.2026/notes.txt", "keep this")
     _ = ok("claim outlining asha")
     expect reservations() == ["inspection/backup.2026/notes.txt", "retouching/acme.1"]
+  })
+}
+
+test "a stray that's in the way of a move is set aside, and kept" with scenarios {
+  with_line(() => {
+    _ = ok("add acme in/a.jpg")
+    (stray, aside) = each(
+      ("outlining/workers/helper", "outlining/workers/helper.stray-1"),
+      ("retouching/workers/helper/acme.1", "retouching/workers/helper/acme.1.stray-1"),
+      ("retouching/waiting/acme.1", "retouching/waiting/acme.1.stray-2"),
+      ("retouching/waiting/acme.1.rework", "retouching/waiting/acme.1.rework.stray-1"),
+      ("reserved/outlining/acme.1/x", "reserved/outlining/acme.1.stray-1/x"),
+      ("orders/acme/passed/acme.1.rework", "released/acme/passed/acme.1.rework.stray-1"),
+      (
+        "orders/acme/incoming/acme.1/sent-back.txt/x",
+        "released/acme/passed/acme.1.rework/sent-back.txt.stray-1/x",
+      ),
+    )
+    write_file("line/{stray}", "keep this")
+    write_file("line/retouching/waiting/acme.1.stray-1", "set aside earlier")
+
+    work_at([:outlining, :retouching])
+    _ = ok("claim inspection mita")
+    _ = ok("reject mita --note dusty")
+    work_at([:retouching, :inspection])
+    _ = ok("release acme")
+
+    expect read_file("line/released/acme/delivery/a.jpg") == "photo a"
+    expect read_file("line/{aside}") == "keep this"
+    expect read_file("line/retouching/waiting/acme.1.stray-1") == "set aside earlier"
   })
 }
 

@@ -11,6 +11,7 @@ import ./survey { Manifest, Photo, Photos }
 pub type Refusal =
   | name_taken(order: Text)
   | already_released(order: Text)
+  | in_the_way(path: Text)
   | left_over(path: Text)
   | bad_photo_name(Text)
   | same_photo_name(Text)
@@ -24,7 +25,11 @@ pub fn add_order(folder: io.Folder, order: Name, sources: [Source]) {
 
   photos = photo_names(sources)
   _office = shared_folder.lock_office(folder)
-  if folder.exists(layout.order_folder(order)) { fail Refusal.name_taken(order) }
+  if survey.is_order(folder, order) { fail Refusal.name_taken(order) }
+  if folder.exists(layout.order_folder(order)) {
+    fail Refusal.in_the_way(layout.order_folder(order))
+  }
+
   if folder.exists(layout.released_folder(order)) { fail Refusal.already_released(order) }
 
   last_sequence = survey.read_orders(folder).map(((_, manifest)) => manifest.sequence).max() else 0

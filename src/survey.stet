@@ -123,12 +123,15 @@ fn sightings_in(folder: io.Folder, path: Str, place: Place) -> List<Sighting> {
 
 // A folder that has none of an order's parts is a stray. One that has only some of them is a
 // damaged order, and ignoring that would hide its images from the limits.
+pub fn is_order(folder: io.Folder, name: Str) -> Bool {
+  folder.stat(layout.order_folder(name))?.kind == :folder
+    and (folder.exists(layout.manifest_in(layout.order_folder(name)))
+      or folder.exists(layout.shelf(name, :incoming))
+      or folder.exists(layout.shelf(name, :passed)))
+}
+
 fn order_names(folder: io.Folder) -> List<Text> {
-  named_folders(folder, layout.open_orders).filter(order => {
-    folder.exists(layout.manifest_in(layout.order_folder(order)))
-      or folder.exists(layout.shelf(order, :incoming))
-      or folder.exists(layout.shelf(order, :passed))
-  })
+  named_folders(folder, layout.open_orders).filter(name => is_order(folder, name))
 }
 
 // The folders that could be an order's or a worker's.
