@@ -21,7 +21,11 @@ pub fn claim_next(folder: io.Folder, stage: Stage, worker: Str) -> Image {
 pub fn hand_over(folder: io.Folder, worker: Str, outcome: Outcome) -> Image {
   make_move(folder, (edit line) => {
     move = line.hand_over(worker, outcome)
-    if outcome is :finished | :passed { check_photo(folder, move.from) }
+    if outcome is :finished | :passed {
+      check_photo(folder, move.from)
+      sync_photo(folder, move.from)
+    }
+
     move
   })
 }
@@ -40,6 +44,13 @@ fn check_photo(folder: io.Folder, image: Image) {
   path = layout.photo_file(image)
   if folder.stat(path)?.kind != :file { fail PhotoProblem.absent(path) }
   if folder.is_open_for_writing(path) == true { fail PhotoProblem.being_written(path) }
+}
+
+// An editor may not have synced what it saved, and then a power cut could keep the move and leave
+// the photo empty. The folder is synced too, in case the editor renamed a new file onto the photo.
+fn sync_photo(folder: io.Folder, image: Image) {
+  folder.sync(layout.photo_file(image))
+  folder.sync(layout.image_folder(image))
 }
 
 // Takes a turn at the line, and makes the move that `choose` returns. Returns the image as it then

@@ -622,3 +622,35 @@ test "a power cut doesn't undo an interrupted move that another worker has relie
     audit(8)
   })
 }
+
+// Few editors sync what they save. Some write over the photo, and others rename a new file onto it.
+test "a power cut doesn't lose the work on a photo that has moved on" with scenarios {
+  set_time_limit(120s)
+  with_line(() => {
+    _ = ok("add acme in/a.jpg")
+    is_inspected = each(false, true)
+    if is_inspected { work_at([:outlining, :retouching]) }
+    (stage, command, from, to) = if is_inspected {
+      ("inspection", "pass", "inspection/workers/asha", "orders/acme/passed")
+    } else {
+      ("outlining", "finish", "outlining/workers/asha", "retouching/waiting")
+    }
+
+    _ = ok("claim {stage} asha")
+    writes_in_place = each(false, true)
+    by_hand(() => {
+      desk = io.Folder.open_to_edit("line").subfolder("{from}/acme.1")
+      if writes_in_place {
+        desk.open_to_write("a.jpg", durable: false).write_at(0, "edited photo")
+      } else {
+        desk.save("a.jpg", "edited photo", durable: false)
+      }
+    })
+
+    simulate(only: [:power_loss], () => _ = retouch("{command} asha"))
+    power_loss()
+    if read_file("line/{from}/acme.1/a.jpg") is none {
+      expect read_file("line/{to}/acme.1/a.jpg") == "edited photo"
+    }
+  })
+}
