@@ -1,6 +1,7 @@
 // The rules of the line: who may claim which image, and where it goes next. Nothing here touches
 // a file.
 import ./stages { Limits, Place, Stage }
+import ./rules { is_under_limits, leaves_loops_free, places_filled, places_taken }
 
 // `number` counts from 1 within the order. An image is rework from the time that it's first sent
 // back, at every stage that it then goes through.
@@ -27,25 +28,35 @@ pub type Refusal =
 // `images` has every image of every open order, oldest first.
 pub type Line { pub readonly limits: Limits, pub readonly images: List<Image> }
   // No stage exceeds its limit, counting reserved places.
-  claim is_within_limits(@limits, @images)
-  claim has_slack(@limits, @images)
+  claim is_under_limits(@limits, @images)
+  claim leaves_loops_free(@limits, @images)
 
 // Returns none if the images don't fit these limits.
 pub fn Line.of(limits: Limits, take images: List<Image>) -> Line? {
+  claim (result is not none)
+    == (is_under_limits(limits, old images) and leaves_loops_free(limits, old images))
+  claim if result is some(line) { line.limits == limits and line.images == old images }
+
   if not (is_within_limits(limits, images) and has_slack(limits, images)) { return none }
   Line { limits, images }
 }
 
 fn load(images: [Image], stage: Stage) -> Int {
+  claim result == places_taken(images, stage)
+
   images.count(image => image.place.is_at(stage) or image.place.reserves(stage))
 }
 
 // The load, less the ways back that inspectors have reserved and may never use.
 fn committed(images: [Image], stage: Stage) -> Int {
+  claim result == places_filled(images, stage)
+
   images.count(image => image.place.is_at(stage) or image.place.is_bound_for(stage))
 }
 
 fn is_within_limits(limits: Limits, images: [Image]) -> Bool {
+  claim result == is_under_limits(limits, images)
+
   load(images, :outlining) <= limits.outlining
     and load(images, :retouching) <= limits.retouching
     and load(images, :inspection) <= limits.inspection
@@ -55,6 +66,8 @@ fn is_within_limits(limits: Limits, images: [Image]) -> Bool {
 // with every place filled could never turn again, so neither holds more images than it has ordinary
 // places. Rework may fill a stage's spare places, but then as many are free further on.
 fn has_slack(limits: Limits, images: [Image]) -> Bool {
+  claim result == leaves_loops_free(limits, images)
+
   short_loop = i128(limits.ordinary_at(:retouching)) + limits.inspection
   long_loop = short_loop + limits.ordinary_at(:outlining)
   images.count(image => image.place.is_in_short_loop()) <= short_loop
@@ -62,7 +75,11 @@ fn has_slack(limits: Limits, images: [Image]) -> Bool {
 }
 
 // The places that are taken at a stage, including reserved ones.
-pub fn Line.load(self, stage: Stage) -> Int { load(@images, stage) }
+pub fn Line.load(self, stage: Stage) -> Int {
+  claim result == places_taken(@images, stage)
+
+  load(@images, stage)
+}
 
 fn Line.has_any_room(self, stage: Stage) -> Bool { @load(stage) < @limits.at(stage) }
 

@@ -116,3 +116,11 @@ test "an image that has a place at outlining isn't stuck behind one that hasn't"
   var line = line_with([:incoming, :waiting(:outlining), :waiting(:outlining)])
   expect line.claim_next(:outlining, "asha").from.number == 2
 }
+
+test "a line keeps its images, whether or not its stages are full" {
+  full = line_with([:waiting(:retouching), :waiting(:retouching), :claimed(:inspection, "mita")])
+  expect Line.of(full.limits, full.images)?.images == full.images
+
+  fewer_places = Limits { ..full.limits, retouching: 2 }
+  expect Line.of(fewer_places, full.images) is none
+}
