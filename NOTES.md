@@ -20,7 +20,8 @@ SPEC.md is a short brief. These are the places where it's silent, and what was d
    power fails.
 
 ## Other rules
-- After rework, the oldest order goes first, and its photos go in the order that they were given.
+- After rework, the oldest order goes first, and its photos go in the order that they were given. At
+  outlining, though, any image in the stage's queue goes before all those in incoming/.
 - The bottleneck is the stage with the longest queue, among those where another worker could start
   now. The later stage wins a tie, and photos that nobody has started count as outlining's queue. If
   nobody could start, it's the last stage with a claimed image. If nothing is waiting, there's none.
@@ -34,7 +35,8 @@ SPEC.md is a short brief. These are the places where it's silent, and what was d
   printable UTF-8 and not sent-back.txt. The originals are left alone.
 - An order's name can't be used again while released/ still has it. Nothing there is ever deleted.
 - An image whose folder has been taken away shows as missing, gives up its places, and holds up its
-  order. Putting the folder in the order's incoming/ starts it again.
+  order. Putting the folder in the order's incoming/ starts it again, ahead of the new photos if it's
+  rework.
 - If moves by hand leave an image in two places, or the stages too full, the workers' commands, the
   board and `release` stop with exit code 3 until that's put right. So they do if a folder in
   orders/ has only some of order.json, incoming/ and passed/.

@@ -1,7 +1,10 @@
 // The rules of the line: who may claim which image, and where it goes next. Nothing here touches
 // a file.
 import ./stages { Limits, Place, Stage }
-import ./rules { is_under_limits, leaves_loops_free, places_filled, places_taken }
+import ./rules {
+  has_room_for, is_held_by, is_next, is_open, is_queued, is_under_limits, leaves_loops_free,
+  leaves_spare_places, places_filled, places_taken,
+}
 
 // `number` counts from 1 within the order. An image is rework from the time that it's first sent
 // back, at every stage that it then goes through.
@@ -92,16 +95,17 @@ pub fn Image.is_waiting_for(self, stage: Stage) -> Bool {
   @place == :waiting(stage) or (@place is :incoming and stage is :outlining)
 }
 
-fn Image.is_rework_waiting_at(self, stage: Stage) -> Bool {
-  @is_rework and @place == :waiting(stage)
-}
-
-// The position of the image that's next at this stage. Rework comes first, then whatever else has a
-// place there already, and then photos that nobody has started. Among equals, the oldest goes
-// first.
+// The position of the image that's next at this stage. Images that have a place there come before
+// those that need one, or a full stage could jam. Then rework goes first, and then the oldest.
 fn Line.next_in_queue(self, stage: Stage) -> Int? {
-  @images.find_where(image => image.is_rework_waiting_at(stage))
+  claim match result {
+    some(index) => is_next(@images, stage, index)
+    none => not @images.any(image => is_queued(image, stage))
+  }
+
+  @images.find_where(image => image.is_rework and image.place == :waiting(stage))
     else @images.find_where(image => image.place == :waiting(stage))
+    else @images.find_where(image => image.is_rework and image.is_waiting_for(stage))
     else @images.find_where(image => image.is_waiting_for(stage))
 }
 
@@ -123,6 +127,8 @@ fn Line.image_held_by(self, worker: Str) -> read Image? {
 
 // Whether a worker who came to this stage now would get an image.
 pub fn Line.can_claim(self, stage: Stage) -> Bool {
+  claim result == is_open(@limits, @images, stage)
+
   @next_in_queue(stage) is some(index) and @full_stage(stage, @images[index]) is none
 }
 
@@ -148,22 +154,33 @@ pub proof fn never_jams(line: Line) {
 
 // Gives the worker the next image at this stage, along with the places that it may need next.
 pub fn Line.claim_next(edit self, stage: Stage, worker: Str) -> Move {
+  // A worker whose hands are free gets an image whenever there's room for the next one.
   claim succeeds
-    == ((old self).can_claim(stage)
-      and not (old @images).any(image => image.place.is_claimed_by(worker)))
+    == (is_open(@limits, old @images, stage)
+      and not (old @images).any(image => is_held_by(image, worker)))
   claim if succeeds { result.is_all_that_changed(old self, self) } else { self == old self }
+  claim leaves_spare_places(@limits, old @images, @images)
 
-  // The worker gets an image that was waiting, and it's rework if any was waiting.
+  // The worker gets the image at the head of the queue.
   claim if succeeds {
-    result.from.is_waiting_for(stage) and result.to.place == :claimed(stage, worker)
+    result.to == Image { ..result.from, place: :claimed(stage, worker) }
+      and any index in 0..@images.size {
+        is_next(old @images, stage, index)
+          and (old @images)[index] == result.from
+          and @images[index] == result.to
+      }
   }
 
+  // That's rework if any has a place in the queue, and no new photo is started while any is
+  // waiting.
   claim if succeeds
       and (old @images).any(image => image.is_rework and image.place == :waiting(stage)) {
     result.from.is_rework
   }
 
-  claim if succeeds { result.to.is_rework == result.from.is_rework }
+  claim if succeeds and result.from.place is :incoming and not result.from.is_rework {
+    not (old @images).any(image => image.is_rework and is_queued(image, stage))
+  }
 
   if @image_held_by(worker) is some(held) { fail Refusal.already_holding(held) }
 

@@ -124,3 +124,11 @@ test "a line keeps its images, whether or not its stages are full" {
   fewer_places = Limits { ..full.limits, retouching: 2 }
   expect Line.of(fewer_places, full.images) is none
 }
+
+// The prover found this. A rejected image's folder was taken away, and then put in incoming/.
+test "rework that's started again goes ahead of older new photos" {
+  var images = copy line_with([:incoming, :incoming]).images
+  images[1].is_rework = true
+  var line = Line.of(samples.small, images) else panic("nothing is at a stage")
+  expect line.claim_next(:outlining, "asha").from.number == 2
+}

@@ -42,3 +42,53 @@ pub spec fn leaves_loops_free(limits: Limits, images: [Image]) -> Bool {
     and images.count(image => image.place is :waiting(_) | :claimed(_, _))
       <= limits.outlining + limits.retouching + limits.inspection - 2 * limits.spare
 }
+
+// No stage has been filled any further into its spare places. Inspection has none.
+pub spec fn leaves_spare_places(limits: Limits, before: [Image], after: [Image]) -> Bool {
+  places_filled(after, :outlining)
+      <= max(places_filled(before, :outlining), limits.outlining - limits.spare)
+    and places_filled(after, :retouching)
+      <= max(places_filled(before, :retouching), limits.retouching - limits.spare)
+}
+
+pub spec fn is_queued(image: Image, stage: Stage) -> Bool {
+  match image.place {
+    :incoming => stage is :outlining
+    :waiting(at) => at == stage
+    else => false
+  }
+}
+
+// Of two images in one queue, the one with the lower rank goes first.
+spec fn rank(image: Image) -> Int {
+  (if image.place is :incoming { 2 } else { 0 }) + (if image.is_rework { 0 } else { 1 })
+}
+
+// The image at `index` is at the head of this stage's queue. Among equals, that's the oldest.
+pub spec fn is_next(images: [Image], stage: Stage, index: Int) -> Bool {
+  0 <= index < images.size and is_queued(images[index], stage) and every other in 0..images.size {
+    if is_queued(images[other], stage) {
+      rank(images[index]) < rank(images[other])
+        or (rank(images[index]) == rank(images[other]) and index <= other)
+    }
+  }
+}
+
+// If the image at `index` were claimed, by anyone, every stage would still be within its limit, and
+// no spare place would have been filled.
+pub spec fn has_room_for(limits: Limits, images: [Image], stage: Stage, index: Int) -> Bool {
+  if not 0 <= index < images.size { return false }
+  after = images.with_item_at(index, Image { ..images[index], place: :claimed(stage, "") })
+  is_under_limits(limits, after) and leaves_spare_places(limits, images, after)
+}
+
+// There's room for the image at the head of this stage's queue.
+pub spec fn is_open(limits: Limits, images: [Image], stage: Stage) -> Bool {
+  any index in 0..images.size {
+    is_next(images, stage, index) and has_room_for(limits, images, stage, index)
+  }
+}
+
+pub spec fn is_held_by(image: Image, worker: Str) -> Bool {
+  image.place is :claimed(_, holder) and holder == worker
+}
