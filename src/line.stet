@@ -2,7 +2,7 @@
 // a file.
 import ./stages { Limits, Place, Stage }
 import ./rules {
-  has_room_for, is_held_by, is_next, is_open, is_queued, is_under_limits, leaves_loops_free,
+  destination, is_held_by, is_next, is_open, is_queued, is_under_limits, leaves_loops_free,
   leaves_spare_places, places_filled, places_taken,
 }
 
@@ -33,6 +33,12 @@ pub type Line { pub readonly limits: Limits, pub readonly images: List<Image> }
   // No stage exceeds its limit, counting reserved places.
   claim is_under_limits(@limits, @images)
   claim leaves_loops_free(@limits, @images)
+  // Nothing moves an image that has passed.
+  claim every method {
+    @images.size == old @images.size and every index, image in old @images {
+      if image.place is :passed { @images[index] == image }
+    }
+  }
 
 // Returns none if the images don't fit these limits.
 pub fn Line.of(limits: Limits, take images: List<Image>) -> Line? {
@@ -213,30 +219,35 @@ fn Image.after(self, stage: Stage, outcome: Outcome) -> Image? {
 // Moves the worker's image on. It never has to look for room, since the claim reserved it.
 pub fn Line.hand_over(edit self, worker: Str, outcome: Outcome) -> Move {
   claim if succeeds { result.is_all_that_changed(old self, self) } else { self == old self }
-  claim if succeeds { result.from.place.is_claimed_by(worker) }
+  claim if succeeds { is_held_by(result.from, worker) }
 
-  // However full the line is, work can be finished, and an inspector can send an image back.
-  claim if (old self).image_held_by(worker) is some(held) and held.place is :claimed(stage, _) {
-    match outcome {
-      :finished => if stage.following is some(next) {
-        succeeds and result.to.place == :waiting(next)
-      }
-      :passed => if stage is :inspection { succeeds and result.to.place is :passed }
-      :rejected(back_to) => if stage is :inspection and back_to is not :inspection {
-        succeeds and result.to.place == :waiting(back_to) and result.to.is_rework
-      }
-      :put_back => succeeds and result.to.is_waiting_for(stage)
+  // However full the line is, work can be finished, and an inspector can send an image back. No
+  // other outcome is allowed, so no stage can be skipped, and only an inspector passes an image.
+  claim match (old @images).first_where(image => is_held_by(image, worker)) {
+    some(held) => match destination(held, outcome) {
+      some(place) => succeeds and result.from == held and result.to.place == place
+      none => fails
     }
+    none => fails
   }
 
-  // Only an inspector passes an image, and rework stays rework.
   claim if succeeds and result.to.place is :passed {
-    outcome is :passed and result.from.place.is_at(:inspection)
+    outcome is :passed and result.from.place is :claimed(:inspection, _)
   }
 
-  claim if succeeds and result.from.is_rework {
-    result.to.is_rework and result.to.place is not :incoming
+  // It goes only to a place that it had already, and only a rejection fills a spare one.
+  claim every stage: Stage {
+    places_taken(@images, stage) <= places_taken(old @images, stage)
   }
+
+  claim outcome is :rejected(_) or leaves_spare_places(@limits, old @images, @images)
+
+  // A rejection makes an image rework, and rework stays rework.
+  claim if succeeds {
+    result.to.is_rework == (result.from.is_rework or outcome is :rejected(_))
+  }
+
+  claim if succeeds and result.from.is_rework { result.to.place is not :incoming }
 
   index =
     @images.find_where(image => image.place.is_claimed_by(worker)) else fail Refusal.holding_nothing

@@ -1,7 +1,7 @@
 // The terms that claims use to state the line's rules. They spell out each place and each limit,
 // and call none of the code's helpers, so that a slip in one of those can't change a rule to match.
-import ./line { Image }
-import ./stages { Limits, Stage }
+import ./line { Image, Outcome }
+import ./stages { Limits, Place, Stage }
 
 // The images that are at a stage, and those that have reserved a place there.
 pub spec fn places_taken(images: [Image], stage: Stage) -> Int {
@@ -76,7 +76,7 @@ pub spec fn is_next(images: [Image], stage: Stage, index: Int) -> Bool {
 
 // If the image at `index` were claimed, by anyone, every stage would still be within its limit, and
 // no spare place would have been filled.
-pub spec fn has_room_for(limits: Limits, images: [Image], stage: Stage, index: Int) -> Bool {
+spec fn has_room_for(limits: Limits, images: [Image], stage: Stage, index: Int) -> Bool {
   if not 0 <= index < images.size { return false }
   after = images.with_item_at(index, Image { ..images[index], place: :claimed(stage, "") })
   is_under_limits(limits, after) and leaves_spare_places(limits, images, after)
@@ -91,4 +91,18 @@ pub spec fn is_open(limits: Limits, images: [Image], stage: Stage) -> Bool {
 
 pub spec fn is_held_by(image: Image, worker: Str) -> Bool {
   image.place is :claimed(_, holder) and holder == worker
+}
+
+// Where a claimed image goes after this outcome, or none if its stage has no such outcome.
+pub spec fn destination(image: Image, outcome: Outcome) -> Place? {
+  match (image.place, outcome) {
+    (:claimed(:outlining, _), :finished) => Place.waiting(:retouching)
+    (:claimed(:retouching, _), :finished) => Place.waiting(:inspection)
+    (:claimed(:inspection, _), :passed) => Place.passed
+    (:claimed(:inspection, _), :rejected(:outlining)) => Place.waiting(:outlining)
+    (:claimed(:inspection, _), :rejected(:retouching)) => Place.waiting(:retouching)
+    (:claimed(:outlining, _), :put_back) if not image.is_rework => Place.incoming
+    (:claimed(stage, _), :put_back) => Place.waiting(stage)
+    else => none
+  }
 }
