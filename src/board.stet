@@ -1,7 +1,8 @@
 // The board, which shows the state of the line.
 import unicode
 import ./layout
-import ./line { Image, Line, is_ready }
+import ./line { Image, Line, is_ready, never_jams }
+import ./rules { is_open, is_queued }
 import ./stages { Stage }
 
 pub fn render(line: Line) -> Text {
@@ -19,16 +20,55 @@ pub fn render(line: Line) -> Text {
 // another worker could start now, since a stage that's waiting for room isn't at fault. If none
 // could, then everything is waiting for work in hand, so it's the last stage that has any.
 fn bottleneck(line: Line) -> Stage? {
+  claim (result is none) == not line.images.any(image => image.place is :incoming | :waiting(_))
+
+  // No stage is blamed while it's waiting for room and another could get on with its work.
+  claim if result is some(blamed) {
+    every other: Stage {
+      if is_open(line.limits, line.images, other) {
+        is_open(line.limits, line.images, blamed)
+          and queued_at(line, other) <= queued_at(line, blamed)
+          and (queued_at(line, other) < queued_at(line, blamed) or Int(other) <= Int(blamed))
+      }
+    }
+  }
+
+  claim if result is some(blamed) and not is_open(line.limits, line.images, blamed) {
+    claimed_at(line, blamed) > 0 and every other: Stage {
+      if Int(other) > Int(blamed) { claimed_at(line, other) == 0 }
+    }
+  }
+
+  proof if line.images.any(image => image.place is :incoming | :waiting(_))
+      and not line.images.any(image => image.place is :claimed(_, _)) {
+    never_jams(line)
+  }
+
   if Stage.all.all(stage => queue_length(line, stage) == 0) { return none }
 
   // Of equal queues this picks the later stage's, which holds up more of the line.
   open = Stage.all.reversed().filter(stage => line.can_claim(stage))
+  prove every stage: Stage { open.has(stage) == is_open(line.limits, line.images, stage) }
+  prove every j in 0..open.size {
+    every i in 0..j { Int(open[i]) > Int(open[j]) }
+  }
+
   open.max_by(stage => queue_length(line, stage))
     else Stage.all.last_where(stage => claimed_count(line, stage) > 0)
 }
 
+spec fn queued_at(line: Line, stage: Stage) -> Int {
+  line.images.count(image => is_queued(image, stage))
+}
+
+spec fn claimed_at(line: Line, stage: Stage) -> Int {
+  line.images.count(image => image.place is :claimed(at, _) and at == stage)
+}
+
 // At outlining, this includes the photos that nobody has started.
 fn queue_length(line: Line, stage: Stage) -> Int {
+  claim result == queued_at(line, stage)
+
   line.images.count(image => image.is_waiting_for(stage))
 }
 

@@ -1,4 +1,5 @@
 import ./samples { line_with }
+import ./stages { Limits, Place }
 
 test "there's no bottleneck while nothing is waiting" {
   expect bottleneck(line_with([:passed, :claimed(:retouching, "rafi")])) is none
@@ -43,4 +44,50 @@ test "a line that's full to the end is waiting for its inspector" {
     acme   0/5     in progress
 
     """
+}
+
+// The choice of bottleneck is proved. This checks what's printed, from a count of each place.
+test "the board shows the counts of every line of four images" {
+  places: List<Place> = [
+    :incoming,
+    :waiting(:outlining),
+    :claimed(:outlining, "asha"),
+    :waiting(:retouching),
+    :claimed(:retouching, "rafi"),
+    :waiting(:inspection),
+    :claimed(:inspection, "mita"),
+  ]
+
+  roomy = Limits { outlining: 5, retouching: 6, inspection: 4, spare: 2 }
+  for code in 0..7.pow(4) {
+    chosen = List.filled_by(4, digit => places[code / 7.pow(digit) % 7])
+    counts = places.map(place => chosen.count(each_place => each_place == place))
+    [unstarted, to_outline, outlining, to_retouch, retouching, to_inspect, inspecting] =
+      counts else panic("there are seven places")
+
+    line = line_with(chosen, roomy)
+    rows = render(line).lines().map(row => row.words().list().join(" "))
+    expect rows[1..4] == [
+      "outlining {to_outline + outlining + inspecting}/5 {to_outline} {outlining} {inspecting} 0 2",
+      "retouching {to_retouch + retouching + outlining + inspecting}/6 {to_retouch} {retouching} {outlining + inspecting} 0 2",
+      "inspection {to_inspect + inspecting + retouching}/4 {to_inspect} {inspecting} {retouching} 0 0",
+    ]
+
+    expect rows[5] == match bottleneck(line) {
+      some(:outlining) =>
+        "Bottleneck: outlining, with {unstarted + to_outline} waiting and {outlining} claimed"
+      some(:retouching) =>
+        "Bottleneck: retouching, with {to_retouch} waiting and {retouching} claimed"
+      some(:inspection) =>
+        "Bottleneck: inspection, with {to_inspect} waiting and {inspecting} claimed"
+      none => "Bottleneck: none"
+    }
+  }
+}
+
+test "rework is counted at the stage where it is" {
+  var line = line_with([:claimed(:inspection, "mita"), :waiting(:retouching)])
+  _ = line.hand_over("mita", :rejected(:retouching))
+  if each(false, true) { _ = line.claim_next(:retouching, "rafi") }
+  expect Stage.all.map(stage => stage_row(line, stage)[5]) == ["0", "1", "0"]
 }
