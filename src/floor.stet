@@ -63,8 +63,7 @@ fn make_move<E>(folder: io.Folder, choose: fn(edit Line) -> Move fails E) -> Ima
   move = choose(edit line)
   turn.change(() => {
     clear_way(folder, move.to)
-    for path in layout.reservations(move.to) { reserve(folder, path) }
-    folder.rename_new(layout.image_folder(move.from), layout.image_folder(move.to))
+    move_image(folder, move)
   })
 
   // The move has been made, so a failure here mustn't be reported as its own.
@@ -75,36 +74,85 @@ fn make_move<E>(folder: io.Folder, choose: fn(edit Line) -> Move fails E) -> Ima
   move.to
 }
 
+// The file for this image's place at `stage` has been created, and its name synced.
+spec fn has_reserved(image: Image, stage: Stage) -> Bool {
+  any io.Folder.open_to_write(_, path, create, _, durable) returned _ {
+    path == layout.reservation(image, stage) and create and durable
+  }
+}
+
+fn move_image(folder: io.Folder, move: Move) {
+  // The rename that claims an image comes after every place that it may need has been reserved.
+  claim before io.Folder.rename_new(_, _, _, _, _) {
+    match move.to.place {
+      :claimed(:outlining, _) => has_reserved(move.to, :retouching)
+      :claimed(:retouching, _) => has_reserved(move.to, :inspection)
+      :claimed(:inspection, _) =>
+        has_reserved(move.to, :outlining) and has_reserved(move.to, :retouching)
+      else => true
+    }
+  }
+
+  // The move is one rename, which is synced and replaces nothing.
+  claim before io.Folder.rename_new(_, from, to, durable, into) {
+    from == layout.image_folder(move.from)
+      and to == layout.image_folder(move.to)
+      and durable
+      and into is none
+  }
+
+  claim if succeeds { io.Folder.rename_new returned _ }
+  claim never uses files except [io.Folder.open_to_write, io.File.close, io.Folder.rename_new]
+
+  for path in layout.reservations(move.to) { reserve(folder, path) }
+  folder.rename_new(layout.image_folder(move.from), layout.image_folder(move.to))
+}
+
 // Makes the reservations in the folder exactly those of the line's claimed images.
 fn record_reservations(folder: io.Folder, turn: Turn, line: Line) {
+  // No claimed image loses its reservation.
+  claim before io.Folder.remove(_, path, _) {
+    every image in line.images {
+      every stage: Stage {
+        if image.place.reserves(stage) { path != layout.reservation(image, stage) }
+      }
+    }
+  }
+
   wanted = Set.of(line.images.flat_map(layout.reservations))
   found = survey.read_reservations(folder)
   if found == wanted { return }
 
   turn.change(() => {
     for path in found.difference(wanted) { folder.remove(path) }
-    for path in wanted.difference(found) { reserve(folder, path) }
+    for path in wanted.difference(found) {
+      set_aside_stray(folder, path, :file)
+      reserve(folder, path)
+    }
   })
 }
 
-fn reserve(folder: io.Folder, path: Str) {
-  set_aside_stray(folder, path, :file)
-  folder.open_to_write(path).close()
-}
+fn reserve(folder: io.Folder, path: Str) { folder.open_to_write(path).close() }
 
-// Makes sure that the image's folder can be renamed to where this image is.
+// Makes sure that the image can be given the place that it has here, and its reservations.
 fn clear_way(folder: io.Folder, image: Image) {
   if image.place is :claimed(stage, worker) {
     set_aside_stray(folder, layout.desk(stage, worker), :folder)
     folder.make_folders(layout.desk(stage, worker))
   }
 
+  for path in layout.reservations(image) { set_aside_stray(folder, path, :file) }
   set_aside_stray(folder, layout.image_folder(image), :folder)
 }
 
 // The line needs `path` for something of this kind. Anything of another kind there is a stray,
 // which mustn't block a move. It's renamed and not removed, since it may be somebody's work.
 fn set_aside_stray(folder: io.Folder, path: Str, kind: FileKind) {
+  claim before io.Folder.rename_new(_, from, _, _, _) {
+    from == path
+      and any io.Folder.stat(_, seen) returned some(found) { seen == path and found.kind != kind }
+  }
+
   found = folder.stat(path) else return
   if found.kind == kind { return }
 

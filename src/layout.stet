@@ -100,11 +100,12 @@ pub fn image_folder(image: Image) -> Text {
 pub fn note_file(image: Image) -> Text { "{image_folder(image)}/{note_name}" }
 pub fn photo_file(image: Image) -> Text { "{image_folder(image)}/{image.photo}" }
 
-// The files that stand for the places that this image has reserved.
+// The file that stands for this image's reserved place at a stage.
+pub fn reservation(image: Image, stage: Stage) -> Text { "{reserved(stage)}/{id(image)}" }
+
+// The files for the places that this image has reserved.
 pub fn reservations(image: Image) -> List<Text> {
-  Stage.all
-    .filter(stage => image.place.reserves(stage))
-    .map(stage => "{reserved(stage)}/{id(image)}")
+  Stage.all.filter(stage => image.place.reserves(stage)).map(stage => reservation(image, stage))
 }
 
 test "a label reads back, whatever the order is called" (label: Label) {
