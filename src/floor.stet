@@ -15,11 +15,20 @@ import ./survey
 pub type PhotoProblem = absent(path: Text) | being_written(path: Text)
 
 pub fn claim_next(folder: io.Folder, stage: Stage, worker: Str) -> Image {
-  make_move(folder, (edit line) => line.claim_next(stage, worker))
+  make_move(folder, (_, edit line) => line.claim_next(stage, worker))
 }
 
 pub fn hand_over(folder: io.Folder, worker: Str, outcome: Outcome) -> Image {
-  make_move(folder, (edit line) => {
+  // No image goes forward until its photo has been found, and synced.
+  claim before move_image(_, move) {
+    if outcome is :finished | :passed {
+      (any io.Folder.stat(_, path) returned some(found) {
+        path == layout.photo_file(move.from) and found.kind is :file
+      }) and io.Folder.sync(path: layout.photo_file(move.from)) returned _
+    }
+  }
+
+  make_move(folder, (_, edit line) => {
     move = line.hand_over(worker, outcome)
     if outcome is :finished | :passed {
       check_photo(folder, move.from)
@@ -31,10 +40,20 @@ pub fn hand_over(folder: io.Folder, worker: Str, outcome: Outcome) -> Image {
 }
 
 pub fn reject(folder: io.Folder, worker: Str, back_to: Stage, note: Str) -> Image {
-  make_move(folder, (edit line) => {
+  // No image goes back without its note.
+  claim before move_image(_, move) {
+    any io.Folder.save(_, path, saved, _, durable) returned _ {
+      path == layout.note_file(move.from) and saved == "{note}\n" and durable
+    }
+  }
+
+  make_move(folder, (turn, edit line) => {
     move = line.hand_over(worker, :rejected(back_to))
-    set_aside_stray(folder, layout.note_file(move.from), :file)
-    folder.save(layout.note_file(move.from), "{note}\n")
+    turn.change(() => {
+      set_aside_stray(folder, layout.note_file(move.from), :file)
+      folder.save(layout.note_file(move.from), "{note}\n")
+    })
+
     move
   })
 }
@@ -55,12 +74,12 @@ fn sync_photo(folder: io.Folder, image: Image) {
 
 // Takes a turn at the line, and makes the move that `choose` returns. Returns the image as it then
 // is.
-fn make_move<E>(folder: io.Folder, choose: fn(edit Line) -> Move fails E) -> Image {
+fn make_move<E>(folder: io.Folder, choose: fn(Turn, edit Line) -> Move fails E) -> Image {
   turn = shared_folder.take_turn(folder)
   var line = survey.read_line(folder)
   record_reservations(folder, turn, line)
 
-  move = choose(edit line)
+  move = choose(turn, edit line)
   turn.change(() => {
     clear_way(folder, move.to)
     move_image(folder, move)

@@ -5,9 +5,9 @@ import system
 import ./board
 import ./floor { PhotoProblem }
 import ./layout { Name }
-import ./line { Image, NotReady }
+import ./line { Image, Line, NotReady }
 import ./office
-import ./shared_folder { LimitsTooLow, NotALine }
+import ./shared_folder { LimitsTooLow, NotALine, Turn }
 import ./stages { Limits, Stage }
 import ./survey { Damage }
 
@@ -39,6 +39,74 @@ type Files = List<cli.File> where it.size > 0
 
 Options is cli.Cli { line as "LINE", command as "COMMAND" }
 Rejection is cli.Cli { to as "--to" }
+
+// These rules cover every command, including any that's added later.
+//
+// Everything that's renamed, and every reservation, is changed by way of a Turn, which holds the
+// lock for as long as it exists. A command gets only one, so what it read after taking that still
+// stands.
+claim before shared_folder.take_turn(_) { not shared_folder.take_turn called }
+claim before io.Folder.rename_new(_, _, _, _, _) inside Turn.change { true }
+claim before io.Folder.remove(_, _, _) inside Turn.change { true }
+claim before floor.reserve(_, _) inside Turn.change { true }
+claim before io.Folder.save(_, _, _, _, _) inside Turn.change, office.write_draft { true }
+
+// There's no other way to move or remove anything, or to give up the lock.
+claim never uses files except [
+  files.read,
+  io.Folder.open_or_create,
+  io.Folder.open_to_edit,
+  io.Folder.make_folders,
+  io.Folder.sync,
+  io.Folder.is_open_for_writing,
+  io.Folder.open_to_write,
+  io.File.lock,
+  io.File.close,
+  io.File.resize,
+  io.Folder.save,
+  io.Folder.rename_new,
+  io.Folder.remove,
+  office.write_draft,
+  office.copy_photo,
+]
+
+claim never uses io.Folder.rename_new except [
+  floor.move_image,
+  floor.set_aside_stray,
+  office.add_order,
+  office.release,
+]
+
+claim never uses io.Folder.remove except [floor.record_reservations]
+claim never uses io.File.unlock
+
+// A move is chosen by the rules, from the line as it was read in this turn. A command makes only
+// one.
+claim before Line.claim_next(line, _, _) { is_read_in_turn(line) }
+claim before Line.hand_over(line, _, _) { is_read_in_turn(line) }
+
+claim before floor.move_image(_, move) {
+  not floor.move_image called
+    and ((last Line.claim_next returned claimed and claimed == move)
+      or (last Line.hand_over returned handed and handed == move))
+}
+
+// Reservations are matched to the line as it was read, until its image has really been moved.
+claim before floor.record_reservations(_, _, line) {
+  if floor.move_image returned _ {
+    (any Line.claim_next(changed, _, _) returned _ { changed == line })
+      or (any Line.hand_over(changed, _, _) returned _ { changed == line })
+  } else {
+    not floor.move_image called and is_read_in_turn(line)
+  }
+}
+
+spec fn is_read_in_turn(line: Line) -> Bool {
+  shared_folder.take_turn returned _
+    and (after shared_folder.take_turn returned _ {
+      last survey.read_line returned seen and seen == line
+    })
+}
 
 // cli.report exits with 2 for a bad command line.
 const refused: u8 = 1

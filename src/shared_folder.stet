@@ -12,6 +12,16 @@ pub data LimitsTooLow {}
 
 // Creates a line, or changes the limits of one that exists.
 pub fn set_up(path: Path, limits: Limits) {
+  // The limits only change if they fit the images that were found in the same turn.
+  claim before io.Folder.save(_, path_saved, saved, _, _) {
+    path_saved == layout.limits_file
+      and saved == "{json.encode(limits)}\n"
+      and take_turn returned _
+      and after take_turn returned _ {
+        last survey.read_images returned images and last Line.of(limits, images) returned some(_)
+      }
+  }
+
   folder = io.Folder.open_or_create(path)
   for fixed in layout.fixed_folders() { folder.make_folders(fixed) }
 
@@ -37,6 +47,18 @@ pub fn open(path: Path) -> io.Folder {
 pub type Turn { lock_file: io.File }
 
 pub fn take_turn(folder: io.Folder) -> Turn {
+  claim if succeeds {
+    any io.Folder.open_to_write(_, name, _, _, _) returned file {
+      name == layout.lock_file and file.name == result.lock_file.name
+    }
+  }
+
+  claim if succeeds {
+    any io.File.lock(file, _, shared) returned _ {
+      file.name == result.lock_file.name and not shared
+    }
+  }
+
   turn = Turn { lock_file: lock(folder, layout.lock_file) }
   if turn.lock_file.size() > 0 {
     turn.change(() => for path in survey.state_folders(folder) { folder.sync(path) })
