@@ -100,6 +100,10 @@ pub fn image_folder(image: Image) -> Text {
 pub fn note_file(image: Image) -> Text { "{image_folder(image)}/{note_name}" }
 pub fn photo_file(image: Image) -> Text { "{image_folder(image)}/{image.photo}" }
 
+pub fn delivered_photo(image: Image) -> Text {
+  "{delivery_in(order_folder(image.order))}/{image.photo}"
+}
+
 // The file that stands for this image's reserved place at a stage.
 pub fn reservation(image: Image, stage: Stage) -> Text { "{reserved(stage)}/{id(image)}" }
 

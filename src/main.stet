@@ -78,6 +78,7 @@ claim never uses io.Folder.rename_new except [
 ]
 
 claim never uses io.Folder.remove except [floor.record_reservations]
+claim never uses office.write_draft except [office.add_order, office.release]
 claim never uses io.File.unlock
 
 // A move is chosen by the rules, from the line as it was read in this turn. A command makes only
@@ -193,6 +194,7 @@ fn describe_office_refusal(refusal: office.Refusal) -> Text {
   match refusal {
     :name_taken(order) => "there's already an order called {order}"
     :already_released(order) => "{order} has already been released"
+    :changed(order) => "{order} was changed by hand while it was being copied: release it again"
     :in_the_way(path) => "{path} isn't an order, but it's in the way: move it first"
     :left_over(path) => "{path} is left from an earlier order of that name: remove it first"
     :bad_photo_name(name) => "a photo can't be called \"{name}\""

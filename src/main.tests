@@ -1,5 +1,6 @@
 // These tests run the real main on a simulated machine, whose line is in the folder "line".
 import io
+import sim
 import tasks
 import server/scenarios {
   CommandResult, check_all_or_nothing, check_concurrent, main_host, power_loss, read_file,
@@ -651,6 +652,53 @@ test "a power cut doesn't lose the work on a photo that has moved on" with scena
     power_loss()
     if read_file("line/{from}/acme.1/a.jpg") is none {
       expect read_file("line/{to}/acme.1/a.jpg") == "edited photo"
+    }
+  })
+}
+
+// Copying a large order takes a while, and a move by hand doesn't wait for any lock.
+test "an order isn't released if an image is moved while the photos are copied" with scenarios {
+  set_time_limit(120s)
+  with_line(() => {
+    _ = ok("add acme in/a.jpg in/b.jpg")
+    for _ in 0..2 { work_at(Stage.all) }
+
+    is_taken_back = each(true, false)
+    to: Path = if is_taken_back {
+      "line/retouching/waiting/acme.1"
+    } else {
+      "line/orders/acme/passed/acme.1.rework"
+    }
+
+    operation = each(1..=160)
+    (ran, was_moved) = sim.pause_at_file_operation(
+      operation,
+      1m,
+      () => retouch("release acme"),
+      _ => {
+        delivery = "line/orders/acme/delivery"
+        is_copying =
+          read_file("{delivery}/a.jpg") == "photo a" and read_file("{delivery}/b.jpg") is none
+        if is_copying {
+          by_hand(() => io.rename("line/orders/acme/passed/acme.1", to))
+        }
+
+        is_copying
+      },
+    )
+
+    if operation == 160 { expect was_moved is none }  // So no operation was left out.
+    if was_moved == true {
+      expect ran
+        == if is_taken_back {
+          failure(4, "that order isn't ready: 1 of 2 passed")
+        } else {
+          failure(1, "acme was changed by hand while it was being copied: release it again")
+        }
+
+      expect files_in("line/released") == []
+    } else {
+      expect ran.exit_code == 0
     }
   })
 }

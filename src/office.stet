@@ -4,13 +4,14 @@ import file_details
 import io
 import json
 import ./layout { Label, Name }
-import ./line { Line }
+import ./line { Image }
 import ./shared_folder
 import ./survey { Manifest, Photo, Photos }
 
 pub type Refusal =
   | name_taken(order: Text)
   | already_released(order: Text)
+  | changed(order: Text)
   | in_the_way(path: Text)
   | left_over(path: Text)
   | bad_photo_name(Text)
@@ -22,6 +23,12 @@ pub data Source { path: Path, name: Text }
 // Adds an order with all of its photos, or adds nothing.
 pub fn add_order(folder: io.Folder, order: Name, sources: [Source]) {
   require sources.size > 0
+
+  // Nothing is discarded or renamed but the draft.
+  claim before io.Folder.remove_tree(_, path, _) { path == layout.draft }
+  claim before io.Folder.rename_new(_, from, to, _, _) {
+    from == layout.draft and to == layout.order_folder(order)
+  }
 
   photos = photo_names(sources)
   _office = shared_folder.lock_office(folder)
@@ -71,26 +78,65 @@ fn fill_order(folder: io.Folder, order: Str, manifest: Manifest, sources: [Sourc
 // Gathers a finished order's photos in one folder for the customer, and takes the order off the
 // line.
 pub fn release(folder: io.Folder, order: Str) {
+  // The only thing that's renamed is this order's folder.
+  claim before io.Folder.rename_new(_, from, to, durable, into) {
+    from == layout.order_folder(order)
+      and to == layout.released_folder(order)
+      and durable
+      and into is none
+  }
+
+  claim if succeeds { io.Folder.rename_new returned _ }
+
+  // In the turn that renames it, each of its images has been found to have passed, and the delivery
+  // has a copy of that image's photo.
   claim before io.Folder.rename_new(_, _, _, _, _) {
-    any Line.images_to_release(_, checked) returned _ { checked == order }
+    shared_folder.take_turn returned _
+      and (after shared_folder.take_turn returned _ { survey.read_line returned _ })
+      and last survey.read_line returned line
+      and line.images.any(image => image.order == order)
+      and every image in line.images {
+        if image.order == order { image.place is :passed and deliver(image: image) returned _ }
+      }
+  }
+
+  // The copies are on the disk by then, and haven't been discarded.
+  claim before io.Folder.rename_new(_, _, _, _, _) {
+    after copy_photo returned _ {
+      io.Folder.sync_tree(path: layout.delivery_in(layout.order_folder(order))) returned _
+        and io.Folder.remove_tree never called
+    }
+  }
+
+  // Nothing is discarded but a draft of the delivery.
+  claim before io.Folder.remove_tree(_, path, _) {
+    path == layout.delivery_in(layout.order_folder(order))
   }
 
   _office = shared_folder.lock_office(folder)
   if folder.exists(layout.released_folder(order)) { fail Refusal.already_released(order) }
 
-  // No command moves an image that has passed, so this stays true while the workers carry on.
   images = shared_folder.look(folder).images_to_release(order)
   delivery = layout.delivery_in(layout.order_folder(order))
-  write_draft(
-    folder,
-    delivery,
-    () => for image in images {
-      copy_photo(folder.open(layout.photo_file(image)), folder, "{delivery}/{image.photo}")
-    },
-  )
+  write_draft(folder, delivery, () => for image in images { deliver(folder, image) })
 
+  // No command moves an image that has passed, but a person may have while the photos were copied.
   turn = shared_folder.take_turn(folder)
+  if survey.read_line(folder).images_to_release(order) != images { fail Refusal.changed(order) }
   turn.change(() => folder.rename_new(layout.order_folder(order), layout.released_folder(order)))
+}
+
+// Copies the image's photo to its order's delivery, under the name that it came with.
+fn deliver(folder: io.Folder, image: Image) {
+  claim before copy_photo(original, _, path) {
+    path == layout.delivered_photo(image) and any io.Folder.open(_, opened) returned file {
+      opened == layout.photo_file(image) and file.name == original.name
+    }
+  }
+
+  claim if succeeds { copy_photo returned _ }
+
+  copy_photo(folder.open(layout.photo_file(image)), folder, layout.delivered_photo(image))
 }
 
 // Has `fill` write a new folder at `path`, and makes that durable. One that an interrupted command

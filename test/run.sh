@@ -20,7 +20,7 @@ worker=$(printf '%0200d' 2)
 long=$(printf '%0251d.jpg' 3)
 bengali=$(printf 'র\342\200\215্যাক.jpg')
 echo first > "$long"
-echo second > "$bengali"
+head -c 20000003 /dev/urandom > "$bengali" # This takes many reads to copy.
 chmod 400 "$long"
 retouch add "$order" "$long" "$bengali" > /dev/null
 
