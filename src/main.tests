@@ -267,6 +267,26 @@ test "a photo goes through the three stages, with its next place reserved" with 
   })
 }
 
+test "the oldest order goes first, and its photos in the order that they were given"
+    with scenarios {
+  with_line(() => {
+    // In alphabetical order, acme would come before zara, and zara.10 before zara.2.
+    photos = List.filled_by(11, index => "{30 - index}.jpg")
+    for photo in photos { write_file("in/{photo}", photo) }
+    _ = ok("add done in/a.jpg")
+    _ = ok("add zara {photos.map(photo => "in/{photo}").join(" ")}")
+    work_at(Stage.all)
+    _ = ok("release done")
+    _ = ok("add acme in/a.jpg")
+
+    for photo in photos + ["a.jpg"] {
+      expect ok("claim outlining asha").ends_with("/{photo}\n")
+      _ = ok("finish asha")
+      work_at([:retouching, :inspection])
+    }
+  })
+}
+
 test "a claim is refused while the next stage is full, counting reservations" with scenarios {
   with_line(() => {
     _ = ok("add acme in/a.jpg in/b.jpg in/c.jpg")

@@ -24,6 +24,11 @@ fn Sighting.path(self) -> Text {
 }
 
 pub fn read_line(folder: io.Folder) -> Line {
+  claim if succeeds {
+    (last read_json<Limits>(_, layout.limits_file) returned saved and result.limits == saved)
+      and (last locate returned images and result.images == images)
+  }
+
   limits = read_json<Limits>(folder, layout.limits_file)
   Line.of(limits, read_images(folder)) else fail Damage.overfull
 }
@@ -44,6 +49,10 @@ pub fn read_images(folder: io.Folder) -> List<Image> {
 
 // Returns the open orders, oldest first.
 pub fn read_orders(folder: io.Folder) -> List<(Text, Manifest)> {
+  claim if succeeds {
+    every at in 1..result.size { result[at - 1].1.sequence <= result[at].1.sequence }
+  }
+
   var orders = order_names(folder).map(order => {
     (order, read_json<Manifest>(folder, layout.manifest_in(layout.order_folder(order))))
   })
@@ -88,11 +97,47 @@ pub fn state_folders(folder: io.Folder) -> List<Text> {
   paths
 }
 
+spec fn photos_of(order: Text, photos: [Text]) -> [(Text, Int, Text)] {
+  range_list(0, photos.size).map(index => (order, index + 1, photos[index]))
+}
+
+spec fn listed_photos(orders: [(Text, Manifest)]) -> [(Text, Int, Text)] {
+  orders.flat_map(((order, manifest)) => photos_of(order, manifest.photos))
+}
+
+spec fn is_as_seen(image: Image, sightings: [Sighting]) -> Bool {
+  match sightings.filter(
+    seen => seen.label.order == image.order and seen.label.number == image.number
+  ) {
+    [] => image.place is :missing
+    [seen] => image.place == seen.place and image.is_rework == seen.label.is_rework
+    else => false
+  }
+}
+
 fn locate(orders: [(Text, Manifest)], sightings: [Sighting]) -> List<Image> {
+  // Every photo of every order is listed, in order, even if its image wasn't seen.
+  claim if succeeds {
+    result.map(image => (image.order, image.number, image.photo)) == listed_photos(orders)
+  }
+
+  // Each image is where it was seen, and it's only missing if it wasn't.
+  claim if succeeds {
+    every image in result { is_as_seen(image, sightings) }
+  }
+
   by_image = sightings.group_by(sighting => (sighting.label.order, sighting.label.number))
   var images = List<Image>()
-  for (order, manifest) in orders {
+  for done, (order, manifest) in orders {
+    invariant images.map(image => (image.order, image.number, image.photo))
+      == listed_photos(orders[..done])
+    invariant every image in images { is_as_seen(image, sightings) }
+
     for index, photo in manifest.photos {
+      invariant images.map(image => (image.order, image.number, image.photo))
+        == listed_photos(orders[..done]) + photos_of(order, manifest.photos)[..index]
+      invariant every image in images { is_as_seen(image, sightings) }
+
       unseen = Image { order, number: index + 1, photo, place: :missing }
       images.push(match by_image.get((order, unseen.number)) else [] {
         [] => unseen
