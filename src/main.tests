@@ -572,6 +572,7 @@ table Busy    | arguments: Str {
   put_back    | "put-back rafi"
   pass        | "pass mita"
   reject      | "reject mita --to outlining --note jagged"
+  reject_too  | "reject mita --note dusty"
   release     | "release done"
   board       | "board"
 }
@@ -586,6 +587,9 @@ fn with_busy_line(scene: fn()) {
     work_at([:outlining, :retouching, :outlining, :retouching, :outlining])
     _ = ok("claim retouching rafi")
     _ = ok("claim inspection mita")
+    write_file("line/retouching/workers/rafi/acme.3/c.jpg", "retouched")
+    write_file("line/retouching/workers/rafi/acme.3/layers.psd", "layers")
+    write_file("line/orders/done/passed/done.1/a.jpg", "as it was passed")
     scene()
   })
 }
@@ -602,6 +606,124 @@ test "whatever fails, a command happens completely or not at all" with scenarios
   set_time_limit(120s)
   command = each(Busy.all)
   with_busy_line(() => check_all_or_nothing("line {command.arguments}", reads: ["line board"]))
+}
+
+// With no `reads`, it's the files that are compared.
+test "two commands at once leave the files as if one ran after the other" with scenarios {
+  set_time_limit(120s)
+  (first, second) = (each(Busy.all), each(Busy.all))
+  with_busy_line(() => check_concurrent("line {first.arguments}", "line {second.arguments}"))
+}
+
+// What each of the line's files holds, by its path.
+type Contents = Map<Text, Text>
+
+// A save that's killed may leave its hidden temporary file, which nothing reads.
+fn contents() -> Contents {
+  paths = files_in("line").filter(path => not path.ends_with(".saving~"))
+  Map.of(paths, path => (path, read_file("line/{path}") else panic("{path} is gone")))
+}
+
+fn move_folder(edit files: Contents, from: Str, to: Str) {
+  files = Map.of(files.entry_list(), entry => {
+    (
+      if entry.key.strip_prefix("{from}/") is some(rest) { "{to}/{rest}" } else { entry.key },
+      entry.value,
+    )
+  })
+}
+
+// The busy line's files after this command.
+fn outcome_of(command: Busy, before: Contents) -> Contents {
+  var files = copy before
+  match command {
+    :add => {
+      files["orders/nova/order.json"] = `{"sequence":3,"photos":["a.jpg","b.jpg"]}` + "\n"
+      files["orders/nova/incoming/nova.1/a.jpg"] = "photo a"
+      files["orders/nova/incoming/nova.2/b.jpg"] = "photo b"
+    }
+    :setup =>
+      files["limits.json"] = `{"outlining":3,"retouching":2,"inspection":3,"spare":1}` + "\n"
+    :outline | :outline_too => {
+      worker = if command is :outline { "asha" } else { "nila" }
+      move_folder(edit files, "orders/acme/incoming/acme.4", "outlining/workers/{worker}/acme.4")
+      files["reserved/retouching/acme.4"] = ""
+    }
+    :inspect => {
+      move_folder(edit files, "inspection/waiting/acme.2", "inspection/workers/tanvir/acme.2")
+      files["reserved/outlining/acme.2"] = ""
+      files["reserved/retouching/acme.2"] = ""
+    }
+    :finish | :put_back => {
+      stage = if command is :finish { "inspection" } else { "retouching" }
+      move_folder(edit files, "retouching/workers/rafi/acme.3", "{stage}/waiting/acme.3")
+      _ = files.swap_remove("reserved/inspection/acme.3")
+    }
+    :pass => end_inspection(edit files, "orders/acme/passed/acme.1")
+    :reject | :reject_too => {
+      stage = if command is :reject { "outlining" } else { "retouching" }
+      files = with_note(command, files)
+      end_inspection(edit files, "{stage}/waiting/acme.1.rework")
+    }
+    :release => {
+      files["orders/done/delivery/a.jpg"] = "as it was passed"
+      move_folder(edit files, "orders/done", "released/done")
+    }
+    :board => {}
+  }
+
+  files
+}
+
+fn end_inspection(edit files: Contents, to: Str) {
+  move_folder(edit files, "inspection/workers/mita/acme.1", to)
+  files.retain((path, _) => path is not "reserved/outlining/acme.1" | "reserved/retouching/acme.1")
+}
+
+// A rejection saves its note before it moves the image.
+fn with_note(command: Busy, take files: Contents) -> Contents {
+  if command is :reject | :reject_too {
+    files["inspection/workers/mita/acme.1/sent-back.txt"] = if command is :reject {
+      "jagged\n"
+    } else {
+      "dusty\n"
+    }
+  }
+
+  files
+}
+
+// Leaves out what an interrupted command may leave for a later one to clear up.
+fn without_drafts(take files: Contents) -> Contents {
+  files.retain((path, _) => {
+    not (path.starts_with(".draft/") or path.starts_with("orders/done/delivery/"))
+  })
+
+  files
+}
+
+test "whatever fails, the photos, notes, deliveries and reservations change all at once"
+    with scenarios {
+  set_time_limit(120s)
+  command = each(Busy.all)
+  with_busy_line(() => {
+    before = contents()
+    after = outcome_of(command, before)
+    ran = simulate(() => retouch(command.arguments))
+    if each(false, true) { power_loss() }
+
+    // Any worker's command clears stale reservations, even if it's refused. None may be missing.
+    found = reservations()
+    expect retouch("finish nobody") == failure(1, "that worker hasn't claimed an image")
+    expect reservations().all(path => found.has(path))
+
+    if ran.exit_code != 0 and contents() != after {
+      expect [before, with_note(command, before)].has(without_drafts(contents()))
+      expect retouch(command.arguments).exit_code == 0
+    }
+
+    expect contents() == after
+  })
 }
 
 test "workers who all act at once, while things fail, keep the rules" with scenarios {
