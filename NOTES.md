@@ -30,7 +30,8 @@ SPEC.md is a short brief. These are the places where it's silent, and what was d
   that it's still open for writing. It can only tell for the user's own files on a local disk.
 - `finish` and `pass` sync the photo before they move it. Until then, keeping an edit through a power
   cut is up to the editor, and so is keeping any other file beside the photo.
-- A rejection needs a note. The latest one is kept beside the photo, in sent-back.txt.
+- A rejection needs a note that isn't blank. The latest one is kept beside the photo, in
+  sent-back.txt. It's saved first, so an interrupted `reject` may leave the note without the move.
 - An order is added whole, and can't be added to. Its photos need different names, which have to be
   printable UTF-8 and not sent-back.txt. The originals are left alone.
 - `release` checks the order again after copying its photos, and is refused if an image has been

@@ -27,7 +27,7 @@ type Command =
 
 data Rejection {
   to: ReworkStage = :retouching,  // where it goes
-  note: Text,                     // what's wrong with it
+  note: Note,                     // what's wrong with it
 }
 
 table ReworkStage | stage: Stage {
@@ -35,6 +35,7 @@ table ReworkStage | stage: Stage {
   retouching      | :retouching
 }
 
+type Note = Text where not it.is_blank(), "can't be blank"
 type Files = List<cli.File> where it.size > 0
 
 Options is cli.Cli { line as "LINE", command as "COMMAND" }

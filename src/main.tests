@@ -384,6 +384,10 @@ test "an image can go back to outlining, and stays rework if it's put back" with
     work_at([:outlining, :retouching])
     _ = ok("claim inspection mita")
     expect retouch("reject mita --to inspection --note no").exit_code == 2
+    for note in ["", "--note ''", "--note ' '"] {
+      expect retouch("reject mita {note}").exit_code == 2
+    }
+
     expect ok("reject mita --to outlining --note jagged") == "acme.1 is waiting for outlining\n"
     expect reservations() == []
 
