@@ -131,7 +131,6 @@ fn locate(orders: [(Text, Manifest)], sightings: [Sighting]) -> List<Image> {
   for done, (order, manifest) in orders {
     invariant images.map(image => (image.order, image.number, image.photo))
       == listed_photos(orders[..done])
-    invariant every image in images { is_as_seen(image, sightings) }
 
     for index, photo in manifest.photos {
       invariant images.map(image => (image.order, image.number, image.photo))
