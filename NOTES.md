@@ -28,8 +28,8 @@ SPEC.md is a short brief. These are the places where it's silent, and what was d
 - A claim never expires, and workers' names aren't checked, so anyone can put anyone's image back.
 - `finish` and `pass` are refused if the photo is gone or isn't a regular file, or if Linux can tell
   that it's still open for writing. It can only tell for the user's own files on a local disk.
-- `finish` and `pass` sync the photo before they move it. Until then, keeping an edit through a power
-  cut is up to the editor, and so is keeping any other file beside the photo.
+- `finish` and `pass` sync the photo before they move it. Until then, keeping an edit through a
+  power cut is up to the editor, and so is keeping any other file beside the photo.
 - A rejection needs a note that isn't blank. The latest one is kept beside the photo, in
   sent-back.txt. It's saved first, so an interrupted `reject` may leave the note without the move.
 - An order is added whole, and can't be added to. Its photos need different names, which have to be
@@ -38,11 +38,11 @@ SPEC.md is a short brief. These are the places where it's silent, and what was d
   moved by hand meanwhile.
 - An order's name can't be used again while released/ still has it. Nothing there is ever deleted.
 - An image whose folder has been taken away shows as missing, gives up its places, and holds up its
-  order. Putting the folder in the order's incoming/ starts it again, ahead of the new photos if it's
-  rework.
+  order. Putting the folder in the order's incoming/ starts it again, ahead of the new photos if
+  it's rework.
 - If moves by hand leave an image in two places, or the stages too full, the workers' commands, the
   board and `release` stop with exit code 3 until that's put right. So they do if a folder in
   orders/ has only some of order.json, incoming/ and passed/.
-- Other stray files and folders are ignored. Only a folder can be an image, and only a plain file can
-  be a reservation. A stray that has a name which a move needs is renamed to NAME.stray-1, or the
-  next free number. `add` is refused if one in orders/ has the new order's name.
+- Other stray files and folders are ignored. Only a folder can be an image, and only a plain file
+  can be a reservation. A stray that has a name which a move needs is renamed to NAME.stray-1, or
+  the next free number. `add` is refused if one in orders/ has the new order's name.

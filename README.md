@@ -88,22 +88,52 @@ The line has to be on one file system, with working `flock`. If the workers have
 give the folder to their group, set its setgid bit, and have them use umask 002.
 
 ## What's proved, and what's tested
-These are proved of the rules in src/line.stet, for all limits and any number of images:
-- No stage exceeds its limit, counting reserved places.
+**The rules** are proved for all limits and any number of images. The claims are in src/line.stet
+and src/board.stet, in terms that src/rules.stet spells out apart from the code.
+- No stage exceeds its limit, counting reserved places, and only a rejection fills a spare place.
+- A worker who holds nothing gets an image just when there's room for the next one in the queue.
+- That's rework if any is in the stage's queue, and no new photo is started while rework is waiting
+  for outlining. Among equals, the oldest goes first. A rejected image is rework from then on.
 - However full the line is, a worker can finish the image that they hold, and an inspector can send
   theirs back to either stage.
 - If images are waiting and nobody holds one, there's a stage at which a worker can claim one.
-- A claim gets rework if any is in that stage's queue. A rejected image is rework from then on.
-- A move changes one image's place and no other's, and only an image at inspection can pass.
-- `release` only renames an order's folder after finding that all of the order's images have passed.
+- A move changes one image's place and no other's. No image skips a stage, only an inspector passes
+  one, and no move changes one that has passed.
+- The bottleneck is chosen as NOTES.md says.
 
-Every command that reads the line checks that its folders fit the limits, and that no image is in
-two places.
+**The order of the work on the files** is proved too. The claims in src/main.stet, on the lock and
+on what may be renamed or removed, also cover any command that's added later.
+- A worker's command takes the line's lock for itself, and then reads the line, has the rules choose
+  one move, and makes it by one synced rename, all in that one turn.
+- The files that reserve an image's next places are created and synced before the rename that claims
+  it. No reservation is removed until its image is no longer claimed.
+- A photo is found and synced before it's finished or passed, and a note is saved before a
+  rejection.
+- `setup` only saves limits that fit the images which it found in the same turn.
+- `release` renames that order's folder and no other, in a turn in which it has found that all of
+  the order's images have passed. By then it has copied each one's photo from passed/ to the
+  delivery, under its own name, and synced the delivery.
+- Given the orders' lists and the folders that were seen, every photo is counted, at the place where
+  its image was seen, and the orders are sorted by the numbers that `add` gave them.
 
-The rest is only tested: reading the state from the folders, writing reservations before the rename,
-the locks, the copying and the board. The tests race commands, kill them, fail the disk and cut the
-power in a simulation, and run nine real workers at once. Network disks and separate accounts
-haven't been tried.
+**Checked on every call:** a command that reads the line stops if its folders don't fit the limits,
+or an image is in two places. The check of the limits is proved to accept just the lines that fit
+them and leave the spare places' worth of room for rework to go round.
+
+**Only tested:** the proofs say which calls are made, and not what the disk does with them, so they
+stop short of these.
+- That the lock keeps other commands out, and that nothing is lost in a kill or a power cut.
+- The names of the files, listing the folders, telling strays from images, numbering the orders, and
+  clearing stale reservations or restoring lost ones.
+- That a copy has the same bytes as its photo. A photo that's edited by hand after it has passed
+  isn't noticed.
+- The command line, the messages, and the rest of the board.
+
+In a simulation, the tests race every pair of a dozen commands, and interrupt each with kills, power
+cuts and a failing disk. They then compare the board and the files, with their photos, notes,
+deliveries and reservations. A test of three workers at once tries only a sample of its faults. The
+scripts run nine real workers at once, and an order of 10,000 photos. Network disks, separate
+accounts and disks whose listings don't give each entry's kind haven't been tried.
 
 Each command reads all the open orders. A move took 0.05 s with 10,000 photos in them, and 0.3 s
 with 100,000.
