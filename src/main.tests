@@ -177,6 +177,46 @@ test "a folder isn't taken for a reservation" with scenarios {
   })
 }
 
+test "a file with something in it isn't cleared away as a stale reservation" with scenarios {
+  with_line(() => {
+    _ = ok("add acme in/a.jpg")
+    write_file("line/reserved/inspection/rota.2027", "keep this")
+    _ = ok("claim outlining asha")
+    expect reservations() == ["inspection/rota.2027", "retouching/acme.1"]
+  })
+}
+
+test "a delivery that someone has begun by hand isn't discarded as a draft" with scenarios {
+  with_line(() => {
+    _ = ok("add acme in/a.jpg")
+    work_at(Stage.all)
+    write_file("line/orders/acme/delivery/invoice.pdf", "keep this")
+
+    ran = retouch("release acme")
+    expect read_file("line/orders/acme/delivery/invoice.pdf") == "keep this"
+    expect ran == failure(1, "orders/acme/delivery/invoice.pdf would be lost: move it first")
+
+    remove_file("line/orders/acme/delivery/invoice.pdf")
+    _ = ok("release acme")
+  })
+}
+
+test "a new line doesn't take over files that were in its folder" with scenarios {
+  with_line(() => {
+    name = each("lock", "limits.json", ".draft")
+    write_file("share/{name}", "keep this")
+    write_file("share/other.txt", "this isn't in the way")
+    setup = "share setup --outlining 3 --retouching 3 --inspection 2 --spare 1"
+
+    ran = run_command(setup)
+    expect read_file("share/{name}") == "keep this"
+    expect ran == failure(1, "{name} would be lost: move it first")
+
+    remove_file("share/{name}")
+    expect run_command(setup) == CommandResult {}
+  })
+}
+
 test "a stray that's in the way of a move is set aside, and kept" with scenarios {
   with_line(() => {
     _ = ok("add acme in/a.jpg")
