@@ -247,6 +247,42 @@ test "a stray that's in the way of a move is set aside, and kept" with scenarios
   })
 }
 
+// A stray may make a command refuse, but none may destroy it.
+test "a stray is never lost, wherever it is and whatever it's called" with scenarios {
+  set_time_limit(120s)
+  order_folders = ["", "/incoming", "/passed", "/delivery"].map(below => "orders/acme{below}")
+  desks = Stage.all.map(stage => layout.desk(stage, "asha"))
+  folder = each(layout.fixed_folders() + order_folders + desks)
+  name = each("notes.txt", "acme", "acme.1", "acme.1.rework", "asha", "delivery")
+  if "{folder}/{name}" is "orders/acme" | "orders/acme/incoming/acme.1" { return }  // Not strays
+
+  with_line(() => {
+    _ = ok("add acme in/a.jpg")
+    write_file("line/{folder}/{name}{each("", "/inside.txt")}", "keep this")
+    for command in [
+      "setup --outlining 4 --retouching 3 --inspection 2 --spare 1",
+      "add zara in/b.jpg",
+      "claim outlining asha",
+      "finish asha",
+      "claim retouching asha",
+      "finish asha",
+      "claim inspection asha",
+      "reject asha --note dusty",
+      "claim retouching asha",
+      "put-back asha",
+      "claim retouching asha",
+      "finish asha",
+      "claim inspection asha",
+      "pass asha",
+      "release acme",
+    ] {
+      _ = retouch(command)
+    }
+
+    expect contents().values().has("keep this")
+  })
+}
+
 test "an image that's in two places stops the line" with scenarios {
   with_line(() => {
     _ = ok("add acme in/a.jpg")
