@@ -44,5 +44,10 @@ SPEC.md is a short brief. These are the places where it's silent, and what was d
   board and `release` stop with exit code 3 until that's put right. So they do if a folder in
   orders/ has only some of order.json, incoming/ and passed/.
 - Other stray files and folders are ignored. Only a folder can be an image, and only a plain file
-  can be a reservation. A stray that has a name which a move needs is renamed to NAME.stray-1, or
-  the next free number. `add` is refused if one in orders/ has the new order's name.
+  can be a reservation. One that isn't empty is never cleared away. A stray that has a name which a
+  move needs is renamed to NAME.stray-1, or the next free number.
+- `add` is refused if a stray in orders/ has the new order's name.
+- An unfinished `release` may leave orders/NAME/delivery/. The next one replaces the files there that
+  are named like the order's photos, and is refused if there's anything else.
+- An unfinished `add` may leave .draft/, which the next one discards. `setup` won't make a new line
+  in a folder that has a .draft, a lock or a limits.json already.

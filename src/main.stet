@@ -7,7 +7,7 @@ import ./floor { PhotoProblem }
 import ./layout { Name }
 import ./line { Image, Line, NotReady }
 import ./office
-import ./shared_folder { LimitsTooLow, NotALine, Turn }
+import ./shared_folder { LimitsTooLow, NotALine, Turn, WouldBeLost }
 import ./stages { Limits, Stage }
 import ./survey { Damage }
 
@@ -220,6 +220,7 @@ fn main() -> u8 {
   output = run(options.line, options.command) catch e {
     return match e {
       LimitsTooLow(_) => report(refused, "the work in progress doesn't fit those limits")
+      WouldBeLost(stray) => report(refused, "{stray.path} would be lost: move it first")
       office.Refusal(refusal) => report(refused, describe_office_refusal(refusal))
       line.Refusal(refusal) => report_refusal(refusal)
       NotReady(reason) => report_not_ready(reason)

@@ -5,7 +5,7 @@ import io
 import json
 import ./layout { Label, Name }
 import ./line { Image }
-import ./shared_folder
+import ./shared_folder { WouldBeLost }
 import ./survey { Manifest, Photo, Photos }
 
 pub type Refusal =
@@ -118,12 +118,26 @@ pub fn release(folder: io.Folder, order: Str) {
 
   images = shared_folder.look(folder).images_to_release(order)
   delivery = layout.delivery_in(layout.order_folder(order))
+  check_replaceable(folder, delivery, images)
   write_draft(folder, delivery, () => for image in images { deliver(folder, image) })
 
   // No command moves an image that has passed, but a person may have while the photos were copied.
   turn = shared_folder.take_turn(folder)
   if survey.read_line(folder).images_to_release(order) != images { fail Refusal.changed(order) }
   turn.change(() => folder.rename_new(layout.order_folder(order), layout.released_folder(order)))
+}
+
+// An interrupted release leaves nothing in the delivery but copies of these images' photos.
+fn check_replaceable(folder: io.Folder, delivery: Str, images: [Image]) {
+  found = folder.stat(delivery) else return
+  if found.kind is not :folder { fail WouldBeLost { path: delivery } }
+
+  photos = Set.of(images.map(image => image.photo))
+  for entry in folder.list(delivery) {
+    if not (entry.stat.kind is :file and photos.has(entry.name)) {
+      fail WouldBeLost { path: "{delivery}/{entry.name}" }
+    }
+  }
 }
 
 // Copies the image's photo to its order's delivery, under the name that it came with.

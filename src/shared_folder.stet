@@ -4,11 +4,14 @@ import io
 import json
 import ./layout
 import ./line { Line }
-import ./stages { Limits }
+import ./stages { Limits, Stage }
 import ./survey
 
 pub data NotALine {}
 pub data LimitsTooLow {}
+
+// The command would overwrite or remove something that the program didn't put there.
+pub data WouldBeLost { path: Text }
 
 // Creates a line, or changes the limits of one that exists.
 pub fn set_up(path: Path, limits: Limits) {
@@ -23,6 +26,7 @@ pub fn set_up(path: Path, limits: Limits) {
   }
 
   folder = io.Folder.open_or_create(path)
+  check_own_names(folder)
   for fixed in layout.fixed_folders() { folder.make_folders(fixed) }
 
   turn = take_turn(folder)
@@ -30,6 +34,16 @@ pub fn set_up(path: Path, limits: Limits) {
 
   // This comes last, since it's what makes the folder a line.
   turn.change(() => folder.save(layout.limits_file, "{json.encode(limits)}\n"))
+}
+
+// A line makes its queues before it uses any of these names. So in a folder with no queue, they're
+// someone else's.
+fn check_own_names(folder: io.Folder) {
+  for name in [layout.limits_file, layout.lock_file, layout.draft] {
+    if folder.exists(name) and not Stage.all.any(stage => folder.exists(layout.queue(stage))) {
+      fail WouldBeLost { path: name }
+    }
+  }
 }
 
 pub fn open(path: Path) -> io.Folder {

@@ -67,12 +67,12 @@ pub fn find_at_stages(folder: io.Folder, order: Str) -> Text? {
   sightings_at_stages(folder).first_where(sighting => sighting.label.order == order)?.path()
 }
 
-// Returns the path of every reservation.
+// Returns the path of every reservation. They're empty, so a file that isn't is a stray.
 pub fn read_reservations(folder: io.Folder) -> Set<Text> {
   var paths = Set<Text>()
   for stage in Stage.all {
     for entry in folder.list(layout.reserved(stage)) {
-      if entry.stat.kind is :file and Label.parse(entry.name) is not none {
+      if entry.stat.kind is :file and entry.stat.size == 0 and Label.parse(entry.name) is not none {
         paths.add("{layout.reserved(stage)}/{entry.name}")
       }
     }
