@@ -846,6 +846,20 @@ test "a power cut doesn't undo an interrupted move that another worker has relie
   })
 }
 
+test "a power cut doesn't lose an order that add has said is already there" with scenarios {
+  set_time_limit(120s)
+  with_line(() => {
+    _ = simulate(() => retouch("add acme in/a.jpg"))
+    again = retouch("add acme in/a.jpg")
+    if again.exit_code != 0 {
+      expect again == failure(1, "there's already an order called acme")
+    }
+
+    power_loss()
+    expect read_file("line/orders/acme/incoming/acme.1/a.jpg") == "photo a"
+  })
+}
+
 // Few editors sync what they save. Some write over the photo, and others rename a new file onto it.
 test "a power cut doesn't lose the work on a photo that has moved on" with scenarios {
   set_time_limit(120s)
