@@ -860,6 +860,25 @@ test "a power cut doesn't lose an order that add has said is already there" with
   })
 }
 
+test "what any command has reported of an interrupted one survives a power cut" with scenarios {
+  set_time_limit(120s)
+  command = each(Busy.all)
+  with_busy_line(() => {
+    _ = simulate(() => retouch(command.arguments))
+    _ = retouch(each("board", "finish nobody", command.arguments))
+    reported = photos_and_lists()
+
+    power_loss()
+    expect photos_and_lists() == reported
+  })
+}
+
+fn photos_and_lists() -> Contents {
+  var files = without_drafts(contents())
+  files.retain((path, _) => path.ends_with(".jpg") or path.ends_with(".json"))
+  files
+}
+
 // Few editors sync what they save. Some write over the photo, and others rename a new file onto it.
 test "a power cut doesn't lose the work on a photo that has moved on" with scenarios {
   set_time_limit(120s)
