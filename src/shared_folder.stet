@@ -74,11 +74,12 @@ pub fn take_turn(folder: io.Folder) -> Turn {
   }
 
   turn = Turn { lock_file: lock(folder, layout.lock_file) }
-  if turn.lock_file.size() > 0 {
-    turn.change(() => for path in survey.state_folders(folder) { folder.sync(path) })
-  }
-
+  if turn.lock_file.size() > 0 { turn.change(() => sync_state(folder)) }
   turn
+}
+
+fn sync_state(folder: io.Folder) {
+  for path in survey.state_folders(folder) { folder.sync(path) }
 }
 
 // `write` has to have made its work durable by the time that it returns.
@@ -90,7 +91,13 @@ pub fn Turn.change(self, write: fn() fails io.Error) {
 
 // Keeps out other commands that add or release orders, until the result is dropped. Take this
 // before a turn, and never during one.
-pub fn lock_office(folder: io.Folder) -> io.File { lock(folder, layout.office_lock_file) }
+pub fn lock_office(folder: io.Folder) -> io.File {
+  lock_file = lock(folder, layout.office_lock_file)
+
+  // The last holder may have been interrupted after its rename, which this one will report as done.
+  for path in ["", layout.open_orders, layout.released_orders] { folder.sync(path) }
+  lock_file
+}
 
 // Waits for the lock, and holds it until the result is dropped. Unlike `io.lock`, this creates a
 // file that other users can open, and unlike a lock on the folder, it works across NFS.
@@ -100,9 +107,10 @@ fn lock(folder: io.Folder, name: Str) -> io.File {
   file
 }
 
-// Returns the line as it is between other commands' turns.
+// Returns the line as it is between other commands' turns, and as it would be after a power cut.
 pub fn look(folder: io.Folder) -> Line {
   lock_file = folder.open(layout.lock_file)
   lock_file.lock(shared: true)
+  if lock_file.size() > 0 { sync_state(folder) }
   survey.read_line(folder)
 }
