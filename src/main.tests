@@ -682,6 +682,33 @@ test "two commands at once act as if one ran after the other" (first: Busy, seco
   })
 }
 
+// Runs a command while a slow board is reading the line, and starts another board while it waits.
+// Returns what that one shows.
+fn board_that_comes_after(arguments: Str) -> Text {
+  (_, _, shown) = tasks.all(
+    () => by_hand(() => {
+      _lock = io.lock("line/lock", shared: true)
+      _ = tasks.sleep(1s)
+    }),
+    () => ok_after(100ms, arguments),
+    () => ok_after(800ms, "board"),
+  )
+
+  shown
+}
+
+fn ok_after(delay: Duration, arguments: Str) -> Text {
+  _ = tasks.sleep(delay)
+  ok(arguments)
+}
+
+test "boards that overlap don't keep a worker out" with scenarios {
+  with_line(() => {
+    _ = ok("add acme in/a.jpg")
+    expect board_that_comes_after("claim outlining asha").contains("asha")
+  })
+}
+
 test "whatever fails, a command happens completely or not at all" with scenarios {
   set_time_limit(120s)
   command = each(Busy.all)
