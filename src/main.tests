@@ -709,6 +709,14 @@ test "boards that overlap don't keep a worker out" with scenarios {
   })
 }
 
+test "a board doesn't go ahead of any command that's waiting to change the line" with scenarios {
+  command = each(Busy.all)
+  with_busy_line(() => {
+    shown = board_that_comes_after(command.arguments)
+    expect shown == ok("board")
+  })
+}
+
 test "whatever fails, a command happens completely or not at all" with scenarios {
   set_time_limit(120s)
   command = each(Busy.all)
