@@ -25,6 +25,7 @@ SPEC.md is a short brief. These are the places where it's silent, and what was d
 - The bottleneck is the stage with the longest queue, among those where another worker could start
   now. The later stage wins a tie, and photos that nobody has started count as outlining's queue. If
   nobody could start, it's the last stage with a claimed image. If nothing is waiting, there's none.
+- The board lets commands that are waiting to change the line go first, for up to 2 s.
 - A claim never expires, and workers' names aren't checked, so anyone can put anyone's image back.
 - `finish` and `pass` are refused if the photo is gone or isn't a regular file, or if Linux can tell
   that it's still open for writing. It can only tell for the user's own files on a local disk.

@@ -61,6 +61,7 @@ claim never uses files except [
   io.Folder.sync,
   io.Folder.is_open_for_writing,
   io.Folder.open_to_write,
+  io.Folder.lock,
   io.File.lock,
   io.File.close,
   io.File.resize,

@@ -717,6 +717,15 @@ test "a board doesn't go ahead of any command that's waiting to change the line"
   })
 }
 
+test "a command that's suspended before its turn doesn't stop the others" with scenarios {
+  with_busy_line(() => {
+    shared = each(true, false)
+    _suspended =
+      main_host().run_function(() => io.lock("line/", shared: shared) catch e { panic("{e}") })
+    _ = ok(each(Busy.all).arguments)
+  })
+}
+
 test "whatever fails, a command happens completely or not at all" with scenarios {
   set_time_limit(120s)
   command = each(Busy.all)

@@ -73,6 +73,7 @@ pub fn take_turn(folder: io.Folder) -> Turn {
     }
   }
 
+  _waiting = lock_entrance(folder, shared: true)
   turn = Turn { lock_file: lock(folder, layout.lock_file) }
   if turn.lock_file.size() > 0 { turn.change(() => sync_state(folder)) }
   turn
@@ -107,8 +108,20 @@ fn lock(folder: io.Folder, name: Str) -> io.File {
   file
 }
 
+const longest_wait_at_entrance = 2s
+
+// Readers that overlap could keep a turn out for good. So the commands that are waiting for a turn
+// share this second lock, and a reader doesn't start until it's free. It's only for fairness, so
+// anyone goes on without it after a while, since its holder may have been suspended.
+fn lock_entrance(folder: io.Folder, shared: Bool) -> io.Lock? {
+  folder.lock(longest_wait_at_entrance, shared) catch io.Error { reason: :busy, .. } { none }
+}
+
 // Returns the line as it is between other commands' turns, and as it would be after a power cut.
 pub fn look(folder: io.Folder) -> Line {
+  entrance = lock_entrance(folder, shared: false)
+  _ = take entrance
+
   lock_file = folder.open(layout.lock_file)
   lock_file.lock(shared: true)
   if lock_file.size() > 0 { sync_state(folder) }
