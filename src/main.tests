@@ -955,13 +955,37 @@ test "a power cut doesn't lose the work on a photo that has moved on" with scena
   })
 }
 
+// Releases an order of two photos, and pauses that at each file operation in turn. If it's between
+// the two copies, this calls `interfere`, and returns how the release then ended.
+fn release_while(interfere: concurrent fn()) -> CommandResult? {
+  _ = ok("add acme in/a.jpg in/b.jpg")
+  for _ in 0..2 { work_at(Stage.all) }
+
+  operation = each(1..=240)
+  (ran, has_interfered) = sim.pause_at_file_operation(
+    operation,
+    1m,
+    () => retouch("release acme"),
+    _ => {
+      delivery = "line/orders/acme/delivery"
+      is_copying =
+        read_file("{delivery}/a.jpg") == "photo a" and read_file("{delivery}/b.jpg") is none
+      if is_copying { interfere() }
+      is_copying
+    },
+  )
+
+  if operation == 240 { expect has_interfered is none }  // So no operation was left out.
+  if has_interfered == true { return ran }
+
+  expect ran.exit_code == 0
+  none
+}
+
 // Copying a large order takes a while, and a move by hand doesn't wait for any lock.
 test "an order isn't released if an image is moved while the photos are copied" with scenarios {
   set_time_limit(120s)
   with_line(() => {
-    _ = ok("add acme in/a.jpg in/b.jpg")
-    for _ in 0..2 { work_at(Stage.all) }
-
     is_taken_back = each(true, false)
     to: Path = if is_taken_back {
       "line/retouching/waiting/acme.1"
@@ -969,35 +993,37 @@ test "an order isn't released if an image is moved while the photos are copied" 
       "line/orders/acme/passed/acme.1.rework"
     }
 
-    operation = each(1..=160)
-    (ran, was_moved) = sim.pause_at_file_operation(
-      operation,
-      1m,
-      () => retouch("release acme"),
-      _ => {
-        delivery = "line/orders/acme/delivery"
-        is_copying =
-          read_file("{delivery}/a.jpg") == "photo a" and read_file("{delivery}/b.jpg") is none
-        if is_copying {
-          by_hand(() => io.rename("line/orders/acme/passed/acme.1", to))
-        }
+    ran = release_while(() => by_hand(() => io.rename("line/orders/acme/passed/acme.1", to)))
+      else return
+    expect ran
+      == if is_taken_back {
+        failure(4, "that order isn't ready: 1 of 2 passed")
+      } else {
+        failure(1, "acme was changed by hand while it was being copied: release it again")
+      }
 
-        is_copying
-      },
-    )
+    expect files_in("line/released") == []
+  })
+}
 
-    if operation == 160 { expect was_moved is none }  // So no operation was left out.
-    if was_moved == true {
-      expect ran
-        == if is_taken_back {
-          failure(4, "that order isn't ready: 1 of 2 passed")
-        } else {
-          failure(1, "acme was changed by hand while it was being copied: release it again")
-        }
+test "an image that's reworked while the photos are copied isn't delivered as it was"
+    with scenarios {
+  set_time_limit(120s)
+  with_line(() => {
+    ran = release_while(() => {
+      by_hand(() => io.rename("line/orders/acme/passed/acme.1", "line/retouching/waiting/acme.1"))
+      write_file(ok("claim retouching rafi").trim(), "logo removed")
+      _ = ok("finish rafi")
+      work_at([:inspection])
+    }) else return
 
-      expect files_in("line/released") == []
-    } else {
-      expect ran.exit_code == 0
-    }
+    if ran.exit_code != 0 { _ = ok("release acme") }
+    expect read_file("line/released/acme/delivery/a.jpg") == "logo removed"
+
+    // The first is for a change that comes just before that photo's own copy has ended.
+    expect [
+      failure(3, "line/orders/acme/passed/acme.1/a.jpg: it has changed since it was read"),
+      failure(1, "acme was changed by hand while it was being copied: release it again"),
+    ].has(ran)
   })
 }
