@@ -1027,3 +1027,24 @@ test "an image that's reworked while the photos are copied isn't delivered as it
     ].has(ran)
   })
 }
+
+type Tampering = written_over | replaced | emptied | removed
+
+test "however a photo changes during the copying, the order isn't released" with scenarios {
+  set_time_limit(120s)
+  tampering = each(Tampering.all)
+  photo: Path = "line/orders/acme/passed/acme.1/a.jpg"
+  with_line(() => {
+    ran = release_while(() => by_hand(() => match tampering {
+      :written_over => io.open_to_write(photo).write_at(0, "PHOTO")
+      :replaced => io.rename("in/c.jpg", photo)
+      :emptied => io.open_to_write(photo).resize(0)
+      :removed => io.remove(photo)
+    }))
+
+    if ran is some(ended) {
+      expect files_in("line/released") == []
+      expect ended.stderr.contains("changed")
+    }
+  })
+}
