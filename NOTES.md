@@ -36,7 +36,7 @@ SPEC.md is a short brief. These are the places where it's silent, and what was d
 - An order is added whole, and can't be added to. Its photos need different names, which have to be
   printable UTF-8 and not sent-back.txt. The originals are left alone.
 - `release` checks the order again after copying its photos, and is refused if an image has been
-  moved by hand meanwhile.
+  moved by hand meanwhile, or a photo has been replaced or has changed its size or time.
 - An order's name can't be used again while released/ still has it. Nothing there is ever deleted.
 - An image whose folder has been taken away shows as missing, gives up its places, and holds up its
   order. Putting the folder in the order's incoming/ starts it again, ahead of the new photos if

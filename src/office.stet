@@ -3,6 +3,7 @@
 import file_details
 import io
 import json
+import system { Stat }
 import ./layout { Label, Name }
 import ./line { Image }
 import ./shared_folder { WouldBeLost }
@@ -119,12 +120,20 @@ pub fn release(folder: io.Folder, order: Str) {
   images = shared_folder.look(folder).images_to_release(order)
   delivery = layout.delivery_in(layout.order_folder(order))
   check_replaceable(folder, delivery, images)
+  copied = photo_stats(folder, images)
   write_draft(folder, delivery, () => for image in images { deliver(folder, image) })
 
   // No command moves an image that has passed, but a person may have while the photos were copied.
+  // It may even have been reworked, and have passed again.
   turn = shared_folder.take_turn(folder)
   if survey.read_line(folder).images_to_release(order) != images { fail Refusal.changed(order) }
+  if photo_stats(folder, images) != copied { fail Refusal.changed(order) }
   turn.change(() => folder.rename_new(layout.order_folder(order), layout.released_folder(order)))
+}
+
+// A photo's Stat changes when it's edited or replaced.
+fn photo_stats(folder: io.Folder, images: [Image]) -> List<Stat?> {
+  images.map(image => folder.stat(layout.photo_file(image)))
 }
 
 // An interrupted release leaves nothing in the delivery but copies of these images' photos.
