@@ -134,6 +134,18 @@ test "a stray folder isn't taken for an order" with scenarios {
   })
 }
 
+test "a stray in released/ isn't taken for an order that has been released" with scenarios {
+  with_line(() => {
+    _ = ok("add acme in/a.jpg")
+    work_at(Stage.all)
+    (order, command) = each(("acme", "release acme"), ("zara", "add zara in/b.jpg"))
+    write_file("line/released/{order}{each("", "/invoice.pdf")}", "keep this")
+
+    expect retouch(command)
+      == failure(1, "released/{order} isn't an order, but it's in the way: move it first")
+  })
+}
+
 test "an order that has lost its list isn't taken for a stray" with scenarios {
   with_line(() => {
     _ = ok("add acme in/a.jpg")
