@@ -21,6 +21,11 @@ pub type Refusal =
 // A file to copy in, and the name that it will have on the line.
 pub data Source { path: Path, name: Text }
 
+// The order's list of photos has been found in released/.
+spec fn has_seen_released(order: Str) -> Bool {
+  io.Folder.exists(path: layout.manifest_in(layout.released_folder(order))) returned true
+}
+
 // Adds an order with all of its photos, or adds nothing.
 pub fn add_order(folder: io.Folder, order: Name, sources: [Source]) {
   require sources.size > 0
@@ -30,6 +35,8 @@ pub fn add_order(folder: io.Folder, order: Name, sources: [Source]) {
   claim before io.Folder.rename_new(_, from, to, _, _) {
     from == layout.draft and to == layout.order_folder(order)
   }
+
+  claim if fails Refusal.already_released(_) { has_seen_released(order) }
 
   photos = photo_names(sources)
   _office = shared_folder.lock_office(folder)
@@ -88,6 +95,7 @@ pub fn release(folder: io.Folder, order: Str) {
   }
 
   claim if succeeds { io.Folder.rename_new returned _ }
+  claim if fails Refusal.already_released(_) { has_seen_released(order) }
 
   // In the turn that renames it, each of its images has been found to have passed, and the delivery
   // has a copy of that image's photo.
