@@ -47,7 +47,8 @@ SPEC.md is a short brief. These are the places where it's silent, and what was d
 - Other stray files and folders are ignored. Only a folder can be an image, and only a plain file
   can be a reservation. One that isn't empty is never cleared away. A stray that has a name which a
   move needs is renamed to NAME.stray-1, or the next free number.
-- `add` is refused if a stray in orders/ has the new order's name.
+- `add` is refused if a stray in orders/ has the order's name, and both `add` and `release` are if
+  one in released/ has.
 - An unfinished `release` may leave orders/NAME/delivery/. The next one replaces the files there that
   are named like the order's photos, and is refused if there's anything else.
 - An unfinished `add` may leave .draft/, which the next one discards. `setup` won't make a new line

@@ -45,7 +45,7 @@ pub fn add_order(folder: io.Folder, order: Name, sources: [Source]) {
     fail Refusal.in_the_way(layout.order_folder(order))
   }
 
-  if folder.exists(layout.released_folder(order)) { fail Refusal.already_released(order) }
+  check_unreleased(folder, order)
 
   last_sequence = survey.read_orders(folder).map(((_, manifest)) => manifest.sequence).max() else 0
   manifest = Manifest { sequence: last_sequence + 1, photos }
@@ -54,6 +54,17 @@ pub fn add_order(folder: io.Folder, order: Name, sources: [Source]) {
   turn = shared_folder.take_turn(folder)
   if survey.find_at_stages(folder, order) is some(path) { fail Refusal.left_over(path) }
   turn.change(() => folder.rename_new(layout.draft, layout.order_folder(order)))
+}
+
+// The order will need its name in released/.
+fn check_unreleased(folder: io.Folder, order: Str) {
+  path = layout.released_folder(order)
+  found = folder.stat(path) else return
+  if found.kind is :folder and folder.exists(layout.manifest_in(path)) {
+    fail Refusal.already_released(order)
+  }
+
+  fail Refusal.in_the_way(path)
 }
 
 // The photos are delivered in one folder, so no two may have the same name.
@@ -123,7 +134,7 @@ pub fn release(folder: io.Folder, order: Str) {
   }
 
   _office = shared_folder.lock_office(folder)
-  if folder.exists(layout.released_folder(order)) { fail Refusal.already_released(order) }
+  check_unreleased(folder, order)
 
   images = shared_folder.look(folder).images_to_release(order)
   delivery = layout.delivery_in(layout.order_folder(order))
