@@ -55,3 +55,10 @@ done
 delivery=$(retouch release "$order")
 printf 'first\noutlined\n' | cmp - "$delivery/$long"
 cmp "$bengali" "$delivery/$bengali"
+
+# The line's own path needn't be UTF-8, and is printed as it was given.
+retouch add nova "$long" > /dev/null
+share=$(printf 'caf\351')
+mv line "$share"
+photo=$("$PROGRAM" "$share" claim outlining asha)
+[ "$photo" = "$share/outlining/workers/asha/nova.1/$long" ] || fail "claim misspelled the line's path"
