@@ -232,6 +232,7 @@ fn main() -> u8 {
     }
   }
 
-  io.with_stdout(add => add(output)) catch e { return report(broken, "the output was lost: {e}") }
+  printed = system.raw_name_bytes(output)  // The line's path needn't be UTF-8.
+  io.with_stdout(add => add(printed)) catch e { return report(broken, "the output was lost: {e}") }
   0
 }
