@@ -154,6 +154,15 @@ test "an order that has lost its list isn't taken for a stray" with scenarios {
   })
 }
 
+test "an order's number that's too large to follow is reported as damage" with scenarios {
+  with_line(() => {
+    _ = ok("add acme in/a.jpg")
+    write_file("line/orders/acme/order.json", `{"sequence":72057594037927936,"photos":["a.jpg"]}`)
+    expect retouch("add zara in/b.jpg")
+      == failure(3, "orders/acme/order.json is damaged: its sequence is too large")
+  })
+}
+
 test "a plain file isn't taken for the image that it's named after" with scenarios {
   with_line(() => {
     _ = ok("add acme in/a.jpg")
