@@ -1,4 +1,6 @@
 // The command line, and what each command prints.
+must only panic explicitly
+
 import cli
 import io
 import system
