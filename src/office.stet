@@ -7,7 +7,7 @@ import system { Stat }
 import ./layout { Label, Name }
 import ./line { Image }
 import ./shared_folder { WouldBeLost }
-import ./survey { Manifest, Photo, Photos }
+import ./survey { Damage, Manifest, Photo, Photos }
 
 pub type Refusal =
   | name_taken(order: Text)
@@ -47,13 +47,19 @@ pub fn add_order(folder: io.Folder, order: Name, sources: [Source]) {
 
   check_unreleased(folder, order)
 
-  last_sequence = survey.read_orders(folder).map(((_, manifest)) => manifest.sequence).max() else 0
-  manifest = Manifest { sequence: last_sequence + 1, photos }
+  manifest = Manifest { sequence: next_sequence(folder), photos }
   write_draft(folder, layout.draft, () => fill_order(folder, order, manifest, sources))
 
   turn = shared_folder.take_turn(folder)
   if survey.find_at_stages(folder, order) is some(path) { fail Refusal.left_over(path) }
   turn.change(() => folder.rename_new(layout.draft, layout.order_folder(order)))
+}
+
+fn next_sequence(folder: io.Folder) -> Size {
+  orders = survey.read_orders(folder)
+  (newest, manifest) = orders.last() else return 1
+  path = layout.manifest_in(layout.order_folder(newest))
+  Size.of(manifest.sequence + 1) else fail Damage.unreadable(path, "its sequence is too large")
 }
 
 // The order will need its name in released/.
