@@ -40,6 +40,9 @@ pub fn hand_over(folder: io.Folder, worker: Str, outcome: Outcome) -> Image {
 }
 
 pub fn reject(folder: io.Folder, worker: Str, back_to: Stage, note: Str) -> Image {
+  // A rejection can't pass an image, or send it anywhere but where the inspector said.
+  claim before move_image(_, move) { move.to.place == :waiting(back_to) and move.to.is_rework }
+
   // No image goes back without its note.
   claim before move_image(_, move) {
     any io.Folder.save(_, path, saved, _, durable) returned _ {

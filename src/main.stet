@@ -83,6 +83,7 @@ claim never uses io.Folder.rename_new except [
 
 claim never uses io.Folder.remove except [floor.record_reservations]
 claim never uses office.write_draft except [office.add_order, office.release]
+claim never uses io.File.resize except [Turn.change]
 claim never uses io.File.unlock
 
 // A move is chosen by the rules, from the line as it was read in this turn. A command makes only

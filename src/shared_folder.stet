@@ -119,6 +119,13 @@ fn lock_entrance(folder: io.Folder, shared: Bool) -> io.Lock? {
 
 // Returns the line as it is between other commands' turns, and as it would be after a power cut.
 pub fn look(folder: io.Folder) -> Line {
+  claim before survey.read_line(_) {
+    any io.Folder.open(_, name) returned opened {
+      name == layout.lock_file
+        and any io.File.lock(file, _, _) returned _ { file.name == opened.name }
+    }
+  }
+
   entrance = lock_entrance(folder, shared: false)
   _ = take entrance
 
