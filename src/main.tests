@@ -48,6 +48,17 @@ test "a new line is empty" with scenarios {
   })
 }
 
+test "whatever fails, a new line can be set up by trying again" with scenarios {
+  set_time_limit(120s)
+  scenarios.run(main, autostart: false, () => {
+    setup = "setup --outlining 3 --retouching 3 --inspection 2 --spare 1"
+    if simulate(() => retouch(setup)).exit_code != 0 { _ = ok(setup) }
+
+    power_loss()
+    expect ok("board").ends_with("Bottleneck: none\n")
+  })
+}
+
 test "limits have to leave room for both new work and rework" with scenarios {
   with_line(() => {
     limits = each(
