@@ -8,6 +8,16 @@ SPEC.md is a short brief. These are the places where it's silent, and what was d
 - **Do photos that nobody has started count toward a limit?** No. They wait with their order, and
   an image takes its place at outlining when an outliner claims it.
 - **May a worker hold several images?** No, one at a time.
+- **Should a photo that's edited after it has passed be inspected again?** It's delivered as it is.
+  `pass` could record a checksum, and `release` refuse a photo that no longer matches.
+- **How is an order canceled?** There's no command. If its folder is removed, its images at the
+  stages become strays, so a stage's folders can hold more than its limit until they're removed too.
+  A `cancel` command could take them all away.
+- **What if an image has lost its photo, or the photo is empty?** An empty one goes through like any
+  other. An image with none is still handed out, and returns to its place in the queue if it's put
+  back, until someone restores the photo or takes the folder away. Both could show as missing.
+- **Should a command give up waiting for the lock?** It doesn't, so one that's suspended in its turn
+  holds up everyone until it's resumed or killed. The others could exit with 4 after a while.
 
 ## Rules that must always hold
 1. No stage holds more than its limit, counting reserved places.
@@ -49,7 +59,7 @@ SPEC.md is a short brief. These are the places where it's silent, and what was d
   move needs is renamed to NAME.stray-1, or the next free number.
 - `add` is refused if a stray in orders/ has the order's name, and both `add` and `release` are if
   one in released/ has.
-- An unfinished `release` may leave orders/NAME/delivery/. The next one replaces the files there that
-  are named like the order's photos, and is refused if there's anything else.
+- An unfinished `release` may leave orders/NAME/delivery/. The next one replaces the files there
+  that are named like the order's photos, and is refused if there's anything else.
 - An unfinished `add` may leave .draft/, which the next one discards. `setup` won't make a new line
   in a folder that has a .draft, a lock or a limits.json already.

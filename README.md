@@ -82,7 +82,8 @@ released/acme/delivery/               the photos for the customer
 
 Each image travels in a folder of its own, and a move is one rename of that. Save the photo under
 the name that it has. Other files beside it, such as a layered copy, travel with it but aren't
-delivered. Leave the moving of those folders to the commands.
+delivered. Leave the moving of those folders to the commands. Don't delete the lock files: a lock
+ends with its command, and deleting one that's held would let two commands in at once.
 
 The line has to be on one file system, with working `flock`. If the workers have their own accounts,
 give the folder to their group, set its setgid bit, and have them use umask 002.
@@ -107,8 +108,9 @@ on what may be renamed or removed, also cover any command that's added later.
   one move, and makes it by one synced rename, all in that one turn.
 - The files that reserve an image's next places are created and synced before the rename that claims
   it. No reservation is removed until its image is no longer claimed.
-- A photo is found and synced before it's finished or passed, and a note is saved before a
-  rejection.
+- A photo is found and synced before it's finished or passed. A rejection saves its note first, and
+  can only send the image back.
+- The board takes the line's lock before it reads the line.
 - `setup` only saves limits that fit the images which it found in the same turn.
 - `release` renames that order's folder and no other, in a turn in which it has found that all of
   the order's images have passed. By then it has copied each one's photo from passed/ to the
@@ -122,18 +124,20 @@ them and leave the spare places' worth of room for rework to go round.
 
 **Only tested:** the proofs say which calls are made, and not what the disk does with them, so they
 stop short of these.
-- That the lock keeps other commands out, and that nothing is lost in a kill or a power cut.
-- The names of the files, listing the folders, telling strays from images, numbering the orders, and
-  clearing stale reservations or restoring lost ones.
-- That a copy has the same bytes as its photo. A photo that's edited by hand after it has passed
-  isn't noticed.
+- That the lock keeps other commands out, that boards don't keep workers waiting, and that nothing
+  is lost in a kill or a power cut.
+- The names of the files, listing the folders and which place each stands for, numbering the orders,
+  and clearing stale reservations or restoring lost ones.
+- Telling strays from the line's own files, and that none is lost.
+- That a copy has the same bytes as its photo, and that `release` notices a photo that changes while
+  it's copying. One that's edited by hand between `pass` and `release` isn't noticed.
 - The command line, the messages, and the rest of the board.
 
 In a simulation, the tests race every pair of a dozen commands, and interrupt each with kills, power
 cuts and a failing disk. They then compare the board and the files, with their photos, notes,
 deliveries and reservations. A test of three workers at once tries only a sample of its faults. The
-scripts run nine real workers at once, and an order of 10,000 photos. Network disks, separate
-accounts and disks whose listings don't give each entry's kind haven't been tried.
+scripts run nine real workers at once, and an order of 10,000 photos. Network disks and separate
+accounts haven't been tried.
 
 Each command reads all the open orders. A move took 0.05 s with 10,000 photos in them, and 0.3 s
 with 100,000.
