@@ -1080,3 +1080,26 @@ test "however a photo changes during the copying, the order isn't released" with
     }
   })
 }
+
+// What `release` says of this image of acme.
+fn not_as_passed(number: Int, photo: Str) -> CommandResult {
+  failure(
+    1,
+    "acme.{number} has changed since it passed: restore orders/acme/passed/acme.{number}/{photo}, or move its folder to orders/acme/incoming",
+  )
+}
+
+test "a photo that's overwritten after it has passed isn't delivered" with scenarios {
+  with_line(() => {
+    _ = ok("add acme in/a.jpg in/b.jpg")
+    for _ in 0..2 { work_at(Stage.all) }
+    write_file("line/orders/acme/passed/acme.2/b.jpg", "blurred")
+    before = contents()
+
+    expect retouch("release acme") == not_as_passed(2, "b.jpg")
+    expect contents() == before
+
+    write_file("line/orders/acme/passed/acme.2/b.jpg", "photo b")
+    expect ok("release acme") == "line/released/acme/delivery\n"
+  })
+}
