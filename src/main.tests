@@ -1,4 +1,5 @@
 // These tests run the real main on a simulated machine, whose line is in the folder "line".
+import file_details
 import io
 import sim
 import tasks
@@ -1101,5 +1102,93 @@ test "a photo that's overwritten after it has passed isn't delivered" with scena
 
     write_file("line/orders/acme/passed/acme.2/b.jpg", "photo b")
     expect ok("release acme") == "line/released/acme/delivery\n"
+  })
+}
+
+table AcmeImage | number: Int | photo: Str {
+  first         | 1           | "a.jpg"
+  second        | 2           | "b.jpg"
+}
+
+// Two of these are the originals, and have the same size.
+table Picture | bytes: Str {
+  a           | "photo a"
+  b           | "photo b"
+  longer      | "photo a, and more"
+}
+
+// What may become of an image that has passed, which leaves it in passed/ with a given picture.
+type Afterward =
+  | passed_again
+  | rejected_and_moved_back
+  | written_over_in_secret
+  | saved_anew
+  | folder_replaced
+
+type History = List<(AcmeImage, Afterward, Picture)> where it.size <= 6
+
+fn befall(image: AcmeImage, event: Afterward, picture: Picture) {
+  id = "acme.{image.number}"
+  passed: Path = "line/orders/acme/passed/{id}"
+  photo: Path = "{passed}/{image.photo}"
+  match event {
+    :passed_again | :rejected_and_moved_back => {
+      by_hand(() => io.rename(passed, "line/orders/acme/incoming/{id}"))
+      work_at([:outlining, :retouching])
+      write_file(ok("claim inspection mita").trim(), picture.bytes)
+      if event is :passed_again {
+        _ = ok("pass mita")
+      } else {
+        _ = ok("reject mita --note no")
+        by_hand(() => io.rename("line/retouching/waiting/{id}.rework", passed))
+      }
+    }
+    :written_over_in_secret => by_hand(() => {
+      before = io.open(photo).stat()
+      file = io.open_to_write(photo)
+      file.resize(0)
+      file.write_at(0, picture.bytes)
+      file_details.set_times(photo, before.modified, before.modified)
+    })
+    :saved_anew => by_hand(() => {
+      io.save(photo, picture.bytes)
+      io.save("{passed}/layers.psd", picture.bytes)
+    })
+    :folder_replaced => by_hand(() => {
+      io.remove_tree(passed)
+      io.make_folders(passed)
+      io.save(photo, picture.bytes)
+    })
+  }
+}
+
+test "an order is released just when each photo has the bytes of its latest pass" (history: History)
+    with scenarios {
+  set_time_limit(120s)
+  with_line(() => {
+    _ = ok("add acme in/a.jpg in/b.jpg")
+    for _ in 0..2 { work_at(Stage.all) }
+
+    var passed = [Picture.a, Picture.b], present = [Picture.a, Picture.b]
+    for (image, event, picture) in history {
+      befall(image, event, picture)
+      present[Int(image)] = picture
+      if event is :passed_again { passed[Int(image)] = picture }
+    }
+
+    changed = AcmeImage.all.filter(image => present[Int(image)] != passed[Int(image)])
+    before = contents()
+    ran = retouch("release acme")
+    if changed.is_empty() {
+      expect ran == CommandResult { stdout: "line/released/acme/delivery\n" }
+      expect files_in("line/released/acme/delivery") == ["a.jpg", "b.jpg"]
+      for image in AcmeImage.all {
+        expect read_file("line/released/acme/delivery/{image.photo}") == passed[Int(image)].bytes
+      }
+    } else {
+      stderr = changed.map(image => not_as_passed(image.number, image.photo).stderr).join("")
+      expect ran == CommandResult { exit_code: 1, stderr }
+      expect contents() == before
+    }
   })
 }
