@@ -8,8 +8,9 @@ SPEC.md is a short brief. These are the places where it's silent, and what was d
 - **Do photos that nobody has started count toward a limit?** No. They wait with their order, and
   an image takes its place at outlining when an outliner claims it.
 - **May a worker hold several images?** No, one at a time.
-- **Should a photo that's edited after it has passed be inspected again?** It's delivered as it is.
-  `pass` could record a checksum, and `release` refuse a photo that no longer matches.
+- **Should a new order's image be refused if it has no checksum?** It's taken to have passed before
+  checksums were kept, and isn't compared. That also lets through one whose checksum was deleted, or
+  that was moved to passed/ by hand without ever passing. `add` could mark new orders as needing them.
 - **How is an order canceled?** There's no command. If its folder is removed, its images at the
   stages become strays, so a stage's folders can hold more than its limit until they're removed too.
   A `cancel` command could take them all away.
@@ -28,6 +29,7 @@ SPEC.md is a short brief. These are the places where it's silent, and what was d
 5. An order is released only when every one of its images has passed.
 6. No photo is lost or given to two workers, even if commands run at once, or one is killed, or the
    power fails.
+7. A customer gets exactly the bytes that the inspector passed.
 
 ## Other rules
 - After rework, the oldest order goes first, and its photos go in the order that they were given. At
@@ -46,7 +48,11 @@ SPEC.md is a short brief. These are the places where it's silent, and what was d
 - An order is added whole, and can't be added to. Its photos need different names, which have to be
   printable UTF-8 and not sent-back.txt. The originals are left alone.
 - `release` checks the order again after copying its photos, and is refused if an image has been
-  moved by hand meanwhile, or a photo has been replaced or has changed its size or time.
+  moved by hand meanwhile, or a photo has been replaced, has changed its size or time, or has passed
+  again with other bytes.
+- `pass` saves the photo's checksum first, so an interrupted one may leave that without the move.
+- `release` exits with 3 if a checksum is damaged, and passing that image again sets it aside as a
+  stray. It also exits with 3 if a photo is gone from passed/, unless it has others to refuse.
 - An order's name can't be used again while released/ still has it. Nothing there is ever deleted.
 - An image whose folder has been taken away shows as missing, gives up its places, and holds up its
   order. Putting the folder in the order's incoming/ starts it again, ahead of the new photos if

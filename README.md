@@ -52,6 +52,12 @@ retouch line release acme             # prints the folder to send to the custome
 `put-back WORKER` returns an unfinished image to its queue, as when someone has gone home. Running
 `setup` again changes the limits, if the work in progress fits them.
 
+`pass` records a checksum of the photo. `release` refuses the order if any photo's bytes have
+changed since its latest pass, and names each such image. Restore the photo, or move the image's
+folder to its order's incoming/ to start it again. Only `release` notices a change: the board doesn't
+read photos, and still shows the order as ready. A photo's time and the files beside it don't count.
+Images that passed before checksums were kept are released without the comparison.
+
 The exit code is 0 for done, 1 for refused, 2 for a bad command line, 3 for trouble with the files,
 and 4 for "not yet": nothing is waiting, no place is free, or the order isn't ready. After a 3 or a
 kill, the move was either made or not, and the board shows which.
@@ -77,6 +83,7 @@ retouching/waiting/acme.1.rework/     in a stage's queue
 retouching/workers/rafi/acme.3/       claimed
 reserved/inspection/acme.3            a reserved place
 orders/acme/passed/acme.4/            passed
+orders/acme/checksums/acme.4          its photo's SHA-256 at its latest pass
 released/acme/delivery/               the photos for the customer
 ```
 
@@ -110,6 +117,8 @@ on what may be renamed or removed, also cover any command that's added later.
   it. No reservation is removed until its image is no longer claimed.
 - A photo is found and synced before it's finished or passed. A rejection saves its note first, and
   can only send the image back.
+- No image passes until its photo's checksum has been saved. If `release` finds one for an image, it
+  only goes ahead once the copy in the delivery has been found to have the same checksum.
 - The board takes the line's lock before it reads the line.
 - `setup` only saves limits that fit the images which it found in the same turn.
 - `release` renames that order's folder and no other, in a turn in which it has found that all of
@@ -129,8 +138,8 @@ stop short of these.
 - The names of the files, listing the folders and which place each stands for, numbering the orders,
   and clearing stale reservations or restoring lost ones.
 - Telling strays from the line's own files, and that none is lost.
-- That a copy has the same bytes as its photo, and that `release` notices a photo that changes while
-  it's copying. One that's edited by hand between `pass` and `release` isn't noticed.
+- That a copy has the same bytes as its photo, that a checksum covers all of them and reads back as
+  it was saved, and that `release` notices a photo that changes or passes again while it's copying.
 - The command line, the messages, and the rest of the board.
 
 In a simulation, the tests race every pair of a dozen commands, and interrupt each with kills, power

@@ -5,12 +5,14 @@
 // interrupted can only leave a reservation for an image that nobody has claimed, and the next
 // command removes it.
 import io
+import json
 import system { FileKind }
+import ./checksums
 import ./layout
 import ./line { Image, Line, Move, Outcome }
 import ./shared_folder { Turn }
 import ./stages { Stage }
-import ./survey
+import ./survey { Damage }
 
 pub type PhotoProblem = absent(path: Text) | being_written(path: Text)
 
@@ -28,13 +30,28 @@ pub fn hand_over(folder: io.Folder, worker: Str, outcome: Outcome) -> Image {
     }
   }
 
-  make_move(folder, (_, edit line) => {
+  // No image passes until its photo's checksum is on the disk.
+  claim before move_image(_, move) {
+    if move.to.place is :passed {
+      any checksums.of_file(_, photo) returned checksum {
+        photo == layout.photo_file(move.from)
+          and any io.Folder.save(_, path, saved, _, durable) returned _ {
+            path == layout.checksum_file(move.from)
+              and saved == "{json.encode(checksum)}\n"
+              and durable
+          }
+      }
+    }
+  }
+
+  make_move(folder, (turn, edit line) => {
     move = line.hand_over(worker, outcome)
     if outcome is :finished | :passed {
       check_photo(folder, move.from)
       sync_photo(folder, move.from)
     }
 
+    if outcome is :passed { record_checksum(folder, turn, move.from) }
     move
   })
 }
@@ -73,6 +90,18 @@ fn check_photo(folder: io.Folder, image: Image) {
 fn sync_photo(folder: io.Folder, image: Image) {
   folder.sync(layout.photo_file(image))
   folder.sync(layout.image_folder(image))
+}
+
+// This replaces the checksum of any earlier pass, and sets aside anything else of that name.
+fn record_checksum(folder: io.Folder, turn: Turn, image: Image) {
+  checksum = checksums.of_file(folder, layout.photo_file(image))
+  path = layout.checksum_file(image)
+  turn.change(() => {
+    make_folder(folder, layout.checksums_in(layout.order_folder(image.order)))
+    set_aside_stray(folder, path, :file)
+    _ = checksums.recorded(folder, image) catch Damage(_) { set_aside(folder, path) }
+    folder.save(path, "{json.encode(checksum)}\n")
+  })
 }
 
 // Takes a turn at the line, and makes the move that `choose` returns. Returns the image as it then
@@ -158,17 +187,19 @@ fn reserve(folder: io.Folder, path: Str) { folder.open_to_write(path).close() }
 
 // Makes sure that the image can be given the place that it has here, and its reservations.
 fn clear_way(folder: io.Folder, image: Image) {
-  if image.place is :claimed(stage, worker) {
-    set_aside_stray(folder, layout.desk(stage, worker), :folder)
-    folder.make_folders(layout.desk(stage, worker))
-  }
+  if image.place is :claimed(stage, worker) { make_folder(folder, layout.desk(stage, worker)) }
 
   for path in layout.reservations(image) { set_aside_stray(folder, path, :file) }
   set_aside_stray(folder, layout.image_folder(image), :folder)
 }
 
+fn make_folder(folder: io.Folder, path: Str) {
+  set_aside_stray(folder, path, :folder)
+  folder.make_folders(path)
+}
+
 // The line needs `path` for something of this kind. Anything of another kind there is a stray,
-// which mustn't block a move. It's renamed and not removed, since it may be somebody's work.
+// which mustn't block a move.
 fn set_aside_stray(folder: io.Folder, path: Str, kind: FileKind) {
   claim before io.Folder.rename_new(_, from, _, _, _) {
     from == path
@@ -176,8 +207,11 @@ fn set_aside_stray(folder: io.Folder, path: Str, kind: FileKind) {
   }
 
   found = folder.stat(path) else return
-  if found.kind == kind { return }
+  if found.kind != kind { set_aside(folder, path) }
+}
 
+// A stray is renamed and not removed, since it may be somebody's work.
+fn set_aside(folder: io.Folder, path: Str) {
   var number = 1
   while folder.exists(layout.set_aside(path, number)) { number += 1 }
   folder.rename_new(path, layout.set_aside(path, number))

@@ -36,6 +36,7 @@ pub fn delivery_in(order_folder: Str) -> Text { "{order_folder}/delivery" }
 pub fn manifest_in(order_folder: Str) -> Text { "{order_folder}/order.json" }
 pub fn incoming_in(order_folder: Str) -> Text { "{order_folder}/incoming" }
 pub fn passed_in(order_folder: Str) -> Text { "{order_folder}/passed" }
+pub fn checksums_in(order_folder: Str) -> Text { "{order_folder}/checksums" }
 pub fn queue(stage: Stage) -> Text { "{stage.name}/waiting" }
 pub fn workers(stage: Stage) -> Text { "{stage.name}/workers" }
 pub fn reserved(stage: Stage) -> Text { "reserved/{stage.name}" }
@@ -102,6 +103,10 @@ pub fn photo_file(image: Image) -> Text { "{image_folder(image)}/{image.photo}" 
 
 pub fn delivered_photo(image: Image) -> Text {
   "{delivery_in(order_folder(image.order))}/{image.photo}"
+}
+
+pub fn checksum_file(image: Image) -> Text {
+  "{checksums_in(order_folder(image.order))}/{id(image)}"
 }
 
 // The file that stands for this image's reserved place at a stage.

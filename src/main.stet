@@ -76,11 +76,12 @@ claim never uses files except [
 
 claim never uses io.Folder.rename_new except [
   floor.move_image,
-  floor.set_aside_stray,
+  floor.set_aside,
   office.add_order,
   office.release,
 ]
 
+claim never uses floor.set_aside except [floor.set_aside_stray, floor.record_checksum]
 claim never uses io.Folder.remove except [floor.record_reservations]
 claim never uses office.write_draft except [office.add_order, office.release]
 claim never uses io.File.resize except [Turn.change]
@@ -207,6 +208,17 @@ fn describe_office_refusal(refusal: office.Refusal) -> Text {
   }
 }
 
+fn report_flaws(flaws: [office.Flaw]) -> u8 {
+  for flaw in flaws { _ = report(refused, describe_flaw(flaw)) }
+  refused
+}
+
+fn describe_flaw(flaw: office.Flaw) -> Text {
+  match flaw {
+    :not_as_passed(image) => "{layout.id(image)} has changed since it passed: restore {layout.photo_file(image)}, or move its folder to {layout.shelf(image.order, :incoming)}"
+  }
+}
+
 fn describe_damage(damage: Damage) -> Text {
   match damage {
     :unreadable(path, reason) => "{path} is damaged: {reason}"
@@ -226,6 +238,7 @@ fn main() -> u8 {
       LimitsTooLow(_) => report(refused, "the work in progress doesn't fit those limits")
       WouldBeLost(stray) => report(refused, "{stray.path} would be lost: move it first")
       office.Refusal(refusal) => report(refused, describe_office_refusal(refusal))
+      office.Undeliverable(order) => report_flaws(order.flaws)
       line.Refusal(refusal) => report_refusal(refusal)
       NotReady(reason) => report_not_ready(reason)
       PhotoProblem(problem) => report(refused, describe_photo_problem(problem))

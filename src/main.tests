@@ -1,6 +1,8 @@
 // These tests run the real main on a simulated machine, whose line is in the folder "line".
+import codec
 import file_details
 import io
+import sha256
 import sim
 import tasks
 import server/scenarios {
@@ -259,6 +261,9 @@ test "a stray that's in the way of a move is set aside, and kept" with scenarios
       ("retouching/waiting/acme.1", "retouching/waiting/acme.1.stray-2"),
       ("retouching/waiting/acme.1.rework", "retouching/waiting/acme.1.rework.stray-1"),
       ("reserved/outlining/acme.1/x", "reserved/outlining/acme.1.stray-1/x"),
+      ("orders/acme/checksums", "released/acme/checksums.stray-1"),
+      ("orders/acme/checksums/acme.1", "released/acme/checksums/acme.1.stray-1"),
+      ("orders/acme/checksums/acme.1/x", "released/acme/checksums/acme.1.stray-1/x"),
       ("orders/acme/passed/acme.1.rework", "released/acme/passed/acme.1.rework.stray-1"),
       (
         "orders/acme/incoming/acme.1/sent-back.txt/x",
@@ -283,10 +288,11 @@ test "a stray that's in the way of a move is set aside, and kept" with scenarios
 // A stray may make a command refuse, but none may destroy it.
 test "a stray is never lost, wherever it is and whatever it's called" with scenarios {
   set_time_limit(120s)
-  order_folders = ["", "/incoming", "/passed", "/delivery"].map(below => "orders/acme{below}")
+  order_folders =
+    ["", "/incoming", "/passed", "/checksums", "/delivery"].map(below => "orders/acme{below}")
   desks = Stage.all.map(stage => layout.desk(stage, "asha"))
   folder = each(layout.fixed_folders() + order_folders + desks)
-  name = each("notes.txt", "acme", "acme.1", "acme.1.rework", "asha", "delivery")
+  name = each("notes.txt", "acme", "acme.1", "acme.1.rework", "asha", "checksums", "delivery")
   if "{folder}/{name}" is "orders/acme" | "orders/acme/incoming/acme.1" { return }  // Not strays
 
   with_line(() => {
@@ -696,13 +702,13 @@ fn with_busy_line(scene: fn()) {
     _ = ok("setup --outlining 4 --retouching 4 --inspection 3 --spare 2")
     _ = ok("add done in/a.jpg")
     _ = ok("add acme in/a.jpg in/b.jpg in/c.jpg in/d.jpg")
+    write_file("line/orders/done/incoming/done.1/a.jpg", "as it was passed")
     work_at(Stage.all)
     work_at([:outlining, :retouching, :outlining, :retouching, :outlining])
     _ = ok("claim retouching rafi")
     _ = ok("claim inspection mita")
     write_file("line/retouching/workers/rafi/acme.3/c.jpg", "retouched")
     write_file("line/retouching/workers/rafi/acme.3/layers.psd", "layers")
-    write_file("line/orders/done/passed/done.1/a.jpg", "as it was passed")
     scene()
   })
 }
@@ -816,10 +822,13 @@ fn outcome_of(command: Busy, before: Contents) -> Contents {
       move_folder(edit files, "retouching/workers/rafi/acme.3", "{stage}/waiting/acme.3")
       _ = files.swap_remove("reserved/inspection/acme.3")
     }
-    :pass => end_inspection(edit files, "orders/acme/passed/acme.1")
+    :pass => {
+      files = with_verdict(command, files)
+      end_inspection(edit files, "orders/acme/passed/acme.1")
+    }
     :reject | :reject_too => {
       stage = if command is :reject { "outlining" } else { "retouching" }
-      files = with_note(command, files)
+      files = with_verdict(command, files)
       end_inspection(edit files, "{stage}/waiting/acme.1.rework")
     }
     :release => {
@@ -837,8 +846,13 @@ fn end_inspection(edit files: Contents, to: Str) {
   files.retain((path, _) => path is not "reserved/outlining/acme.1" | "reserved/retouching/acme.1")
 }
 
-// A rejection saves its note before it moves the image.
-fn with_note(command: Busy, take files: Contents) -> Contents {
+// A pass saves its checksum before it moves the image, and a rejection its note.
+fn with_verdict(command: Busy, take files: Contents) -> Contents {
+  if command is :pass {
+    files["orders/acme/checksums/acme.1"] =
+      "\{\"sha256\":\"{codec.hex(sha256.sha256("photo a"))}\"}\n"
+  }
+
   if command is :reject | :reject_too {
     files["inspection/workers/mita/acme.1/sent-back.txt"] = if command is :reject {
       "jagged\n"
@@ -875,7 +889,7 @@ test "whatever fails, the photos, notes, deliveries and reservations change all 
     expect reservations().all(path => found.has(path))
 
     if ran.exit_code != 0 and contents() != after {
-      expect [before, with_note(command, before)].has(without_drafts(contents()))
+      expect [before, with_verdict(command, before)].has(without_drafts(contents()))
       expect retouch(command.arguments).exit_code == 0
     }
 
@@ -1190,5 +1204,73 @@ test "an order is released just when each photo has the bytes of its latest pass
       expect ran == CommandResult { exit_code: 1, stderr }
       expect contents() == before
     }
+  })
+}
+
+test "an unfinished order is reported before a changed photo, and one that's gone after it"
+    with scenarios {
+  with_line(() => {
+    _ = ok("add acme in/a.jpg in/b.jpg in/c.jpg")
+    for _ in 0..2 { work_at(Stage.all) }
+    write_file("line/orders/acme/passed/acme.2/b.jpg", "blurred")
+    expect retouch("release acme") == failure(4, "that order isn't ready: 2 of 3 passed")
+
+    work_at(Stage.all)
+    remove_file("line/orders/acme/passed/acme.1/a.jpg")
+    expect retouch("release acme") == not_as_passed(2, "b.jpg")
+  })
+}
+
+test "an image that passed before checksums were kept isn't compared, but the rest are"
+    with scenarios {
+  with_line(() => {
+    _ = ok("add acme in/a.jpg in/b.jpg")
+    by_hand(() => io.rename("line/orders/acme/incoming/acme.1", "line/orders/acme/passed/acme.1"))
+    work_at(Stage.all)
+    write_file("line/orders/acme/passed/acme.1/a.jpg", "blurred")
+    write_file("line/orders/acme/passed/acme.2/b.jpg", "blurred")
+    expect retouch("release acme") == not_as_passed(2, "b.jpg")
+
+    write_file("line/orders/acme/passed/acme.2/b.jpg", "photo b")
+    expect ok("release acme") == "line/released/acme/delivery\n"
+    expect read_file("line/released/acme/delivery/a.jpg") == "blurred"
+  })
+}
+
+test "a damaged checksum isn't taken for a pass that recorded none" with scenarios {
+  with_line(() => {
+    _ = ok("add acme in/a.jpg")
+    work_at(Stage.all)
+    write_file("line/orders/acme/checksums/acme.1", each("", "\{}"))
+
+    ran = retouch("release acme")
+    expect ran.exit_code == 3
+    expect ran.stderr.starts_with("retouch: orders/acme/checksums/acme.1 is damaged")
+
+    befall(:first, :passed_again, :a)
+    _ = ok("release acme")
+  })
+}
+
+test "a new pass during the copying is noticed, even if the photo keeps its size and time"
+    with scenarios {
+  set_time_limit(120s)
+  with_line(() => {
+    ran = release_while(() => {
+      befall(:first, :written_over_in_secret, :b)
+      by_hand(() => io.rename("line/orders/acme/passed/acme.1", "line/inspection/waiting/acme.1"))
+      work_at([:inspection])
+    }) else return
+
+    expect ran == failure(1, "acme was changed by hand while it was being copied: release it again")
+  })
+}
+
+test "a photo that changes just before its copy isn't delivered, even with its size and time"
+    with scenarios {
+  set_time_limit(120s)
+  with_line(() => {
+    ran = release_while(() => befall(:second, :written_over_in_secret, :a)) else return
+    expect ran == not_as_passed(2, "b.jpg")
   })
 }

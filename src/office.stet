@@ -4,6 +4,7 @@ import file_details
 import io
 import json
 import system { Stat }
+import ./checksums { Checksum }
 import ./layout { Label, Name }
 import ./line { Image }
 import ./shared_folder { WouldBeLost }
@@ -17,6 +18,10 @@ pub type Refusal =
   | left_over(path: Text)
   | bad_photo_name(Text)
   | same_photo_name(Text)
+
+// Why a photo in passed/ can't be delivered.
+pub type Flaw = not_as_passed(Image)
+pub data Undeliverable { flaws: List<Flaw> }
 
 // A file to copy in, and the name that it will have on the line.
 pub data Source { path: Path, name: Text }
@@ -146,13 +151,18 @@ pub fn release(folder: io.Folder, order: Str) {
   delivery = layout.delivery_in(layout.order_folder(order))
   check_replaceable(folder, delivery, images)
   copied = photo_stats(folder, images)
-  write_draft(folder, delivery, () => for image in images { deliver(folder, image) })
+  var approved = List<Checksum?>()
+  write_draft(folder, delivery, () => approved = fill_delivery(folder, images))
 
   // No command moves an image that has passed, but a person may have while the photos were copied.
   // It may even have been reworked, and have passed again.
   turn = shared_folder.take_turn(folder)
   if survey.read_line(folder).images_to_release(order) != images { fail Refusal.changed(order) }
   if photo_stats(folder, images) != copied { fail Refusal.changed(order) }
+  if images.map(image => checksums.recorded(folder, image)) != approved {
+    fail Refusal.changed(order)
+  }
+
   turn.change(() => folder.rename_new(layout.order_folder(order), layout.released_folder(order)))
 }
 
@@ -174,8 +184,29 @@ fn check_replaceable(folder: io.Folder, delivery: Str, images: [Image]) {
   }
 }
 
-// Copies the image's photo to its order's delivery, under the name that it came with.
-fn deliver(folder: io.Folder, image: Image) {
+// Returns what `deliver` did for each image. It goes on past any that fails, so that a refusal
+// names every flaw, even if another photo is gone.
+fn fill_delivery(folder: io.Folder, images: [Image]) -> List<Checksum?> {
+  var approved = List<Checksum?>(), flaws = List<Flaw>(), trouble: io.Error? = none
+  for image in images {
+    approved.push(deliver(folder, image)) catch e {
+      match e {
+        Flaw(flaw) => flaws.push(flaw)
+        io.Error(error) => if trouble is none { trouble = error }
+        Damage(damage) => fail damage
+      }
+    }
+  }
+
+  if not flaws.is_empty() { fail Undeliverable { flaws } }
+  if trouble is some(error) { fail error }
+  approved
+}
+
+// Copies the image's photo to its order's delivery, under the name that it came with. Returns the
+// recorded checksum, if any. It's the copy that's compared with that, since the photo could change
+// between a comparison and the copying.
+fn deliver(folder: io.Folder, image: Image) -> Checksum? {
   claim before copy_photo(original, _, path) {
     path == layout.delivered_photo(image) and any io.Folder.open(_, opened) returned file {
       opened == layout.photo_file(image) and file.name == original.name
@@ -184,12 +215,30 @@ fn deliver(folder: io.Folder, image: Image) {
 
   claim if succeeds { copy_photo returned _ }
 
+  claim if succeeds {
+    any checksums.recorded(_, asked) returned found { asked == image and found == result }
+  }
+
+  claim if succeeds and result is some(approved) {
+    after copy_photo returned _ {
+      any checksums.of_file(_, path) returned found {
+        path == layout.delivered_photo(image) and found == approved
+      }
+    }
+  }
+
+  approved = checksums.recorded(folder, image)
   copy_photo(folder.open(layout.photo_file(image)), folder, layout.delivered_photo(image))
+  if approved is not none and checksums.of_file(folder, layout.delivered_photo(image)) != approved {
+    fail Flaw.not_as_passed(image)
+  }
+
+  approved
 }
 
 // Has `fill` write a new folder at `path`, and makes that durable. One that an interrupted command
 // left there is discarded. So is this one if it fails, since it may be what has filled the disk.
-fn write_draft(folder: io.Folder, path: Str, fill: fn() fails io.Error) {
+fn write_draft<E>(folder: io.Folder, path: Str, fill: fn() fails E) {
   folder.remove_tree(path)
   {
     folder.make_folders(path)

@@ -199,7 +199,7 @@ fn subfolders(folder: io.Folder, path: Str) -> List<Text> {
   })
 }
 
-fn read_json<T: Json + Owned>(folder: io.Folder, path: Str) -> T {
+pub fn read_json<T: Json + Owned>(folder: io.Folder, path: Str) -> T {
   contents = folder.read(path)
   json.decode_saved<T>(contents) catch e { fail Damage.unreadable(path, "{e}") }
 }

@@ -19,4 +19,16 @@ retouch board | grep -q '^big  *1/10000  *in progress$'
 
 # The rest pass by hand, since taking each through the stages would take too long here.
 mv line/orders/big/incoming/* line/orders/big/passed/
+sha256sum in/*.jpg | awk '{
+  record = "line/orders/big/checksums/big." NR
+  print "{\"sha256\":\"" $1 "\"}" > record
+  close(record)
+}'
+
+# A refusal names every changed image, however many there are.
+cp -R line changed
+for photo in changed/orders/big/passed/*/*.jpg; do echo blurred >> "$photo"; done
+if "$PROGRAM" changed release big 2> err; then exit 1; fi
+[ "$(grep -c '^retouch: big\.[0-9]* has changed' err)" = 10000 ]
+
 diff -r in "$(retouch release big)"

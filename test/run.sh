@@ -52,6 +52,19 @@ for _ in 1 2; do
   retouch pass mita > /dev/null
 done
 
+# A change far into a photo is noticed, though it keeps the size and the time.
+photo=line/orders/$order/passed/$order.2/$bengali
+cp -p "$photo" aside
+printf 'not inspected' | dd of="$photo" bs=1 seek=19999990 conv=notrunc status=none
+touch -r aside "$photo"
+if retouch release "$order" 2> err; then fail "a changed photo was delivered"; fi
+grep -q "$order.2 has changed" err
+mv aside "$photo"
+
+# A copy of the line has new times and new inodes, which don't count as changes.
+mv line old-disk
+cp -R old-disk line
+
 delivery=$(retouch release "$order")
 printf 'first\noutlined\n' | cmp - "$delivery/$long"
 cmp "$bengali" "$delivery/$bengali"
