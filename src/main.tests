@@ -1274,3 +1274,28 @@ test "a photo that changes just before its copy isn't delivered, even with its s
     expect ran == not_as_passed(2, "b.jpg")
   })
 }
+
+test "a photo that's saved as 0 bytes isn't finished, and its worker keeps the image"
+    with scenarios {
+  with_line(() => {
+    _ = ok("add acme in/a.jpg")
+    photo = ok("claim outlining asha")
+    write_file(photo.trim(), "")
+    expect retouch("finish asha")
+      == failure(1, "outlining/workers/asha/acme.1/a.jpg is empty: save it again")
+
+    write_file(photo.trim(), "outlined")
+    expect ok("finish asha") == "acme.1 is waiting for retouching\n"
+  })
+}
+
+test "an order with an empty photo isn't added" with scenarios {
+  with_line(() => {
+    _ = ok("add zara in/a.jpg")
+    before = contents()
+    write_file("in/b.jpg", "")
+
+    expect retouch("add acme in/a.jpg in/b.jpg") == failure(1, "in/b.jpg is empty")
+    expect contents() == before
+  })
+}
