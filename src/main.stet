@@ -98,6 +98,21 @@ claim before floor.move_image(_, move) {
       or (last Line.hand_over returned handed and handed == move))
 }
 
+// No image goes forward unless it's been found to have a photo.
+claim before floor.move_image(_, move) {
+  if (move.from.place, move.to.place) is (:claimed(:outlining, _), :waiting(:retouching))
+      | (:claimed(:retouching, _), :waiting(:inspection))
+      | (_, :passed) {
+    has_seen_photo(move.from)
+  }
+}
+
+spec fn has_seen_photo(image: Image) -> Bool {
+  any io.Folder.stat(_, path) returned some(found) {
+    path == layout.photo_file(image) and found.kind is :file and found.size > 0
+  }
+}
+
 // Reservations are matched to the line as it was read, until its image has really been moved.
 claim before floor.record_reservations(_, _, line) {
   if floor.move_image returned _ {

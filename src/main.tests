@@ -1299,3 +1299,39 @@ test "an order with an empty photo isn't added" with scenarios {
     expect contents() == before
   })
 }
+
+test "whenever a photo is emptied, no command sends it any further" with scenarios {
+  commands = [
+    "claim outlining asha",
+    "finish asha",
+    "claim retouching asha",
+    "finish asha",
+    "claim inspection asha",
+    "reject asha --note dusty",
+    "claim retouching asha",
+    "finish asha",
+    "claim inspection asha",
+    "pass asha",
+    "release acme",
+  ]
+
+  emptied_at = each(0..commands.size)
+  with_line(() => {
+    _ = ok("add acme in/a.jpg")
+    for at, command in commands {
+      [photo] = files_in("line").filter(path => path.ends_with(".jpg")) else panic("one was added")
+      if at == emptied_at { write_file("line/{photo}", "") }
+
+      before = contents()
+      ran = retouch(command)
+      if at >= emptied_at and command.cut(' ').0 is "finish" | "pass" | "release" {
+        expect (ran.exit_code, ran.stdout) == (1, "")
+        expect ran.stderr.contains("{photo} is empty")
+        expect contents() == before
+        return
+      }
+
+      expect ran.exit_code == 0
+    }
+  })
+}

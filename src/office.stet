@@ -256,6 +256,11 @@ fn write_draft<E>(folder: io.Folder, path: Str, fill: fn() fails E) {
 // The copy gets the permissions of any new file, and not the original's, so that every worker can
 // edit it even if the original was read-only.
 fn copy_photo(original: io.File, folder: io.Folder, path: Str) {
+  // Every photo comes onto the line and leaves it by this function, so none does so empty.
+  claim if succeeds {
+    any io.File.add(_, chunk) returned _ { chunk.size > 0 }
+  }
+
   duplicate = folder.create_new(path, replacing: none)
   original.fail_if_changed(() => original.read_with(chunk => duplicate.add(chunk)))
   duplicate.close()
