@@ -14,9 +14,8 @@ SPEC.md is a short brief. These are the places where it's silent, and what was d
 - **How is an order canceled?** There's no command. If its folder is removed, its images at the
   stages become strays, so a stage's folders can hold more than its limit until they're removed too.
   A `cancel` command could take them all away.
-- **What if an image has lost its photo, or the photo is empty?** An empty one goes through like any
-  other. An image with none is still handed out, and returns to its place in the queue if it's put
-  back, until someone restores the photo or takes the folder away. Both could show as missing.
+- **What if an image has lost its photo?** It's still handed out, and returns to its place in the
+  queue if it's put back, until someone restores the photo or takes the folder away.
 - **Should a command give up waiting for the lock?** It doesn't, so one that's suspended in its turn
   holds up everyone until it's resumed or killed. The others could exit with 4 after a while.
 
@@ -29,7 +28,7 @@ SPEC.md is a short brief. These are the places where it's silent, and what was d
 5. An order is released only when every one of its images has passed.
 6. No photo is lost or given to two workers, even if commands run at once, or one is killed, or the
    power fails.
-7. A customer gets exactly the bytes that the inspector passed.
+7. A customer gets exactly the bytes that the inspector passed, and never an empty photo.
 
 ## Other rules
 - After rework, the oldest order goes first, and its photos go in the order that they were given. At
@@ -39,8 +38,9 @@ SPEC.md is a short brief. These are the places where it's silent, and what was d
   nobody could start, it's the last stage with a claimed image. If nothing is waiting, there's none.
 - The board lets commands that are waiting to change the line go first, for up to 2 s.
 - A claim never expires, and workers' names aren't checked, so anyone can put anyone's image back.
-- `finish` and `pass` are refused if the photo is gone or isn't a regular file, or if Linux can tell
-  that it's still open for writing. It can only tell for the user's own files on a local disk.
+- `finish` and `pass` are refused if the photo is gone, empty or not a regular file, or if Linux can
+  tell that it's still open for writing. It can only tell for the user's own files on a local disk.
+- `add` and `release` refuse the whole order if any photo is empty. `add` names the first.
 - `finish` and `pass` sync the photo before they move it. Until then, keeping an edit through a
   power cut is up to the editor, and so is keeping any other file beside the photo.
 - A rejection needs a note that isn't blank. The latest one is kept beside the photo, in

@@ -115,8 +115,9 @@ on what may be renamed or removed, also cover any command that's added later.
   one move, and makes it by one synced rename, all in that one turn.
 - The files that reserve an image's next places are created and synced before the rename that claims
   it. No reservation is removed until its image is no longer claimed.
-- A photo is found and synced before it's finished or passed. A rejection saves its note first, and
-  can only send the image back.
+- Before a photo is finished or passed, it's found to be a regular file that isn't empty, and is
+  synced. No copy of a photo, by `add` or `release`, succeeds without writing some bytes.
+- A rejection saves its note first, and can only send the image back.
 - No image passes until its photo's checksum has been saved. If `release` finds one for an image, it
   only goes ahead once the copy in the delivery has been found to have the same checksum.
 - The board takes the line's lock before it reads the line.

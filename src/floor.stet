@@ -14,7 +14,7 @@ import ./shared_folder { Turn }
 import ./stages { Stage }
 import ./survey { Damage }
 
-pub type PhotoProblem = absent(path: Text) | being_written(path: Text)
+pub type PhotoProblem = absent(path: Text) | empty(path: Text) | being_written(path: Text)
 
 pub fn claim_next(folder: io.Folder, stage: Stage, worker: Str) -> Image {
   make_move(folder, (_, edit line) => line.claim_next(stage, worker))
@@ -81,7 +81,9 @@ pub fn reject(folder: io.Folder, worker: Str, back_to: Stage, note: Str) -> Imag
 // An image only goes forward with its photo in it, and not while an editor is still saving that.
 fn check_photo(folder: io.Folder, image: Image) {
   path = layout.photo_file(image)
-  if folder.stat(path)?.kind != :file { fail PhotoProblem.absent(path) }
+  found = folder.stat(path) else fail PhotoProblem.absent(path)
+  if found.kind != :file { fail PhotoProblem.absent(path) }
+  if found.size <= 0 { fail PhotoProblem.empty(path) }
   if folder.is_open_for_writing(path) == true { fail PhotoProblem.being_written(path) }
 }
 

@@ -207,6 +207,7 @@ fn report_not_ready(reason: NotReady) -> u8 {
 fn describe_photo_problem(problem: PhotoProblem) -> Text {
   match problem {
     :absent(path) => "the photo isn't there: save it as {path}"
+    :empty(path) => "{path} is empty: save it again"
     :being_written(path) => "{path} is still being saved"
   }
 }
@@ -230,6 +231,7 @@ fn report_flaws(flaws: [office.Flaw]) -> u8 {
 
 fn describe_flaw(flaw: office.Flaw) -> Text {
   match flaw {
+    :empty(image) => "{layout.photo_file(image)} is empty: restore the photo of {layout.id(image)}"
     :not_as_passed(image) => "{layout.id(image)} has changed since it passed: restore {layout.photo_file(image)}, or move its folder to {layout.shelf(image.order, :incoming)}"
   }
 }
@@ -253,6 +255,7 @@ fn main() -> u8 {
       LimitsTooLow(_) => report(refused, "the work in progress doesn't fit those limits")
       WouldBeLost(stray) => report(refused, "{stray.path} would be lost: move it first")
       office.Refusal(refusal) => report(refused, describe_office_refusal(refusal))
+      office.EmptyPhoto(photo) => report(refused, "{photo.path} is empty")
       office.Undeliverable(order) => report_flaws(order.flaws)
       line.Refusal(refusal) => report_refusal(refusal)
       NotReady(reason) => report_not_ready(reason)

@@ -1335,3 +1335,19 @@ test "whenever a photo is emptied, no command sends it any further" with scenari
     }
   })
 }
+
+test "release names an empty photo that has no checksum, along with one that has changed"
+    with scenarios {
+  with_line(() => {
+    _ = ok("add acme in/a.jpg in/b.jpg")
+    by_hand(() => io.rename("line/orders/acme/incoming/acme.1", "line/orders/acme/passed/acme.1"))
+    work_at(Stage.all)
+    write_file("line/orders/acme/passed/acme.1/a.jpg", "")
+    empty = failure(1, "orders/acme/passed/acme.1/a.jpg is empty: restore the photo of acme.1")
+    expect retouch("release acme") == empty
+
+    write_file("line/orders/acme/passed/acme.2/b.jpg", "blurred")
+    expect retouch("release acme")
+      == CommandResult { exit_code: 1, stderr: empty.stderr + not_as_passed(2, "b.jpg").stderr }
+  })
+}

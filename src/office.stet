@@ -19,8 +19,10 @@ pub type Refusal =
   | bad_photo_name(Text)
   | same_photo_name(Text)
 
+pub data EmptyPhoto { path: Text }
+
 // Why a photo in passed/ can't be delivered.
-pub type Flaw = not_as_passed(Image)
+pub type Flaw = empty(Image) | not_as_passed(Image)
 pub data Undeliverable { flaws: List<Flaw> }
 
 // A file to copy in, and the name that it will have on the line.
@@ -191,6 +193,7 @@ fn fill_delivery(folder: io.Folder, images: [Image]) -> List<Checksum?> {
   for image in images {
     approved.push(deliver(folder, image)) catch e {
       match e {
+        EmptyPhoto(_) => flaws.push(:empty(image))
         Flaw(flaw) => flaws.push(flaw)
         io.Error(error) => if trouble is none { trouble = error }
         Damage(damage) => fail damage
@@ -262,6 +265,12 @@ fn copy_photo(original: io.File, folder: io.Folder, path: Str) {
   }
 
   duplicate = folder.create_new(path, replacing: none)
-  original.fail_if_changed(() => original.read_with(chunk => duplicate.add(chunk)))
+  var has_bytes = false
+  original.fail_if_changed(() => original.read_with(chunk => {
+    duplicate.add(chunk)
+    if not chunk.is_empty() { has_bytes = true }
+  }))
+
   duplicate.close()
+  if not has_bytes { fail EmptyPhoto { path: original.name } }
 }
