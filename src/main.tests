@@ -1351,3 +1351,18 @@ test "release names an empty photo that has no checksum, along with one that has
       == CommandResult { exit_code: 1, stderr: empty.stderr + not_as_passed(2, "b.jpg").stderr }
   })
 }
+
+test "an image that's put back with no photo doesn't block the one behind it" with scenarios {
+  with_line(() => {
+    _ = ok("setup --outlining 3 --retouching 3 --inspection 1 --spare 1")
+    _ = ok("add acme in/a.jpg in/b.jpg")
+    work_at([:outlining, :outlining])
+    photo = ok("claim retouching rafi")
+    if each(true, false) { remove_file(photo.trim()) } else { write_file(photo.trim(), "") }
+    expect retouch("finish rafi").exit_code == 1
+
+    said = ok("put-back rafi")
+    expect ok("claim retouching rafi") == "line/retouching/workers/rafi/acme.2/b.jpg\n"
+    expect said == "acme.1 has lost its photo: see line/orders/acme/lost/acme.1\n"
+  })
+}
