@@ -98,12 +98,13 @@ claim before floor.move_image(_, move) {
       or (last Line.hand_over returned handed and handed == move))
 }
 
-// No image goes forward unless it's been found to have a photo.
+// Only a rejection sends an image from a worker to a queue or to passed/ without finding its photo.
+// So one with none can't go forward, or return to the queue that it would block.
 claim before floor.move_image(_, move) {
-  if (move.from.place, move.to.place) is (:claimed(:outlining, _), :waiting(:retouching))
-      | (:claimed(:retouching, _), :waiting(:inspection))
-      | (_, :passed) {
-    has_seen_photo(move.from)
+  match (move.from.place, move.to.place) {
+    (:claimed(:inspection, _), :waiting(:outlining | :retouching)) => true
+    (_, :incoming | :waiting(_) | :passed) => has_seen_photo(move.from)
+    else => true
   }
 }
 

@@ -1366,3 +1366,61 @@ test "an image that's put back with no photo doesn't block the one behind it" wi
     expect said == "acme.1 has lost its photo: see line/orders/acme/lost/acme.1\n"
   })
 }
+
+type Loss = removed | emptied | now_a_folder | now_a_link
+
+fn lose(photo: Str, loss: Loss) {
+  by_hand(() => {
+    top = io.Folder.open_to_edit(".")
+    top.remove(photo)
+    match loss {
+      :removed => {}
+      :emptied => top.save(photo, "")
+      :now_a_folder => top.make_folders(photo)
+      :now_a_link => file_details.make_symlink_below(top, photo, "layers.psd")
+    }
+  })
+}
+
+test "wherever and however a photo is lost, put-back takes just that image off the stages"
+    with scenarios {
+  set_time_limit(120s)
+  (stage, loss, is_rework) = (each(Stage.all), each(Loss.all), each(false, true))
+  with_line(() => {
+    _ = ok("setup --outlining 2 --retouching 2 --inspection 1 --spare 1")
+    _ = ok("add acme in/a.jpg")
+    _ = ok("add zara in/b.jpg")
+    if is_rework {
+      work_at([:outlining, :retouching])
+      _ = ok("claim inspection mita")
+      _ = ok("reject mita --to outlining --note halo")
+    }
+
+    work_at(Stage.all[..Int(stage)])
+    expect retouch("claim {stage.name} asha").exit_code == 0
+    name = if is_rework { "acme.1.rework" } else { "acme.1" }
+    held = "{stage.name}/workers/asha/{name}"
+    write_file("line/{held}/layers.psd", "layers")
+    lose("line/{held}/a.jpg", loss)
+
+    var expected = contents()
+    move_folder(edit expected, held, "orders/acme/lost/{name}")
+    expected.retain((path, _) => not path.starts_with("reserved/"))
+    expect ok("put-back asha") == "acme.1 has lost its photo: see line/orders/acme/lost/{name}\n"
+    expect contents() == expected
+
+    work_at(Stage.all)
+    _ = ok("release zara")
+    expect ok("board").ends_with("acme   0/1     missing acme.1 (a.jpg)\n")
+    expect retouch("release acme") == failure(4, "that order isn't ready: 0 of 1 passed")
+
+    by_hand(() => {
+      io.remove("line/orders/acme/lost/{name}/a.jpg")
+      io.save("line/orders/acme/lost/{name}/a.jpg", "restored")
+      io.rename("line/orders/acme/lost/{name}", "line/orders/acme/incoming/{name}")
+    })
+
+    drain(["acme"])
+    expect read_file("line/released/acme/delivery/a.jpg") == "restored"
+  })
+}
