@@ -14,8 +14,6 @@ SPEC.md is a short brief. These are the places where it's silent, and what was d
 - **How is an order canceled?** There's no command. If its folder is removed, its images at the
   stages become strays, so a stage's folders can hold more than its limit until they're removed too.
   A `cancel` command could take them all away.
-- **What if an image has lost its photo?** It's still handed out, and returns to its place in the
-  queue if it's put back, until someone restores the photo or takes the folder away.
 - **Should a command give up waiting for the lock?** It doesn't, so one that's suspended in its turn
   holds up everyone until it's resumed or killed. The others could exit with 4 after a while.
 
@@ -29,6 +27,8 @@ SPEC.md is a short brief. These are the places where it's silent, and what was d
 6. No photo is lost or given to two workers, even if commands run at once, or one is killed, or the
    power fails.
 7. A customer gets exactly the bytes that the inspector passed, and never an empty photo.
+8. Once it's put back, an image with no photo holds up no other image, and none of its files is lost,
+   even in a kill or a power cut.
 
 ## Other rules
 - After rework, the oldest order goes first, and its photos go in the order that they were given. At
@@ -54,9 +54,12 @@ SPEC.md is a short brief. These are the places where it's silent, and what was d
 - `release` exits with 3 if a checksum is damaged, and passing that image again sets it aside as a
   stray. It also exits with 3 if a photo is gone from passed/, unless it has others to refuse.
 - An order's name can't be used again while released/ still has it. Nothing there is ever deleted.
-- An image whose folder has been taken away shows as missing, gives up its places, and holds up its
-  order. Putting the folder in the order's incoming/ starts it again, ahead of the new photos if
-  it's rework.
+- An image whose folder is in lost/, or has been taken away, shows as missing, gives up its places,
+  and holds up its order. Putting the folder in the order's incoming/ starts it again, ahead of the
+  new photos if it's rework.
+- `claim` doesn't look at the photo, and `reject` works without one.
+- Before `put-back` moves a folder to lost/, it syncs all the files there that it may read. Anything
+  in lost/ with that name, even a folder, is set aside as a stray.
 - If moves by hand leave an image in two places, or the stages too full, the workers' commands, the
   board and `release` stop with exit code 3 until that's put right. So they do if a folder in
   orders/ has only some of order.json, incoming/ and passed/.

@@ -52,6 +52,10 @@ retouch line release acme             # prints the folder to send to the custome
 `put-back WORKER` returns an unfinished image to its queue, as when someone has gone home. Running
 `setup` again changes the limits, if the work in progress fits them.
 
+If the photo is gone, empty or not a regular file, the image can't be finished or passed. `put-back`
+then moves its whole folder to lost/ in its order's folder, and says so. The image gives up its places
+and shows as missing, until someone restores the photo and moves the folder to the order's incoming/.
+
 `pass` records a checksum of the photo. `release` refuses the order if any photo's bytes have
 changed since its latest pass, and names each such image. Restore the photo, or move the image's
 folder to its order's incoming/ to start it again. Only `release` notices a change: the board doesn't
@@ -84,6 +88,7 @@ retouching/workers/rafi/acme.3/       claimed
 reserved/inspection/acme.3            a reserved place
 orders/acme/passed/acme.4/            passed
 orders/acme/checksums/acme.4          its photo's SHA-256 at its latest pass
+orders/acme/lost/acme.5/              put back with no photo
 released/acme/delivery/               the photos for the customer
 ```
 
@@ -117,6 +122,8 @@ on what may be renamed or removed, also cover any command that's added later.
   it. No reservation is removed until its image is no longer claimed.
 - Before a photo is finished or passed, it's found to be a regular file that isn't empty, and is
   synced. No copy of a photo, by `add` or `release`, succeeds without writing some bytes.
+- `put-back` only returns an image to its queue if it has found such a photo, and only takes it off
+  the stages if it has found none. The rules then count the image as missing, with no places.
 - A rejection saves its note first, and can only send the image back.
 - No image passes until its photo's checksum has been saved. If `release` finds one for an image, it
   only goes ahead once the copy in the delivery has been found to have the same checksum.

@@ -78,12 +78,44 @@ pub fn reject(folder: io.Folder, worker: Str, back_to: Stage, note: Str) -> Imag
   })
 }
 
+// An image with no photo could never be finished, and would be handed out ahead of the others each
+// time. So it leaves the stages.
+pub fn put_back(folder: io.Folder, worker: Str) -> Image {
+  // No image leaves them unless its photo has been found to be lost.
+  claim before move_image(_, move) {
+    if move.to.place is :missing {
+      any io.Folder.stat(_, path) returned seen {
+        path == layout.photo_file(move.from)
+          and not (seen is some(found) and found.kind is :file and found.size > 0)
+      }
+    }
+  }
+
+  make_move(folder, (_, edit line) => {
+    is_lost = line.image_held_by(worker) is some(held) and photo_loss(folder, held) is not none
+    move = line.hand_over(worker, if is_lost { :lost } else { :put_back })
+    if is_lost {
+      sync_remains(folder, layout.image_folder(move.from), :folder)
+    }
+
+    move
+  })
+}
+
+// Returns how the image has lost its photo, if it has.
+fn photo_loss(folder: io.Folder, image: Image) -> PhotoProblem? {
+  path = layout.photo_file(image)
+  match folder.stat(path) {
+    some(found) if found.kind is :file => if found.size > 0 { none } else { :empty(path) }
+    else => :absent(path)
+  }
+}
+
 // An image only goes forward with its photo in it, and not while an editor is still saving that.
 fn check_photo(folder: io.Folder, image: Image) {
+  if photo_loss(folder, image) is some(problem) { fail problem }
+
   path = layout.photo_file(image)
-  found = folder.stat(path) else fail PhotoProblem.absent(path)
-  if found.kind != :file { fail PhotoProblem.absent(path) }
-  if found.size <= 0 { fail PhotoProblem.empty(path) }
   if folder.is_open_for_writing(path) == true { fail PhotoProblem.being_written(path) }
 }
 
@@ -92,6 +124,19 @@ fn check_photo(folder: io.Folder, image: Image) {
 fn sync_photo(folder: io.Folder, image: Image) {
   folder.sync(layout.photo_file(image))
   folder.sync(layout.image_folder(image))
+}
+
+// Syncs all that's at or below `path`, since a layered copy may be all that's left of the work.
+// What's private to another worker can't be synced, but that mustn't keep the image at its stage.
+fn sync_remains(folder: io.Folder, path: Str, kind: FileKind) {
+  {
+    if kind is :file | :folder { folder.sync(path) }
+    if kind is :folder {
+      for entry in folder.list(path) {
+        sync_remains(folder, "{path}/{entry.name}", entry.stat.kind)
+      }
+    }
+  } catch io.Error { reason: :denied, .. } {}
 }
 
 // This replaces the checksum of any earlier pass, and sets aside anything else of that name.
@@ -191,8 +236,16 @@ fn reserve(folder: io.Folder, path: Str) { folder.open_to_write(path).close() }
 fn clear_way(folder: io.Folder, image: Image) {
   if image.place is :claimed(stage, worker) { make_folder(folder, layout.desk(stage, worker)) }
 
+  if image.place is :missing { clear_way_to_lost(folder, image) }
+
   for path in layout.reservations(image) { set_aside_stray(folder, path, :file) }
   set_aside_stray(folder, layout.image_folder(image), :folder)
+}
+
+// Even a folder with the image's name is a stray in lost/, such as one from an earlier loss.
+fn clear_way_to_lost(folder: io.Folder, image: Image) {
+  make_folder(folder, layout.shelf(image.order, :missing))
+  if folder.exists(layout.image_folder(image)) { set_aside(folder, layout.image_folder(image)) }
 }
 
 fn make_folder(folder: io.Folder, path: Str) {

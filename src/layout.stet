@@ -36,6 +36,7 @@ pub fn delivery_in(order_folder: Str) -> Text { "{order_folder}/delivery" }
 pub fn manifest_in(order_folder: Str) -> Text { "{order_folder}/order.json" }
 pub fn incoming_in(order_folder: Str) -> Text { "{order_folder}/incoming" }
 pub fn passed_in(order_folder: Str) -> Text { "{order_folder}/passed" }
+pub fn lost_in(order_folder: Str) -> Text { "{order_folder}/lost" }
 pub fn checksums_in(order_folder: Str) -> Text { "{order_folder}/checksums" }
 pub fn queue(stage: Stage) -> Text { "{stage.name}/waiting" }
 pub fn workers(stage: Stage) -> Text { "{stage.name}/workers" }
@@ -55,14 +56,15 @@ pub fn fixed_folders() -> List<Text> {
   folders
 }
 
-// The folder that holds this order's images while they're at `place`.
+// The folder that holds this order's images while they're at `place`. Nothing looks for images in
+// lost/, since any that's nowhere else is missing.
 pub fn shelf(order: Str, place: Place) -> Text {
   match place {
     :incoming => incoming_in(order_folder(order))
     :waiting(stage) => queue(stage)
     :claimed(stage, worker) => desk(stage, worker)
     :passed => passed_in(order_folder(order))
-    :missing => panic("a missing image has no folder")
+    :missing => lost_in(order_folder(order))
   }
 }
 

@@ -127,7 +127,7 @@ fn Line.full_stage(self, stage: Stage, image: Image) -> Stage? {
   }
 }
 
-fn Line.image_held_by(self, worker: Str) -> read Image? {
+pub fn Line.image_held_by(self, worker: Str) -> read Image? {
   @images.first_where(image => image.place.is_claimed_by(worker))
 }
 
@@ -200,7 +200,7 @@ pub fn Line.claim_next(edit self, stage: Stage, worker: Str) -> Move {
 }
 
 // What a worker can do with the image that they hold.
-pub type Outcome = finished | passed | rejected(back_to: Stage) | put_back
+pub type Outcome = finished | passed | rejected(back_to: Stage) | put_back | lost
 
 // Returns the image as it is after that outcome, or none if the stage has no such outcome.
 fn Image.after(self, stage: Stage, outcome: Outcome) -> Image? {
@@ -211,6 +211,7 @@ fn Image.after(self, stage: Stage, outcome: Outcome) -> Image? {
     :passed | :rejected(_) => return none
     :put_back if stage is :outlining and not @is_rework => :incoming
     :put_back => :waiting(stage)
+    :lost => :missing
   }
 
   Image { ..self, place, is_rework: @is_rework or outcome is :rejected(_) }

@@ -81,7 +81,12 @@ claim never uses io.Folder.rename_new except [
   office.release,
 ]
 
-claim never uses floor.set_aside except [floor.set_aside_stray, floor.record_checksum]
+claim never uses floor.set_aside except [
+  floor.set_aside_stray,
+  floor.record_checksum,
+  floor.clear_way_to_lost,
+]
+
 claim never uses io.Folder.remove except [floor.record_reservations]
 claim never uses office.write_draft except [office.add_order, office.release]
 claim never uses io.File.resize except [Turn.change]
@@ -161,7 +166,11 @@ fn run(line_folder: cli.File, command: Command) -> Text {
     :pass(worker) => describe_move(floor.hand_over(shared_folder.open(path), worker, :passed))
     :reject(worker, Rejection { to, note }) =>
       describe_move(floor.reject(shared_folder.open(path), worker, to.stage, note))
-    :put_back(worker) => describe_move(floor.hand_over(shared_folder.open(path), worker, :put_back))
+    :put_back(worker) => {
+      image = floor.put_back(shared_folder.open(path), worker)
+      if image.place is not :missing { return describe_move(image) }
+      "{layout.id(image)} has lost its photo: see {line_folder.text()}/{layout.image_folder(image)}\n"
+    }
     :board => board.render(shared_folder.look(shared_folder.open(path)))
     :release(order) => {
       office.release(shared_folder.open(path), order)
@@ -175,7 +184,8 @@ fn describe_move(image: Image) -> Text {
     :incoming => "is waiting to be started"
     :waiting(stage) => "is waiting for {stage.name}"
     :passed => "has passed"
-    :claimed(_, _) | :missing => panic("an image that's handed over is in a queue, or has passed")
+    :claimed(_, _) | :missing =>
+      panic("an image that's sent on or back is in a queue, or has passed")
   }
 
   "{layout.id(image)} {status}\n"

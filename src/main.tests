@@ -1424,3 +1424,85 @@ test "wherever and however a photo is lost, put-back takes just that image off t
     expect read_file("line/released/acme/delivery/a.jpg") == "restored"
   })
 }
+
+test "an image with no photo can be claimed and rejected" with scenarios {
+  with_line(() => {
+    _ = ok("add acme in/a.jpg")
+    work_at([:outlining, :retouching])
+    lose("line/inspection/waiting/acme.1/a.jpg", each(Loss.all))
+
+    expect ok("claim inspection mita") == "line/inspection/workers/mita/acme.1/a.jpg\n"
+    expect ok("reject mita --note gone") == "acme.1 is waiting for retouching\n"
+  })
+}
+
+const rafis_image = "retouching/workers/rafi/acme.3"
+
+// What may be in the way of that image in its order's folder, and where it's set aside.
+table LostStray | path: Str                | aside: Str {
+  unrelated     | "invoice.pdf"            | "invoice.pdf"
+  shelf         | "lost"                   | "lost.stray-1"
+  file          | "lost/acme.3"            | "lost/acme.3.stray-1"
+  folder        | "lost/acme.3/layers.psd" | "lost/acme.3.stray-1/layers.psd"
+}
+
+test "whatever fails, a lost photo's folder is put back whole, and overwrites nothing"
+    with scenarios {
+  set_time_limit(120s)
+  stray = each(LostStray.all)
+  with_busy_line(() => {
+    lose("line/{rafis_image}/c.jpg", :removed)
+    var after = contents()
+    move_folder(edit after, rafis_image, "orders/acme/lost/acme.3")
+    _ = after.swap_remove("reserved/inspection/acme.3")
+    write_file("line/orders/acme/{stray.path}", "keep this")
+    after["orders/acme/{stray.aside}"] = "keep this"
+
+    ran = simulate(() => retouch("put-back rafi"))
+    is_reported = ran.exit_code == 0 or (each(false, true) and ok("board").contains("missing"))
+    power_loss()
+
+    if holds_at(:retouching, :rafi) {
+      expect not is_reported
+      _ = ok("put-back rafi")
+    }
+
+    _ = retouch("finish nobody")  // This clears a stale reservation.
+    expect contents() == after
+  })
+}
+
+test "a power cut doesn't lose a layered copy that has gone to lost/" with scenarios {
+  set_time_limit(120s)
+  with_busy_line(() => {
+    lose("line/{rafis_image}/c.jpg", :removed)
+    by_hand(
+      () => io.Folder.open_to_edit("line")
+        .save("{rafis_image}/latest.psd", "unsynced", durable: false)
+    )
+
+    simulate(only: [:power_loss], () => _ = retouch("put-back rafi"))
+    power_loss()
+    if not holds_at(:retouching, :rafi) {
+      expect read_file("line/orders/acme/lost/acme.3/latest.psd") == "unsynced"
+    }
+  })
+}
+
+test "a file that can't be read doesn't keep a lost photo's image at its stage" with scenarios {
+  with_busy_line(() => {
+    lose("line/{rafis_image}/c.jpg", :removed)
+    main_host().edit_disk((edit disk) => disk.denied = ["line/{rafis_image}/layers.psd"])
+    expect ok("put-back rafi") == "acme.3 has lost its photo: see line/orders/acme/lost/acme.3\n"
+  })
+}
+
+test "putting back a lost photo acts as if it ran before or after any other command"
+    with scenarios {
+  set_time_limit(120s)
+  other = each(Busy.all)
+  with_busy_line(() => {
+    lose("line/{rafis_image}/c.jpg", :emptied)
+    check_concurrent("line put-back rafi", "line {other.arguments}")
+  })
+}

@@ -103,6 +103,7 @@ pub spec fn destination(image: Image, outcome: Outcome) -> Place? {
     (:claimed(:inspection, _), :rejected(:retouching)) => Place.waiting(:retouching)
     (:claimed(:outlining, _), :put_back) if not image.is_rework => Place.incoming
     (:claimed(stage, _), :put_back) => Place.waiting(stage)
+    (:claimed(_, _), :lost) => Place.missing
     else => none
   }
 }

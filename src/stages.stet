@@ -42,7 +42,7 @@ pub type Place =
   | waiting(Stage)
   | claimed(Stage, worker: Text)
   | passed
-  | missing  // Its order lists it, but someone has taken its folder away.
+  | missing  // Its order lists it, but its folder is in lost/, or someone has taken it away.
 
 pub fn Place.is_at(self, stage: Stage) -> Bool {
   match self {

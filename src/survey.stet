@@ -92,6 +92,10 @@ pub fn state_folders(folder: io.Folder) -> List<Text> {
 
   for order in order_names(folder) {
     paths.extend([layout.shelf(order, :incoming), layout.shelf(order, :passed)])
+
+    // This one is only made when it's needed.
+    lost = layout.shelf(order, :missing)
+    if folder.stat(lost)?.kind == :folder { paths.push(lost) }
   }
 
   paths

@@ -75,3 +75,11 @@ share=$(printf 'caf\351')
 mv line "$share"
 photo=$("$PROGRAM" "$share" claim outlining asha)
 [ "$photo" = "$share/outlining/workers/asha/nova.1/$long" ] || fail "claim misspelled the line's path"
+
+# A pipe in place of the photo counts as losing it, and neither that nor a link holds up the sync.
+rm "$photo"
+mkfifo "$photo"
+ln -s nowhere "$share/outlining/workers/asha/nova.1/layers.psd"
+said=$("$PROGRAM" "$share" put-back asha)
+[ "$said" = "nova.1 has lost its photo: see $share/orders/nova/lost/nova.1" ] || fail "$said"
+[ -p "$share/orders/nova/lost/nova.1/$long" ] || fail "the folder didn't go to lost/ whole"
