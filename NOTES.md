@@ -11,11 +11,6 @@ SPEC.md is a short brief. These are the places where it's silent, and what was d
 - **Should a new order's image be refused if it has no checksum?** It's taken to have passed before
   checksums were kept, and isn't compared. That also lets through one whose checksum was deleted, or
   that was moved to passed/ by hand without ever passing. `add` could mark new orders as needing them.
-- **How is an order canceled?** There's no command. If its folder is removed, its images at the
-  stages become strays, so a stage's folders can hold more than its limit until they're removed too.
-  A `cancel` command could take them all away.
-- **Should a command give up waiting for the lock?** It doesn't, so one that's suspended in its turn
-  holds up everyone until it's resumed or killed. The others could exit with 4 after a while.
 
 ## Rules that must always hold
 1. No stage holds more than its limit, counting reserved places.

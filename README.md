@@ -97,6 +97,13 @@ the name that it has. Other files beside it, such as a layered copy, travel with
 delivered. Leave the moving of those folders to the commands. Don't delete the lock files: a lock
 ends with its command, and deleting one that's held would let two commands in at once.
 
+Commands wait for the lock for as long as it takes, so one that's suspended in its turn, as by
+Ctrl-Z, holds up everyone. Find it with `ps -C retouch -o pid,user,stat,args`, where its state is T,
+and resume it with `kill -CONT PID` or end it with `kill -KILL PID`. Either is safe.
+
+Don't remove an order's folder while it has images at the stages. They'd no longer be counted, so a
+stage's folders could hold more than its limit. There's no command to cancel an order.
+
 The line has to be on one file system, with working `flock`. If the workers have their own accounts,
 give the folder to their group, set its setgid bit, and have them use umask 002.
 
