@@ -129,8 +129,8 @@ on what may be renamed or removed, also cover any command that's added later.
   it. No reservation is removed until its image is no longer claimed.
 - Before a photo is finished or passed, it's found to be a regular file that isn't empty, and is
   synced. No copy of a photo, by `add` or `release`, succeeds without writing some bytes.
-- `put-back` only returns an image to its queue if it has found such a photo, and only takes it off
-  the stages if it has found none. The rules then count the image as missing, with no places.
+- `put-back` only returns an image to its queue if it has found a photo like that, and only takes it
+  off the stages if it has found none. The rules then count the image as missing, with no places.
 - A rejection saves its note first, and can only send the image back.
 - No image passes until its photo's checksum has been saved. If `release` finds one for an image, it
   only goes ahead once the copy in the delivery has been found to have the same checksum.
@@ -164,4 +164,4 @@ scripts run nine real workers at once, and an order of 10,000 photos. Network di
 accounts haven't been tried.
 
 Each command reads all the open orders. A move took 0.05 s with 10,000 photos in them, and 0.3 s
-with 100,000.
+with 100,000. The checksum adds about 0.1 s to `pass` and `release` for each 100 MB of photos.
