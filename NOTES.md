@@ -8,9 +8,6 @@ SPEC.md is a short brief. These are the places where it's silent, and what was d
 - **Do photos that nobody has started count toward a limit?** No. They wait with their order, and
   an image takes its place at outlining when an outliner claims it.
 - **May a worker hold several images?** No, one at a time.
-- **Should a new order's image be refused if it has no checksum?** It's taken to have passed before
-  checksums were kept, and isn't compared. That also lets through one whose checksum was deleted, or
-  that was moved to passed/ by hand without ever passing. `add` could mark new orders as needing them.
 
 ## Rules that must always hold
 1. No stage holds more than its limit, counting reserved places.
@@ -24,10 +21,19 @@ SPEC.md is a short brief. These are the places where it's silent, and what was d
 7. A customer gets exactly the bytes that the inspector passed, and never an empty photo.
 8. Once it's put back, an image with no photo holds up no other image, and none of its files is lost,
    even in a kill or a power cut.
+9. Except where rework or outlining's queue goes first, nobody is given an image while one due sooner
+   is waiting for that stage.
+10. A due time changes completely or not at all, and nothing else about its order changes, even with
+    commands running at once, a kill or a power cut.
 
 ## Other rules
-- After rework, the oldest order goes first, and its photos go in the order that they were given. At
-  outlining, though, any image in the stage's queue goes before all those in incoming/.
+- Rework goes first. Within that, and within the rest, the order that's due soonest does, and those
+  with no due time come last. Ties go to the oldest order, and its photos go in the order that they
+  were given. At outlining, though, any image in the stage's queue goes before all those in incoming/.
+- A time's year can be 0000 to 9999, and the offset -00:00 means the same as Z.
+- `due` reads only its own order, so it works while moves by hand have stopped the line. It doesn't
+  wait for `add` or `release` to copy their photos. If it's killed, it may leave a hidden temporary
+  file in the order's folder, which nothing reads.
 - The bottleneck is the stage with the longest queue, among those where another worker could start
   now. The later stage wins a tie, and photos that nobody has started count as outlining's queue. If
   nobody could start, it's the last stage with a claimed image. If nothing is waiting, there's none.
@@ -46,8 +52,12 @@ SPEC.md is a short brief. These are the places where it's silent, and what was d
   moved by hand meanwhile, or a photo has been replaced, has changed its size or time, or has passed
   again with other bytes.
 - `pass` saves the photo's checksum first, so an interrupted one may leave that without the move.
-- `release` exits with 3 if a checksum is damaged, and passing that image again sets it aside as a
-  stray. It also exits with 3 if a photo is gone from passed/, unless it has others to refuse.
+- `add` marks each order as needing checksums, in its order.json. If any image of such an order has
+  none, `release` exits with 1 and names each, along with any photos that are changed or empty. In an
+  order without the mark, an image with no checksum is released without the comparison.
+- `release` exits with 3 if a checksum is damaged, unless it has to refuse an image for having none.
+  Passing that image again sets the damaged one aside as a stray. It also exits with 3 if a photo is
+  gone from passed/, unless it has an image to refuse.
 - An order's name can't be used again while released/ still has it. Nothing there is ever deleted.
 - An image whose folder is in lost/, or has been taken away, shows as missing, gives up its places,
   and holds up its order. Putting the folder in the order's incoming/ starts it again, ahead of the
