@@ -244,6 +244,7 @@ fn describe_flaw(flaw: office.Flaw) -> Text {
   match flaw {
     :empty(image) => "{layout.photo_file(image)} is empty: restore the photo of {layout.id(image)}"
     :not_as_passed(image) => "{layout.id(image)} has changed since it passed: restore {layout.photo_file(image)}, or move its folder to {layout.shelf(image.order, :incoming)}"
+    :no_checksum(image) => "{layout.id(image)} has no checksum, so it may not have been inspected: move its folder to {layout.shelf(image.order, :incoming)}"
   }
 }
 

@@ -801,7 +801,8 @@ fn outcome_of(command: Busy, before: Contents) -> Contents {
   var files = copy before
   match command {
     :add => {
-      files["orders/nova/order.json"] = `{"sequence":3,"photos":["a.jpg","b.jpg"]}` + "\n"
+      files["orders/nova/order.json"] =
+        `{"sequence":3,"photos":["a.jpg","b.jpg"],"needs_checksums":true}` + "\n"
       files["orders/nova/incoming/nova.1/a.jpg"] = "photo a"
       files["orders/nova/incoming/nova.2/b.jpg"] = "photo b"
     }
@@ -1221,10 +1222,16 @@ test "an unfinished order is reported before a changed photo, and one that's gon
   })
 }
 
+// Adds acme as the program did before it marked orders as needing checksums.
+fn add_older_order() {
+  _ = ok("add acme in/a.jpg in/b.jpg")
+  write_file("line/orders/acme/order.json", `{"sequence":1,"photos":["a.jpg","b.jpg"]}` + "\n")
+}
+
 test "an image that passed before checksums were kept isn't compared, but the rest are"
     with scenarios {
   with_line(() => {
-    _ = ok("add acme in/a.jpg in/b.jpg")
+    add_older_order()
     by_hand(() => io.rename("line/orders/acme/incoming/acme.1", "line/orders/acme/passed/acme.1"))
     work_at(Stage.all)
     write_file("line/orders/acme/passed/acme.1/a.jpg", "blurred")
@@ -1234,6 +1241,55 @@ test "an image that passed before checksums were kept isn't compared, but the re
     write_file("line/orders/acme/passed/acme.2/b.jpg", "photo b")
     expect ok("release acme") == "line/released/acme/delivery\n"
     expect read_file("line/released/acme/delivery/a.jpg") == "blurred"
+  })
+}
+
+// What `release` says of this image of acme.
+fn no_checksum(number: Int) -> CommandResult {
+  failure(
+    1,
+    "acme.{number} has no checksum, so it may not have been inspected: move its folder to orders/acme/incoming",
+  )
+}
+
+test "a new order's image that's moved to passed/ by hand isn't delivered until it's inspected"
+    with scenarios {
+  with_line(() => {
+    _ = ok("add acme in/a.jpg in/b.jpg")
+    by_hand(() => io.rename("line/orders/acme/incoming/acme.1", "line/orders/acme/passed/acme.1"))
+    expect retouch("release acme") == failure(4, "that order isn't ready: 1 of 2 passed")
+
+    work_at(Stage.all)
+    before = contents()
+    expect retouch("release acme") == no_checksum(1)
+    expect contents() == before
+
+    befall(:first, :passed_again, :a)
+    expect ok("release acme") == "line/released/acme/delivery\n"
+  })
+}
+
+test "a new order that has lost all its checksums isn't taken for an older one" with scenarios {
+  with_line(() => {
+    _ = ok("add acme in/a.jpg")
+    work_at(Stage.all)
+    by_hand(() => io.remove_tree("line/orders/acme/checksums"))
+    if each(false, true) { write_file("line/orders/acme/checksums", "a stray") }
+    expect retouch("release acme") == no_checksum(1)
+  })
+}
+
+test "release names each image that has no checksum, whatever else is wrong" with scenarios {
+  with_line(() => {
+    _ = ok("add acme in/a.jpg in/b.jpg in/c.jpg in/d.jpg")
+    for _ in 0..4 { work_at(Stage.all) }
+    for number in [2, 4] { remove_file("line/orders/acme/checksums/acme.{number}") }
+    write_file("line/orders/acme/passed/acme.3/c.jpg", "blurred")
+    if each(false, true) { write_file("line/orders/acme/checksums/acme.1", "damaged") }
+    if each(false, true) { remove_file("line/orders/acme/passed/acme.2/b.jpg") }
+
+    stderr = no_checksum(2).stderr + not_as_passed(3, "c.jpg").stderr + no_checksum(4).stderr
+    expect retouch("release acme") == CommandResult { exit_code: 1, stderr }
   })
 }
 
@@ -1339,7 +1395,7 @@ test "whenever a photo is emptied, no command sends it any further" with scenari
 test "release names an empty photo that has no checksum, along with one that has changed"
     with scenarios {
   with_line(() => {
-    _ = ok("add acme in/a.jpg in/b.jpg")
+    add_older_order()
     by_hand(() => io.rename("line/orders/acme/incoming/acme.1", "line/orders/acme/passed/acme.1"))
     work_at(Stage.all)
     write_file("line/orders/acme/passed/acme.1/a.jpg", "")

@@ -22,7 +22,7 @@ pub type Refusal =
 pub data EmptyPhoto { path: Text }
 
 // Why a photo in passed/ can't be delivered.
-pub type Flaw = empty(Image) | not_as_passed(Image)
+pub type Flaw = empty(Image) | not_as_passed(Image) | no_checksum(Image)
 pub data Undeliverable { flaws: List<Flaw> }
 
 // A file to copy in, and the name that it will have on the line.
@@ -54,7 +54,7 @@ pub fn add_order(folder: io.Folder, order: Name, sources: [Source]) {
 
   check_unreleased(folder, order)
 
-  manifest = Manifest { sequence: next_sequence(folder), photos }
+  manifest = Manifest { sequence: next_sequence(folder), photos, needs_checksums: true }
   write_draft(folder, layout.draft, () => fill_order(folder, order, manifest, sources))
 
   turn = shared_folder.take_turn(folder)
@@ -133,6 +133,12 @@ pub fn release(folder: io.Folder, order: Str) {
       }
   }
 
+  // An image is only let off having a checksum if its order's own file says so.
+  claim before deliver(_, _, needs_checksum) {
+    last survey.read_manifest(_, order) returned manifest
+      and needs_checksum == manifest.needs_checksums
+  }
+
   // The copies are on the disk by then, and haven't been discarded.
   claim before io.Folder.rename_new(_, _, _, _, _) {
     after copy_photo returned _ {
@@ -150,11 +156,12 @@ pub fn release(folder: io.Folder, order: Str) {
   check_unreleased(folder, order)
 
   images = shared_folder.look(folder).images_to_release(order)
+  needs_checksums = survey.read_manifest(folder, order).needs_checksums
   delivery = layout.delivery_in(layout.order_folder(order))
   check_replaceable(folder, delivery, images)
   copied = photo_stats(folder, images)
   var approved = List<Checksum?>()
-  write_draft(folder, delivery, () => approved = fill_delivery(folder, images))
+  write_draft(folder, delivery, () => approved = fill_delivery(folder, images, needs_checksums))
 
   // No command moves an image that has passed, but a person may have while the photos were copied.
   // It may even have been reworked, and have passed again.
@@ -188,19 +195,21 @@ fn check_replaceable(folder: io.Folder, delivery: Str, images: [Image]) {
 
 // Returns what `deliver` did for each image. It goes on past any that fails, so that a refusal
 // names every flaw, even if another photo is gone.
-fn fill_delivery(folder: io.Folder, images: [Image]) -> List<Checksum?> {
-  var approved = List<Checksum?>(), flaws = List<Flaw>(), trouble: io.Error? = none
+fn fill_delivery(folder: io.Folder, images: [Image], needs_checksums: Bool) -> List<Checksum?> {
+  var approved = List<Checksum?>(), flaws = List<Flaw>()
+  var trouble: io.Error? = none, damage: Damage? = none
   for image in images {
-    approved.push(deliver(folder, image)) catch e {
+    approved.push(deliver(folder, image, needs_checksums)) catch e {
       match e {
         EmptyPhoto(_) => flaws.push(:empty(image))
         Flaw(flaw) => flaws.push(flaw)
         io.Error(error) => if trouble is none { trouble = error }
-        Damage(damage) => fail damage
+        Damage(found) => if damage is none { damage = found }
       }
     }
   }
 
+  if damage is some(found) and not flaws.any(flaw => flaw is :no_checksum(_)) { fail found }
   if not flaws.is_empty() { fail Undeliverable { flaws } }
   if trouble is some(error) { fail error }
   approved
@@ -209,7 +218,7 @@ fn fill_delivery(folder: io.Folder, images: [Image]) -> List<Checksum?> {
 // Copies the image's photo to its order's delivery, under the name that it came with. Returns the
 // recorded checksum, if any. It's the copy that's compared with that, since the photo could change
 // between a comparison and the copying.
-fn deliver(folder: io.Folder, image: Image) -> Checksum? {
+fn deliver(folder: io.Folder, image: Image, needs_checksum: Bool) -> Checksum? {
   claim before copy_photo(original, _, path) {
     path == layout.delivered_photo(image) and any io.Folder.open(_, opened) returned file {
       opened == layout.photo_file(image) and file.name == original.name
@@ -217,6 +226,7 @@ fn deliver(folder: io.Folder, image: Image) -> Checksum? {
   }
 
   claim if succeeds { copy_photo returned _ }
+  claim if succeeds and needs_checksum { result is not none }
 
   claim if succeeds {
     any checksums.recorded(_, asked) returned found { asked == image and found == result }
@@ -231,6 +241,8 @@ fn deliver(folder: io.Folder, image: Image) -> Checksum? {
   }
 
   approved = checksums.recorded(folder, image)
+  if approved is none and needs_checksum { fail Flaw.no_checksum(image) }
+
   copy_photo(folder.open(layout.photo_file(image)), folder, layout.delivered_photo(image))
   if approved is not none and checksums.of_file(folder, layout.delivered_photo(image)) != approved {
     fail Flaw.not_as_passed(image)

@@ -7,8 +7,16 @@ import ./line { Image, Line }
 import ./stages { Limits, Place, Stage }
 
 // An order's list of photos. An order with a lower `sequence` was added earlier.
-pub data Manifest { sequence: Size, photos: Photos }
-pub Manifest is Json { is_saved = true }
+pub data Manifest {
+  sequence: Size,
+  photos: Photos,
+  needs_checksums: Bool = false,  // An older order's images may have passed before those were kept.
+}
+
+pub Manifest is Json {
+  is_saved = true
+  omits_defaults = true
+}
 
 pub type Photo = Text where layout.is_file_name(it)
 pub type Photos = List<Photo> where it.size > 0
@@ -53,12 +61,13 @@ pub fn read_orders(folder: io.Folder) -> List<(Text, Manifest)> {
     every at in 1..result.size { result[at - 1].1.sequence <= result[at].1.sequence }
   }
 
-  var orders = order_names(folder).map(order => {
-    (order, read_json<Manifest>(folder, layout.manifest_in(layout.order_folder(order))))
-  })
-
+  var orders = order_names(folder).map(order => (order, read_manifest(folder, order)))
   orders.sort_by(((_, manifest)) => manifest.sequence)
   orders
+}
+
+pub fn read_manifest(folder: io.Folder, order: Str) -> Manifest {
+  read_json<Manifest>(folder, layout.manifest_in(layout.order_folder(order)))
 }
 
 // Returns the path of any image at a stage that has this order's name, even if no such order is
