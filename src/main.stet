@@ -12,13 +12,15 @@ import ./office
 import ./shared_folder { LimitsTooLow, NotALine, Turn, WouldBeLost }
 import ./stages { Limits, Stage }
 import ./survey { Damage }
+import ./times { Time }
 
 // Moves photos through outlining, retouching and inspection. LINE is the folder that workers share.
 data Options { line: cli.File, command: Command }
 
 type Command =
   | setup(Limits)  // create the line, or change its limits
-  | add(order: Name, photos: Files)  // copy in a customer's order
+  | add(order: Name, photos: Files, NewOrder)  // copy in a customer's order
+  | due(order: Name, time: TimeOrNone)  // set an order's due time, or clear it with "none"
   | claim(stage: Stage, worker: Name)  // take the next image at a stage, and print its photo's path
   | finish(worker: Name)  // send an outlined or retouched image on
   | pass(worker: Name)  // approve an inspected image
@@ -26,6 +28,24 @@ type Command =
   | put_back(worker: Name)  // return an image to its queue, unfinished
   | board  // show each stage's load, the bottleneck and the orders
   | release(order: Name)  // deliver an order whose images have all passed, and print its folder
+
+data NewOrder {
+  due: Time?,  // when it's due, such as 2027-01-09T18:00+06:00
+}
+
+data TimeOrNone { time: Time? }
+
+TimeOrNone is Shown {
+  fn text(self) -> Text { @time?.text() else "none" }
+}
+
+TimeOrNone is FromText {
+  misfit = "must be none, or a time such as 2027-01-09T12:00Z or 2027-01-09T18:00+06:00"
+
+  fn read(text: Str) -> TimeOrNone? {
+    TimeOrNone { time: if text == "none" { none } else { try Time.read(text) } }
+  }
+}
 
 data Rejection {
   to: ReworkStage = :retouching,  // where it goes
@@ -41,6 +61,7 @@ type Note = Text where not it.is_blank(), "can't be blank"
 type Files = List<cli.File> where it.size > 0
 
 Options is cli.Cli { line as "LINE", command as "COMMAND" }
+NewOrder is cli.Cli { due as "--due TIME" }
 Rejection is cli.Cli { to as "--to" }
 
 // These rules cover every command, including any that's added later.
@@ -150,9 +171,13 @@ fn run(line_folder: cli.File, command: Command) -> Text {
       shared_folder.set_up(path, limits)
       ""
     }
-    :add(order, photos) => {
-      office.add_order(shared_folder.open(path), order, photos.map(source))
+    :add(order, photos, NewOrder { due }) => {
+      office.add_order(shared_folder.open(path), order, photos.map(source), due)
       "added {order}, with {photos.size.with_noun("photo", "photos")}\n"
+    }
+    :due(order, TimeOrNone { time }) => {
+      office.set_due(shared_folder.open(path), order, time)
+      "{describe_due(order, time)}\n"
     }
     :claim(stage, worker) => {
       image = floor.claim_next(shared_folder.open(path), stage, worker)
@@ -177,6 +202,10 @@ fn run(line_folder: cli.File, command: Command) -> Text {
       "{line_folder.text()}/{layout.delivery_in(layout.released_folder(order))}\n"
     }
   }
+}
+
+fn describe_due(order: Str, due: Time?) -> Text {
+  if due is some(time) { "{order} is due {time}" } else { "{order} has no due time" }
 }
 
 fn describe_move(image: Image) -> Text {

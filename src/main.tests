@@ -2,6 +2,7 @@
 import codec
 import file_details
 import io
+import json
 import sha256
 import sim
 import tasks
@@ -301,6 +302,7 @@ test "a stray is never lost, wherever it is and whatever it's called" with scena
     for command in [
       "setup --outlining 4 --retouching 3 --inspection 2 --spare 1",
       "add zara in/b.jpg",
+      "due acme 2027-01-09T12:00Z",
       "claim outlining asha",
       "finish asha",
       "claim retouching asha",
@@ -683,6 +685,7 @@ test "an inspector who rejects everything can't jam the line" with scenarios {
 // Each of these can be run on the line that `with_busy_line` makes.
 table Busy    | arguments: Str {
   add         | "add nova in/a.jpg in/b.jpg"
+  due         | "due done 2027-01-09T12:00Z"
   setup       | "setup --outlining 3 --retouching 2 --inspection 3 --spare 1"
   outline     | "claim outlining asha"
   outline_too | "claim outlining nila"
@@ -806,6 +809,8 @@ fn outcome_of(command: Busy, before: Contents) -> Contents {
       files["orders/nova/incoming/nova.1/a.jpg"] = "photo a"
       files["orders/nova/incoming/nova.2/b.jpg"] = "photo b"
     }
+    :due => files["orders/done/order.json"] =
+      `{"sequence":1,"photos":["a.jpg"],"needs_checksums":true,"due":"2027-01-09T12:00Z"}` + "\n"
     :setup =>
       files["limits.json"] = `{"outlining":3,"retouching":2,"inspection":3,"spare":1}` + "\n"
     :outline | :outline_too => {
@@ -1560,5 +1565,116 @@ test "putting back a lost photo acts as if it ran before or after any other comm
   with_busy_line(() => {
     lose("line/{rafis_image}/c.jpg", :emptied)
     check_concurrent("line put-back rafi", "line {other.arguments}")
+  })
+}
+
+fn saved_due(order: Str) -> Text? {
+  saved = read_file("line/orders/{order}/order.json") else panic("{order} isn't open")
+  manifest = json.try_decode<survey.Manifest>(saved) else panic("{order} is damaged")
+  manifest.due?.text()
+}
+
+test "a due time can be given, changed and cleared, and nothing else changes" with scenarios {
+  with_busy_line(() => {
+    expect ok("add rush in/a.jpg --due 2027-01-09T18:00+06:00") == "added rush, with 1 photo\n"
+    expect saved_due("rush") == "2027-01-09T18:00+06:00"
+
+    before = contents()
+    for time in ["2027-01-09T18:00+06:00", "1999-12-31T23:59-00:00"] {
+      expect ok("due acme {time}") == "acme is due {time}\n"
+      expect saved_due("acme") == time
+    }
+
+    for _ in 0..2 {
+      expect ok("due acme none") == "acme has no due time\n"
+      expect contents() == before
+    }
+  })
+}
+
+test "a bad time, or an order that isn't open, is refused and changes nothing" with scenarios {
+  with_busy_line(() => {
+    _ = ok("release done")
+    for folder in ["orders", "released"] { write_file("line/{folder}/scans/page.jpg", "a stray") }
+    before = contents()
+
+    for time in ["", "''", "None", "2027-01-09T08:00", "2027-02-29T08:00Z"] {
+      expect retouch("due acme {time}").exit_code == 2
+      expect retouch("add rush in/a.jpg --due {time}").exit_code == 2
+    }
+
+    expect retouch("add rush in/a.jpg --due none").exit_code == 2
+    for time in ["2027-01-09T12:00Z", "none"] {
+      expect retouch("due done {time}") == failure(1, "done has already been released")
+      expect retouch("due nobody {time}") == failure(1, "there's no such order")
+      expect retouch("due scans {time}") == failure(1, "there's no such order")
+    }
+
+    expect contents() == before
+  })
+}
+
+test "a damaged due time isn't taken for none" with scenarios {
+  with_line(() => {
+    _ = ok("add acme in/a.jpg")
+    write_file("line/orders/acme/order.json", `{"sequence":1,"photos":["a.jpg"],"due":"Friday"}`)
+
+    ran = retouch("claim outlining asha")
+    expect ran.exit_code == 3
+    expect ran.stderr.starts_with("retouch: orders/acme/order.json is damaged")
+  })
+}
+
+test "giving or clearing a due time doesn't change whether an order needs checksums"
+    with scenarios {
+  with_line(() => {
+    is_older = each(false, true)
+    if is_older { add_older_order() } else { _ = ok("add acme in/a.jpg in/b.jpg") }
+    by_hand(() => io.rename("line/orders/acme/incoming/acme.1", "line/orders/acme/passed/acme.1"))
+    work_at(Stage.all)
+
+    _ = ok("due acme 1999-12-31T23:59Z")
+    if each(false, true) { _ = ok("due acme none") }
+    if is_older { _ = ok("release acme") } else { expect retouch("release acme") == no_checksum(1) }
+  })
+}
+
+test "a due time that's given while the photos are copied doesn't upset the release"
+    with scenarios {
+  set_time_limit(120s)
+  with_line(() => {
+    ran = release_while(() => _ = ok("due acme 2027-01-09T12:00Z")) else return
+    expect ran == CommandResult { stdout: "line/released/acme/delivery\n" }
+  })
+}
+
+test "whatever fails, a due time is changed or cleared completely or not at all" with scenarios {
+  set_time_limit(120s)
+  (time, field) = each(("2027-01-10T18:00+06:00", `,"due":"2027-01-10T18:00+06:00"`), ("none", ""))
+  with_line(() => {
+    _ = ok("add acme in/a.jpg --due 2027-01-09T12:00Z")
+    before = contents()
+    var after = copy before
+    after["orders/acme/order.json"] =
+      `{"sequence":1,"photos":["a.jpg"],"needs_checksums":true` + field + "}\n"
+
+    ran = simulate(() => retouch("due acme {time}"))
+    if each(false, true) { power_loss() }
+    _ = retouch("finish nobody")  // The next turn clears the lock file's mark of a change.
+    if ran.exit_code != 0 and contents() != after {
+      expect contents() == before
+      _ = ok("due acme {time}")
+    }
+
+    power_loss()
+    _ = retouch("finish nobody")
+    expect contents() == after
+  })
+}
+
+test "two changes to one due time act as if one ran after the other" with scenarios {
+  with_line(() => {
+    _ = ok("add acme in/a.jpg --due 2027-01-09T12:00Z")
+    check_concurrent("line due acme 2027-01-10T18:00+06:00", "line due acme none")
   })
 }

@@ -1,14 +1,15 @@
-// Takes orders in, and releases them. Copying photos is slow, so that's done in a draft, under the
-// office's own lock, and the workers only wait for the rename that ends it.
+// Takes orders in, sets their due times, and releases them. Copying photos is slow, so that's done
+// in a draft, under the office's own lock, and the workers only wait for the rename that ends it.
 import file_details
 import io
 import json
 import system { Stat }
 import ./checksums { Checksum }
 import ./layout { Label, Name }
-import ./line { Image }
+import ./line { Image, NotReady }
 import ./shared_folder { WouldBeLost }
 import ./survey { Damage, Manifest, Photo, Photos }
+import ./times { Time }
 
 pub type Refusal =
   | name_taken(order: Text)
@@ -34,7 +35,7 @@ spec fn has_seen_released(order: Str) -> Bool {
 }
 
 // Adds an order with all of its photos, or adds nothing.
-pub fn add_order(folder: io.Folder, order: Name, sources: [Source]) {
+pub fn add_order(folder: io.Folder, order: Name, sources: [Source], due: Time?) {
   require sources.size > 0
 
   // Nothing is discarded or renamed but the draft.
@@ -54,7 +55,7 @@ pub fn add_order(folder: io.Folder, order: Name, sources: [Source]) {
 
   check_unreleased(folder, order)
 
-  manifest = Manifest { sequence: next_sequence(folder), photos, needs_checksums: true }
+  manifest = Manifest { sequence: next_sequence(folder), photos, needs_checksums: true, due }
   write_draft(folder, layout.draft, () => fill_order(folder, order, manifest, sources))
 
   turn = shared_folder.take_turn(folder)
@@ -72,12 +73,13 @@ fn next_sequence(folder: io.Folder) -> Size {
 // The order will need its name in released/.
 fn check_unreleased(folder: io.Folder, order: Str) {
   path = layout.released_folder(order)
-  found = folder.stat(path) else return
-  if found.kind is :folder and folder.exists(layout.manifest_in(path)) {
-    fail Refusal.already_released(order)
-  }
+  if is_released(folder, order) { fail Refusal.already_released(order) }
+  if folder.exists(path) { fail Refusal.in_the_way(path) }
+}
 
-  fail Refusal.in_the_way(path)
+fn is_released(folder: io.Folder, order: Str) -> Bool {
+  path = layout.released_folder(order)
+  folder.stat(path)?.kind == :folder and folder.exists(layout.manifest_in(path))
 }
 
 // The photos are delivered in one folder, so no two may have the same name.
@@ -105,6 +107,39 @@ fn fill_order(folder: io.Folder, order: Str, manifest: Manifest, sources: [Sourc
 
   folder.make_folders(layout.passed_in(layout.draft), durable: false)
   folder.save(layout.manifest_in(layout.draft), "{json.encode(manifest)}\n", durable: false)
+}
+
+// Gives an open order this due time, or clears it. This doesn't take the office's lock, so an order
+// can be made urgent while another is being copied.
+pub fn set_due(folder: io.Folder, order: Str, due: Time?) {
+  // What's saved is the order's file as it was read in this turn, with only its due time changed.
+  claim before io.Folder.save(_, path, saved, _, durable) {
+    path == layout.manifest_in(layout.order_folder(order))
+      and durable
+      and shared_folder.take_turn returned _
+      and after shared_folder.take_turn returned _ {
+        last survey.read_json<Manifest>(_, path) returned found
+          and saved == "{json.encode(Manifest { ..found, due })}\n"
+      }
+  }
+
+  claim if succeeds { io.Folder.save returned _ }
+  claim never uses files except [
+    files.read,
+    shared_folder.take_turn,
+    io.File.resize,
+    io.Folder.save,
+  ]
+
+  turn = shared_folder.take_turn(folder)
+  if not survey.is_order(folder, order) {
+    if is_released(folder, order) { fail Refusal.already_released(order) }
+    fail NotReady.no_such_order
+  }
+
+  manifest = Manifest { ..survey.read_manifest(folder, order), due }
+  path = layout.manifest_in(layout.order_folder(order))
+  turn.change(() => folder.save(path, "{json.encode(manifest)}\n"))
 }
 
 // Gathers a finished order's photos in one folder for the customer, and takes the order off the

@@ -5,12 +5,14 @@ import unix { FileInfo }
 import ./layout { Label }
 import ./line { Image, Line }
 import ./stages { Limits, Place, Stage }
+import ./times { Time }
 
 // An order's list of photos. An order with a lower `sequence` was added earlier.
 pub data Manifest {
   sequence: Size,
   photos: Photos,
   needs_checksums: Bool = false,  // An older order's images may have passed before those were kept.
+  due: Time? = none,
 }
 
 pub Manifest is Json {
@@ -100,6 +102,7 @@ pub fn state_folders(folder: io.Folder) -> List<Text> {
   }
 
   for order in order_names(folder) {
+    paths.push(layout.order_folder(order))
     paths.extend([layout.shelf(order, :incoming), layout.shelf(order, :passed)])
 
     // This one is only made when it's needed.
