@@ -25,15 +25,16 @@ fn bottleneck(line: Line) -> Stage? {
   // No stage is blamed while it's waiting for room and another could get on with its work.
   claim if result is some(blamed) {
     every other: Stage {
-      if is_open(line.limits, line.images, other) {
-        is_open(line.limits, line.images, blamed)
+      if is_open(line.limits, line.images, line.due_times, other) {
+        is_open(line.limits, line.images, line.due_times, blamed)
           and queued_at(line, other) <= queued_at(line, blamed)
           and (queued_at(line, other) < queued_at(line, blamed) or Int(other) <= Int(blamed))
       }
     }
   }
 
-  claim if result is some(blamed) and not is_open(line.limits, line.images, blamed) {
+  claim if result is some(blamed)
+      and not is_open(line.limits, line.images, line.due_times, blamed) {
     claimed_at(line, blamed) > 0 and every other: Stage {
       if Int(other) > Int(blamed) { claimed_at(line, other) == 0 }
     }
@@ -48,7 +49,10 @@ fn bottleneck(line: Line) -> Stage? {
 
   // Of equal queues this picks the later stage's, which holds up more of the line.
   open = Stage.all.reversed().filter(stage => line.can_claim(stage))
-  prove every stage: Stage { open.has(stage) == is_open(line.limits, line.images, stage) }
+  prove every stage: Stage {
+    open.has(stage) == is_open(line.limits, line.images, line.due_times, stage)
+  }
+
   prove every j in 0..open.size {
     every i in 0..j { Int(open[i]) > Int(open[j]) }
   }

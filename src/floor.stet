@@ -13,11 +13,20 @@ import ./line { Image, Line, Move, Outcome }
 import ./shared_folder { Turn }
 import ./stages { Stage }
 import ./survey { Damage }
+import ./times { Time }
 
 pub type PhotoProblem = absent(path: Text) | empty(path: Text) | being_written(path: Text)
 
-pub fn claim_next(folder: io.Folder, stage: Stage, worker: Str) -> Image {
-  make_move(folder, (_, edit line) => line.claim_next(stage, worker))
+// Returns the image, and its order's due time as it was in the same turn.
+pub fn claim_next(folder: io.Folder, stage: Stage, worker: Str) -> (Image, Time?) {
+  var due: Time? = none
+  image = make_move(folder, (_, edit line) => {
+    move = line.claim_next(stage, worker)
+    due = line.due_times.get(move.to.order)
+    move
+  })
+
+  (image, due)
 }
 
 pub fn hand_over(folder: io.Folder, worker: Str, outcome: Outcome) -> Image {

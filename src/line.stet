@@ -1,9 +1,10 @@
 // The rules of the line: who may claim which image, and where it goes next. Nothing here touches
 // a file.
 import ./stages { Limits, Place, Stage }
+import ./times { Time }
 import ./rules {
-  destination, is_held_by, is_next, is_open, is_queued, is_under_limits, leaves_loops_free,
-  leaves_spare_places, places_filled, places_taken,
+  destination, is_due_sooner, is_held_by, is_next, is_open, is_queued, is_under_limits,
+  leaves_loops_free, leaves_spare_places, places_filled, places_taken,
 }
 
 // `number` counts from 1 within the order. An image is rework from the time that it's first sent
@@ -15,6 +16,7 @@ pub data Move { from: Image, to: Image }
 // One image has changed its place, and no other has changed at all.
 spec fn Move.is_all_that_changed(self, before: Line, after: Line) -> Bool {
   after.limits == before.limits
+    and after.due_times == before.due_times
     and @to == Image { ..@from, place: @to.place, is_rework: @to.is_rework }
     and any index in 0..before.images.size {
       before.images[index] == @from and after.images == before.images.with_item_at(index, @to)
@@ -28,8 +30,15 @@ pub type Refusal =
   | holding_nothing
   | wrong_stage(Stage)
 
+// The due time of each order that has one, by the order's name.
+pub type DueTimes = Map<Text, Time>
+
 // `images` has every image of every open order, oldest first.
-pub type Line { pub readonly limits: Limits, pub readonly images: List<Image> }
+pub type Line {
+  pub readonly limits: Limits,
+  pub readonly images: List<Image>,
+  pub readonly due_times: DueTimes,
+}
   // No stage exceeds its limit, counting reserved places.
   claim is_under_limits(@limits, @images)
   claim leaves_loops_free(@limits, @images)
@@ -41,13 +50,19 @@ pub type Line { pub readonly limits: Limits, pub readonly images: List<Image> }
   }
 
 // Returns none if the images don't fit these limits.
-pub fn Line.of(limits: Limits, take images: List<Image>) -> Line? {
+pub fn Line.of(
+  limits: Limits,
+  take images: List<Image>,
+  take due_times: DueTimes = Map(),
+) -> Line? {
   claim (result is not none)
     == (is_under_limits(limits, old images) and leaves_loops_free(limits, old images))
-  claim if result is some(line) { line.limits == limits and line.images == old images }
+  claim if result is some(line) {
+    line.limits == limits and line.images == old images and identical(line.due_times, old due_times)
+  }
 
   if not (is_within_limits(limits, images) and has_slack(limits, images)) { return none }
-  Line { limits, images }
+  Line { limits, images, due_times }
 }
 
 fn load(images: [Image], stage: Stage) -> Int {
@@ -101,18 +116,26 @@ pub fn Image.is_waiting_for(self, stage: Stage) -> Bool {
   @place == :waiting(stage) or (@place is :incoming and stage is :outlining)
 }
 
+// A key that sorts orders soonest due first, and those with no due time last.
+pub fn Line.due_key(self, order: Str) -> (Bool, Moment) {
+  if @due_times.get(order) is some(due) { (false, due.instant) } else { (true, Moment.epoch()) }
+}
+
 // The position of the image that's next at this stage. Images that have a place there come before
-// those that need one, or a full stage could jam. Then rework goes first, and then the oldest.
+// those that need one, or a full stage could jam. Then rework goes first, then the one due soonest,
+// and then the oldest.
 fn Line.next_in_queue(self, stage: Stage) -> Int? {
   claim match result {
-    some(index) => is_next(@images, stage, index)
+    some(index) => is_next(@images, @due_times, stage, index)
     none => not @images.any(image => is_queued(image, stage))
   }
 
-  @images.find_where(image => image.is_rework and image.place == :waiting(stage))
-    else @images.find_where(image => image.place == :waiting(stage))
-    else @images.find_where(image => image.is_rework and image.is_waiting_for(stage))
-    else @images.find_where(image => image.is_waiting_for(stage))
+  first = try @images.find_min_by(image => {
+    is_elsewhere = not image.is_waiting_for(stage)
+    (is_elsewhere, image.place is :incoming, not image.is_rework, @due_key(image.order))
+  })
+
+  if @images[first].is_waiting_for(stage) { first } else { none }
 }
 
 // Returns the stage, if any, that has no place for a claim of this image.
@@ -133,7 +156,7 @@ pub fn Line.image_held_by(self, worker: Str) -> read Image? {
 
 // Whether a worker who came to this stage now would get an image.
 pub fn Line.can_claim(self, stage: Stage) -> Bool {
-  claim result == is_open(@limits, @images, stage)
+  claim result == is_open(@limits, @images, @due_times, stage)
 
   @next_in_queue(stage) is some(index) and @full_stage(stage, @images[index]) is none
 }
@@ -162,7 +185,7 @@ pub proof fn never_jams(line: Line) {
 pub fn Line.claim_next(edit self, stage: Stage, worker: Str) -> Move {
   // A worker whose hands are free gets an image whenever there's room for the next one.
   claim succeeds
-    == (is_open(@limits, old @images, stage)
+    == (is_open(@limits, old @images, @due_times, stage)
       and not (old @images).any(image => is_held_by(image, worker)))
   claim if succeeds { result.is_all_that_changed(old self, self) } else { self == old self }
   claim leaves_spare_places(@limits, old @images, @images)
@@ -171,7 +194,7 @@ pub fn Line.claim_next(edit self, stage: Stage, worker: Str) -> Move {
   claim if succeeds {
     result.to == Image { ..result.from, place: :claimed(stage, worker) }
       and any index in 0..@images.size {
-        is_next(old @images, stage, index)
+        is_next(old @images, @due_times, stage, index)
           and (old @images)[index] == result.from
           and @images[index] == result.to
       }
@@ -186,6 +209,17 @@ pub fn Line.claim_next(edit self, stage: Stage, worker: Str) -> Move {
 
   claim if succeeds and result.from.place is :incoming and not result.from.is_rework {
     not (old @images).any(image => image.is_rework and is_queued(image, stage))
+  }
+
+  // An image that's due sooner is only left waiting for the sake of rework, or of outlining's
+  // queue.
+  claim if succeeds {
+    every other in old @images {
+      if is_queued(other, stage) and is_due_sooner(@due_times, other, result.from) {
+        (result.from.is_rework and not other.is_rework)
+          or (result.from.place is :waiting(:outlining) and other.place is :incoming)
+      }
+    }
   }
 
   if @image_held_by(worker) is some(held) { fail Refusal.already_holding(held) }

@@ -180,10 +180,12 @@ fn run(line_folder: cli.File, command: Command) -> Text {
       "{describe_due(order, time)}\n"
     }
     :claim(stage, worker) => {
-      image = floor.claim_next(shared_folder.open(path), stage, worker)
+      (image, due) = floor.claim_next(shared_folder.open(path), stage, worker)
       if image.is_rework {
         io.print_error("This is rework: see {line_folder.text()}/{layout.note_file(image)}")
       }
+
+      if due is not none { io.print_error(describe_due(image.order, due)) }
 
       "{line_folder.text()}/{layout.photo_file(image)}\n"
     }

@@ -1678,3 +1678,79 @@ test "two changes to one due time act as if one ran after the other" with scenar
     check_concurrent("line due acme 2027-01-10T18:00+06:00", "line due acme none")
   })
 }
+
+// Has asha claim an image and put it back. Returns the name of its folder.
+fn next_at(stage: Stage) -> Text {
+  ran = retouch("claim {stage.name} asha")
+  [.., name, _] = ran.stdout.split('/').list() else panic("the claim was refused")
+  _ = ok("put-back asha")
+  name
+}
+
+test "at each stage the order due soonest goes first, from the next claim on" with scenarios {
+  stage = each(Stage.all)
+  with_line(() => {
+    _ = ok("setup --outlining 9 --retouching 9 --inspection 9 --spare 1")
+    for order in ["zara", "nova", "acme"] { _ = ok("add {order} in/b.jpg in/a.jpg") }
+    for _ in 0..6 { work_at(Stage.all[..Int(stage)]) }
+
+    for (change, next) in [
+      ("acme 9999-12-31T23:59-14:00", "acme.1"),
+      ("acme 2027-01-09T13:00Z", "acme.1"),
+      ("nova 2027-01-09T18:00+06:00", "nova.1"),  // It's sooner, though it's written as later.
+      ("acme 2027-01-09T12:00Z", "nova.1"),       // They tie, and nova is older.
+      ("zara 2027-01-09T07:00-05:00", "zara.1"),
+      ("acme 1969-12-31T23:59Z", "acme.1"),
+      ("acme none", "zara.1"),
+      ("zara none", "nova.1"),
+      ("nova none", "zara.1"),
+    ] {
+      _ = ok("due {change}")
+      expect next_at(stage) == next
+    }
+  })
+}
+
+test "rework goes before an order that's due sooner, and the soonest due rework first"
+    with scenarios {
+  to = each(ReworkStage.all)
+  with_line(() => {
+    _ = ok("setup --outlining 9 --retouching 9 --inspection 9 --spare 1")
+    for order in ["zara", "acme"] {
+      _ = ok("add {order} in/a.jpg")
+      work_at([:outlining, :retouching])
+    }
+
+    _ = ok("add rush in/a.jpg --due 2027-01-09T12:00Z")
+    work_at(Stage.all[..Int(to.stage)])
+    for _ in 0..2 {
+      _ = ok("claim inspection mita")
+      _ = ok("reject mita --to {to.name} --note halo")
+    }
+
+    expect next_at(to.stage) == "zara.1.rework"
+
+    _ = ok("due acme 2027-01-10T18:00+06:00")
+    desk = "line/{to.name}/workers/rafi/acme.1.rework"
+    expect retouch("claim {to.name} rafi") == CommandResult {
+      stdout: "{desk}/a.jpg\n",
+      stderr: "This is rework: see {desk}/sent-back.txt\nacme is due 2027-01-10T18:00+06:00\n",
+    }
+  })
+}
+
+test "a rush order waits for a place, and its claim gives its due time" with scenarios {
+  with_line(() => {
+    _ = ok("add acme in/a.jpg in/b.jpg in/c.jpg")
+    work_at([:outlining, :outlining])
+    _ = ok("add rush in/d.jpg --due 2027-01-09T18:00+06:00")
+    expect retouch("claim outlining asha") == failure(4, "there's no place free at retouching")
+
+    _ = ok("claim retouching rafi")
+    _ = ok("finish rafi")
+    expect retouch("claim outlining asha") == CommandResult {
+      stdout: "line/outlining/workers/asha/rush.1/d.jpg\n",
+      stderr: "rush is due 2027-01-09T18:00+06:00\n",
+    }
+  })
+}

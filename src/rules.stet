@@ -1,6 +1,6 @@
 // The terms that claims use to state the line's rules. They spell out each place and each limit,
 // and call none of the code's helpers, so that a slip in one of those can't change a rule to match.
-import ./line { Image, Outcome }
+import ./line { DueTimes, Image, Outcome }
 import ./stages { Limits, Place, Stage }
 
 // The images that are at a stage, and those that have reserved a place there.
@@ -64,12 +64,24 @@ spec fn rank(image: Image) -> Int {
   (if image.place is :incoming { 2 } else { 0 }) + (if image.is_rework { 0 } else { 1 })
 }
 
-// The image at `index` is at the head of this stage's queue. Among equals, that's the oldest.
-pub spec fn is_next(images: [Image], stage: Stage, index: Int) -> Bool {
+// An order with no due time comes after all that have one.
+pub spec fn is_due_sooner(due_times: DueTimes, image: Image, other: Image) -> Bool {
+  match (due_times.get(image.order), due_times.get(other.order)) {
+    (some(due), some(other_due)) => due.instant < other_due.instant
+    (some(_), none) => true
+    (none, _) => false
+  }
+}
+
+// The image at `index` is at the head of this stage's queue. Among equals, that's the one due
+// soonest, and then the oldest.
+pub spec fn is_next(images: [Image], due_times: DueTimes, stage: Stage, index: Int) -> Bool {
   0 <= index < images.size and is_queued(images[index], stage) and every other in 0..images.size {
     if is_queued(images[other], stage) {
       rank(images[index]) < rank(images[other])
-        or (rank(images[index]) == rank(images[other]) and index <= other)
+        or (rank(images[index]) == rank(images[other])
+          and (is_due_sooner(due_times, images[index], images[other])
+            or (not is_due_sooner(due_times, images[other], images[index]) and index <= other)))
     }
   }
 }
@@ -83,9 +95,9 @@ spec fn has_room_for(limits: Limits, images: [Image], stage: Stage, index: Int) 
 }
 
 // There's room for the image at the head of this stage's queue.
-pub spec fn is_open(limits: Limits, images: [Image], stage: Stage) -> Bool {
+pub spec fn is_open(limits: Limits, images: [Image], due_times: DueTimes, stage: Stage) -> Bool {
   any index in 0..images.size {
-    is_next(images, stage, index) and has_room_for(limits, images, stage, index)
+    is_next(images, due_times, stage, index) and has_room_for(limits, images, stage, index)
   }
 }
 

@@ -21,7 +21,7 @@ pub fn set_up(path: Path, limits: Limits) {
       and saved == "{json.encode(limits)}\n"
       and take_turn returned _
       and after take_turn returned _ {
-        last survey.read_images returned images and last Line.of(limits, images) returned some(_)
+        last survey.read_images returned images and last Line.of(limits, images, _) returned some(_)
       }
   }
 
@@ -30,7 +30,8 @@ pub fn set_up(path: Path, limits: Limits) {
   for fixed in layout.fixed_folders() { folder.make_folders(fixed) }
 
   turn = take_turn(folder)
-  if Line.of(limits, survey.read_images(folder)) is none { fail LimitsTooLow {} }
+  images = survey.read_images(folder, survey.read_orders(folder))
+  if Line.of(limits, images) is none { fail LimitsTooLow {} }
 
   // This comes last, since it's what makes the folder a line.
   turn.change(() => folder.save(layout.limits_file, "{json.encode(limits)}\n"))

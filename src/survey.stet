@@ -3,7 +3,7 @@ import io
 import json { Json }
 import unix { FileInfo }
 import ./layout { Label }
-import ./line { Image, Line }
+import ./line { DueTimes, Image, Line }
 import ./stages { Limits, Place, Stage }
 import ./times { Time }
 
@@ -39,13 +39,38 @@ pub fn read_line(folder: io.Folder) -> Line {
       and (last locate returned images and result.images == images)
   }
 
+  claim if succeeds {
+    last read_orders returned orders and are_due_times_of(result.due_times, orders)
+  }
+
   limits = read_json<Limits>(folder, layout.limits_file)
-  Line.of(limits, read_images(folder)) else fail Damage.overfull
+  orders = read_orders(folder)
+  Line.of(limits, read_images(folder, orders), due_times_of(orders)) else fail Damage.overfull
 }
 
-// Returns every image of every open order, oldest first.
-pub fn read_images(folder: io.Folder) -> List<Image> {
-  orders = read_orders(folder)
+// No order's due time is left out, and none is made up.
+spec fn are_due_times_of(due_times: DueTimes, orders: [(Text, Manifest)]) -> Bool {
+  (every order in orders {
+    if order.1.due is not none { due_times.has(order.0) }
+  })
+    and every name, due in due_times {
+      any order in orders { order.0 == name and order.1.due == due }
+    }
+}
+
+fn due_times_of(orders: [(Text, Manifest)]) -> DueTimes {
+  claim are_due_times_of(result, orders)
+
+  var due_times = Map<Text, Time>()
+  for (order, manifest) in orders {
+    if manifest.due is some(due) { due_times[order] = due }
+  }
+
+  due_times
+}
+
+// Returns every image of these orders, in the same order.
+pub fn read_images(folder: io.Folder, orders: [(Text, Manifest)]) -> List<Image> {
   var sightings = sightings_at_stages(folder)
   for (order, _) in orders {
     for place in [Place.incoming, Place.passed] {
