@@ -4,13 +4,14 @@ import ./layout
 import ./line { Image, Line, is_ready, never_jams }
 import ./rules { is_open, is_queued }
 import ./stages { Stage }
+import ./times { Time }
 
-pub fn render(line: Line) -> Text {
+pub fn render(line: Line, now: Moment) -> Text {
   sections: List<Text> = [
     stage_table(line),
     "Bottleneck: {describe_bottleneck(line)}\n",
     worker_table(line),
-    order_table(line),
+    order_table(line, now),
   ]
 
   sections.filter(section => not section.is_empty()).join("\n")
@@ -108,8 +109,9 @@ fn stage_row(line: Line, stage: Stage) -> List<Text> {
 }
 
 fn worker_table(line: Line) -> Text {
+  held = line.images.filter(image => image.place is :claimed(_, _))
   var rows = List<List<Text>>()
-  for image in line.images {
+  for image in held.sorted_by(image => line.due_key(image.order)) {
     :claimed(stage, worker) = image.place else continue
     rows.push([worker, stage.name, layout.Label.of(image).folder_name(), image.photo])
   }
@@ -117,14 +119,51 @@ fn worker_table(line: Line) -> Text {
   format(["WORKER", "STAGE", "IMAGE", "PHOTO"], rows)
 }
 
-fn order_table(line: Line) -> Text {
-  var rows = List<List<Text>>()
-  for order, images in line.images.group_by(image => image.order) {
+fn order_table(line: Line, now: Moment) -> Text {
+  has_due_times = not line.due_times.is_empty()
+  by_order = line.images.group_by(image => image.order)
+  var rows = List<List<Text>>(), backlog = 0
+  for order in by_order.keys().sorted_by(order => line.due_key(order)) {
+    images = by_order.get(order) else panic("it's one of the keys")
     passed = images.count(image => image.place is :passed)
-    rows.push([order, "{passed}/{images.size}", order_status(images)])
+    backlog += images.size - passed
+
+    var row: List<Text> = [order, "{passed}/{images.size}"]
+    if has_due_times {
+      row.append(due_cells(line.due_times.get(order), now, backlog, is_ready(images)))
+    }
+
+    rows.push(row + [order_status(images)])
   }
 
-  format(["ORDER", "PASSED", "STATUS"], rows)
+  var headings: List<Text> = ["ORDER", "PASSED"]
+  if has_due_times { headings.append(["DUE", "LEFT", "PACE"]) }
+  format(headings + ["STATUS"], rows)
+}
+
+// `backlog` counts the images that haven't passed, in this order and all those listed above it.
+fn due_cells(due: Time?, now: Moment, backlog: Size, is_order_ready: Bool) -> List<Text> {
+  time = due else return ["-", "-", "-"]
+  minutes = (time.instant - now.round_down(1m)) / 1m
+  needs_pace = minutes > 0 and not is_order_ready
+  [
+    time.text(),
+    describe_minutes(minutes),
+    if needs_pace { "{pace(backlog, minutes)}" } else { "-" },
+  ]
+}
+
+fn describe_minutes(minutes: Int) -> Text {
+  sign = if minutes < 0 { "-" } else { "" }
+  "{sign}{(minutes / 60).abs()}h{(minutes % 60).abs().zero_pad(2)}m"
+}
+
+// The fewest photos an hour that get through the backlog in time.
+fn pace(backlog: Size, minutes: Int) -> Int {
+  require minutes > 0
+  claim (result - 1) * minutes < backlog * 60 <= result * minutes
+
+  (backlog * 60).ceil_div(minutes)
 }
 
 fn order_status(images: [Image]) -> Text {

@@ -29,7 +29,7 @@ test "a line that's full to the end is waiting for its inspector" {
     :incoming,
   ])
 
-  expect render(line) == """
+  expect render(line, Moment.epoch()) == """
     STAGE       LOAD  WAITING  CLAIMED  RESERVED  REWORK  SPARE
     outlining   1/3   0        0        1         0       1
     retouching  3/3   2        0        1         0       1
@@ -66,7 +66,7 @@ test "the board shows the counts of every line of four images" {
       counts else panic("there are seven places")
 
     line = line_with(chosen, roomy)
-    rows = render(line).lines().map(row => row.words().list().join(" "))
+    rows = render(line, Moment.epoch()).lines().map(row => row.words().list().join(" "))
     expect rows[1..4] == [
       "outlining {to_outline + outlining + inspecting}/5 {to_outline} {outlining} {inspecting} 0 2",
       "retouching {to_retouch + retouching + outlining + inspecting}/6 {to_retouch} {retouching} {outlining + inspecting} 0 2",
@@ -90,4 +90,44 @@ test "rework is counted at the stage where it is" {
   _ = line.hand_over("mita", :rejected(:retouching))
   if each(false, true) { _ = line.claim_next(:retouching, "rafi") }
   expect Stage.all.map(stage => stage_row(line, stage)[5]) == ["0", "1", "0"]
+}
+
+const noon = Time.read("2027-01-09T12:00Z") else panic("it's a time")
+
+test "the time left drops the clock's seconds, and the pace is rounded up" {
+  (ahead, left, photos_an_hour) = each(
+    (130h, "130h00m", "1"),
+    (5h + 7m, "5h07m", "2"),
+    (5h, "5h00m", "2"),
+    (4h + 59m + 1ms, "5h00m", "2"),
+    (4h + 59m, "4h59m", "3"),
+    (1s, "0h01m", "600"),
+    (0s, "0h00m", "-"),
+    (-59s, "0h00m", "-"),
+    (-1m, "-0h01m", "-"),
+    (-90m, "-1h30m", "-"),
+  )
+
+  expect due_cells(noon, noon.instant - ahead, 10, false) == [noon.text(), left, photos_an_hour]
+}
+
+test "the pace counts missing images, and carries on past an order that's ready" {
+  orders: List<(Text, Place)> = [
+    ("undated", :incoming),
+    ("zara", :missing),
+    ("ready", :passed),
+    ("acme", :waiting(:inspection)),
+  ]
+
+  images = orders.map(((order, place)) => Image { order, number: 1, photo: "a.jpg", place })
+  due_times = Map.of(orders[1..], ((order, _)) => (order, noon))
+  line = Line.of(samples.small, images, due_times) else panic("one image fits")
+  expect order_table(line, noon.instant - 1h) == """
+    ORDER    PASSED  DUE                LEFT   PACE  STATUS
+    zara     0/1     2027-01-09T12:00Z  1h00m  1     missing zara.1 (a.jpg)
+    ready    1/1     2027-01-09T12:00Z  1h00m  -     ready to deliver
+    acme     0/1     2027-01-09T12:00Z  1h00m  2     in progress
+    undated  0/1     -                  -      -     not started
+
+    """
 }

@@ -26,7 +26,7 @@ type Command =
   | pass(worker: Name)  // approve an inspected image
   | reject(worker: Name, Rejection)  // send an inspected image back
   | put_back(worker: Name)  // return an image to its queue, unfinished
-  | board  // show each stage's load, the bottleneck and the orders
+  | board(BoardOptions)  // show each stage's load, the bottleneck and the orders
   | release(order: Name)  // deliver an order whose images have all passed, and print its folder
 
 data NewOrder {
@@ -47,6 +47,10 @@ TimeOrNone is FromText {
   }
 }
 
+data BoardOptions {
+  now: Time?,  // count the time that's left from this, and not from the clock
+}
+
 data Rejection {
   to: ReworkStage = :retouching,  // where it goes
   note: Note,                     // what's wrong with it
@@ -62,6 +66,7 @@ type Files = List<cli.File> where it.size > 0
 
 Options is cli.Cli { line as "LINE", command as "COMMAND" }
 NewOrder is cli.Cli { due as "--due TIME" }
+BoardOptions is cli.Cli { now as "--now TIME" }
 Rejection is cli.Cli { to as "--to" }
 
 // These rules cover every command, including any that's added later.
@@ -198,7 +203,8 @@ fn run(line_folder: cli.File, command: Command) -> Text {
       if image.place is not :missing { return describe_move(image) }
       "{layout.id(image)} has lost its photo: see {line_folder.text()}/{layout.image_folder(image)}\n"
     }
-    :board => board.render(shared_folder.look(shared_folder.open(path)))
+    :board(BoardOptions { now }) =>
+      board.render(shared_folder.look(shared_folder.open(path)), now?.instant else Clock.now())
     :release(order) => {
       office.release(shared_folder.open(path), order)
       "{line_folder.text()}/{layout.delivery_in(layout.released_folder(order))}\n"

@@ -7,8 +7,8 @@ import sha256
 import sim
 import tasks
 import server/scenarios {
-  CommandResult, check_all_or_nothing, check_concurrent, main_host, power_loss, read_file,
-  remove_file, run_command, write_file,
+  CommandResult, check_all_or_nothing, check_concurrent, main_host, move_clock, power_loss,
+  read_file, remove_file, run_command, write_file,
 }
 
 fn retouch(arguments: Str) -> CommandResult { run_command("line {arguments}") }
@@ -682,6 +682,9 @@ test "an inspector who rejects everything can't jam the line" with scenarios {
   })
 }
 
+// A board that doesn't change as the clock runs on.
+const steady_board = "board --now 2027-01-09T08:00Z"
+
 // Each of these can be run on the line that `with_busy_line` makes.
 table Busy    | arguments: Str {
   add         | "add nova in/a.jpg in/b.jpg"
@@ -696,7 +699,7 @@ table Busy    | arguments: Str {
   reject      | "reject mita --to outlining --note jagged"
   reject_too  | "reject mita --note dusty"
   release     | "release done"
-  board       | "board"
+  board       | steady_board
 }
 
 // One order is ready. Of another, rafi is retouching an image and mita is inspecting one.
@@ -720,7 +723,9 @@ test "two commands at once act as if one ran after the other" (first: Busy, seco
     with scenarios {
   set_time_limit(120s)
   with_busy_line(() => {
-    check_concurrent("line {first.arguments}", "line {second.arguments}", reads: ["line board"])
+    check_concurrent("line {first.arguments}", "line {second.arguments}", reads: [
+      "line {steady_board}",
+    ])
   })
 }
 
@@ -733,7 +738,7 @@ fn board_that_comes_after(arguments: Str) -> Text {
       _ = tasks.sleep(1s)
     }),
     () => ok_after(100ms, arguments),
-    () => ok_after(800ms, "board"),
+    () => ok_after(800ms, steady_board),
   )
 
   shown
@@ -755,7 +760,7 @@ test "a board doesn't go ahead of any command that's waiting to change the line"
   command = each(Busy.all)
   with_busy_line(() => {
     shown = board_that_comes_after(command.arguments)
-    expect shown == ok("board")
+    expect shown == ok(steady_board)
   })
 }
 
@@ -771,7 +776,9 @@ test "a command that's suspended before its turn doesn't stop the others" with s
 test "whatever fails, a command happens completely or not at all" with scenarios {
   set_time_limit(120s)
   command = each(Busy.all)
-  with_busy_line(() => check_all_or_nothing("line {command.arguments}", reads: ["line board"]))
+  with_busy_line(() => check_all_or_nothing("line {command.arguments}", reads: [
+    "line {steady_board}",
+  ]))
 }
 
 // With no `reads`, it's the files that are compared.
@@ -1601,6 +1608,7 @@ test "a bad time, or an order that isn't open, is refused and changes nothing" w
     for time in ["", "''", "None", "2027-01-09T08:00", "2027-02-29T08:00Z"] {
       expect retouch("due acme {time}").exit_code == 2
       expect retouch("add rush in/a.jpg --due {time}").exit_code == 2
+      expect retouch("board --now {time}").exit_code == 2
     }
 
     expect retouch("add rush in/a.jpg --due none").exit_code == 2
@@ -1752,5 +1760,92 @@ test "a rush order waits for a place, and its claim gives its due time" with sce
       stdout: "line/outlining/workers/asha/rush.1/d.jpg\n",
       stderr: "rush is due 2027-01-09T18:00+06:00\n",
     }
+  })
+}
+
+test "the board counts from the clock, and is as before once no open order has a due time"
+    with scenarios {
+  with_line(() => {
+    _ = ok("add acme in/a.jpg")
+    before = ok("board")
+    expect ok(steady_board) == before
+
+    due = Time.read("2100-01-09T18:00+06:00") else panic("it's a time")
+    _ = ok("add rush in/b.jpg --due {due}")
+    move_clock(due.instant - Clock.now() - 19m - 15s)
+    expect ok("board").contains("rush   0/1     {due}  0h20m  3     not started\n")
+
+    move_clock(1h)
+    work_at(Stage.all)
+    _ = ok("release rush")
+    expect ok("board") == before
+
+    _ = ok("due acme {due}")
+    _ = ok("due acme none")
+    expect ok("board") == before
+  })
+}
+
+// Three orders, as the program left them before it had due times.
+fn write_older_line() {
+  for (path, text) in [
+    ("limits.json", `{"outlining": 4, "retouching": 8, "inspection": 3, "spare": 2}`),
+    ("orders/old/order.json", `{"sequence": 1, "photos": ["a.jpg", "b.jpg", "c.jpg"]}`),
+    ("orders/acme/order.json", `{"sequence": 2, "photos": ["d.jpg", "e.jpg", "f.jpg", "g.jpg"]}`),
+    ("orders/done/order.json", `{"sequence": 3, "photos": ["h.jpg"]}`),
+    ("retouching/waiting/old.1/a.jpg", "a"),
+    ("retouching/waiting/old.2.rework/b.jpg", "b"),
+    ("retouching/waiting/old.2.rework/sent-back.txt", "halo"),
+    ("orders/old/incoming/old.3/c.jpg", "c"),
+    ("orders/acme/passed/acme.1/d.jpg", "d"),
+    ("retouching/waiting/acme.2/e.jpg", "e"),
+    ("orders/acme/incoming/acme.3/f.jpg", "f"),
+    ("orders/acme/incoming/acme.4/g.jpg", "g"),
+    ("orders/done/passed/done.1/h.jpg", "h"),
+  ] {
+    write_file("line/{path}", "{text}\n")
+  }
+
+  for empty in ["old/passed", "done/incoming"] { write_file("line/orders/{empty}/.keep", "") }
+}
+
+test "a rush order overtakes older ones, and the board shows the pace that each needs"
+    with scenarios {
+  with_line(() => {
+    write_older_line()
+    for name in ["r", "s"] { write_file("{name}.jpg", name) }
+
+    expect ok("due acme 2027-01-09T13:00Z") == "acme is due 2027-01-09T13:00Z\n"
+    expect ok("add rush r.jpg s.jpg --due 2027-01-09T18:00+06:00") == "added rush, with 2 photos\n"
+    expect retouch("due old 2027-01-09T08:00") is CommandResult { exit_code: 2, stdout: "", .. }
+    expect retouch("claim outlining asha") == CommandResult {
+      stdout: "line/outlining/workers/asha/rush.1/r.jpg\n",
+      stderr: "rush is due 2027-01-09T18:00+06:00\n",
+    }
+
+    desks = "line/retouching/workers"
+    expect retouch("claim retouching rafi").stdout == "{desks}/rafi/old.2.rework/b.jpg\n"
+    expect retouch("claim retouching nila").stdout == "{desks}/nila/acme.2/e.jpg\n"
+    expect ok("due done 2027-01-09T05:05-05:00") == "done is due 2027-01-09T05:05-05:00\n"
+    expect ok("board --now 2027-01-09T17:35+06:00") == """
+      STAGE       LOAD  WAITING  CLAIMED  RESERVED  REWORK  SPARE
+      outlining   1/4   0        1        0         0       2
+      retouching  4/8   1        2        1         1       2
+      inspection  2/3   0        0        2         0       0
+
+      Bottleneck: outlining, with 4 waiting and 1 claimed
+
+      WORKER  STAGE       IMAGE         PHOTO
+      asha    outlining   rush.1        r.jpg
+      nila    retouching  acme.2        e.jpg
+      rafi    retouching  old.2.rework  b.jpg
+
+      ORDER  PASSED  DUE                     LEFT    PACE  STATUS
+      done   1/1     2027-01-09T05:05-05:00  -1h30m  -     ready to deliver
+      rush   0/2     2027-01-09T18:00+06:00  0h25m   5     in progress
+      acme   1/4     2027-01-09T13:00Z       1h25m   4     in progress
+      old    0/3     -                       -       -     in progress
+
+      """
   })
 }
