@@ -122,11 +122,11 @@ fn worker_table(line: Line) -> Text {
 fn order_table(line: Line, now: Moment) -> Text {
   has_due_times = not line.due_times.is_empty()
   by_order = line.images.group_by(image => image.order)
-  var rows = List<List<Text>>(), backlog = 0
+  var rows = List<List<Text>>(), backlog: Size = 0
   for order in by_order.keys().sorted_by(order => line.due_key(order)) {
     images = by_order.get(order) else panic("it's one of the keys")
     passed = images.count(image => image.place is :passed)
-    backlog += images.size - passed
+    backlog = Size.of(backlog + images.size - passed) else panic("no image is counted twice")
 
     var row: List<Text> = [order, "{passed}/{images.size}"]
     if has_due_times {

@@ -170,8 +170,10 @@ pub fn release(folder: io.Folder, order: Str) {
 
   // An image is only let off having a checksum if its order's own file says so.
   claim before deliver(_, _, needs_checksum) {
-    last survey.read_manifest(_, order) returned manifest
-      and needs_checksum == manifest.needs_checksums
+    last survey.read_json<Manifest>(
+      _,
+      layout.manifest_in(layout.order_folder(order)),
+    ) returned saved and needs_checksum == saved.needs_checksums
   }
 
   // The copies are on the disk by then, and haven't been discarded.
@@ -233,7 +235,11 @@ fn check_replaceable(folder: io.Folder, delivery: Str, images: [Image]) {
 fn fill_delivery(folder: io.Folder, images: [Image], needs_checksums: Bool) -> List<Checksum?> {
   var approved = List<Checksum?>(), flaws = List<Flaw>()
   var trouble: io.Error? = none, damage: Damage? = none
-  for image in images {
+  for at, image in images {
+    invariant if flaws.is_empty() and trouble is none and damage is none {
+      every done in images[..at] { deliver(image: done) returned _ }
+    }
+
     approved.push(deliver(folder, image, needs_checksums)) catch e {
       match e {
         EmptyPhoto(_) => flaws.push(:empty(image))
