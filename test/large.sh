@@ -17,8 +17,17 @@ retouch claim inspection mita > /dev/null
 retouch pass mita > /dev/null
 retouch board | grep -q '^big  *1/10000  *in progress$'
 
+# A rush order overtakes the backlog, and counts toward its pace.
+retouch due big 2027-01-10T12:00Z > /dev/null
+retouch add rush in/0000[01].jpg --due 2027-01-10T17:30+06:00 > /dev/null
+retouch claim outlining asha 2> /dev/null | grep -q '/rush\.1/'
+retouch board --now 2027-01-10T11:00Z | grep -q '^big .* 1h00m  *10001  *in progress$'
+
 # The rest pass by hand, since taking each through the stages would take too long here.
 mv line/orders/big/incoming/* line/orders/big/passed/
+if retouch release big 2> err; then exit 1; fi
+[ "$(grep -c '^retouch: big\.[0-9]* has no checksum' err)" = 9999 ]
+
 sha256sum in/*.jpg | awk '{
   record = "line/orders/big/checksums/big." NR
   print "{\"sha256\":\"" $1 "\"}" > record

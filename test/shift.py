@@ -1,10 +1,11 @@
 #!/usr/bin/env python3
 """Nine workers share one line, and some of their commands are killed.
 
-Meanwhile the folders are counted under the line's lock. Every order has to be delivered, and each
-photo has to have been through every stage.
+Meanwhile the folders are counted under the line's lock, and the due times keep changing. Every order
+has to be delivered, and each photo has to have been through every stage.
 """
 import fcntl
+import json
 import os
 import random
 import subprocess
@@ -15,6 +16,7 @@ from pathlib import Path
 LIMITS = {"outlining": 4, "retouching": 5, "inspection": 3}
 ORDERS = ["acme", "nova", "zara"]
 PHOTOS = [f"{number}.jpg" for number in range(15)]
+DUE_TIMES = ["none", "2027-01-09T13:00Z", "2027-01-09T18:00+06:00"]
 LINE = Path("line")
 DEADLINE = time.monotonic() + 240
 
@@ -77,6 +79,7 @@ def check_limits():
 def supervise():
     while not is_shift_over():
         check_limits()
+        run_and_maybe_kill("due", random.choice(os.listdir(LINE / "orders")), random.choice(DUE_TIMES))
         for row in run("board").splitlines():
             if row.endswith("ready to deliver"):
                 run_and_maybe_kill("release", row.split()[0])
@@ -94,7 +97,11 @@ with ThreadPoolExecutor(10) as pool:
     for job in [pool.submit(supervise), *jobs]:
         job.result()
 
-for order in ORDERS:
+for sequence, order in enumerate(ORDERS, 1):
+    saved = json.loads((LINE / "released" / order / "order.json").read_text())
+    assert saved.pop("due", "none") in DUE_TIMES
+    assert saved == {"sequence": sequence, "photos": PHOTOS, "needs_checksums": True}, saved
+
     delivery = LINE / "released" / order / "delivery"
     assert sorted(os.listdir(delivery)) == sorted(PHOTOS)
     for name in PHOTOS:
