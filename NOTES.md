@@ -8,6 +8,9 @@ SPEC.md is a short brief. These are the places where it's silent, and what was d
 - **Do photos that nobody has started count toward a limit?** No. They wait with their order, and
   an image takes its place at outlining when an outliner claims it.
 - **May a worker hold several images?** No, one at a time.
+- **Should a rejection cancel an image's checksum?** It doesn't. So an image that has one from an
+  earlier or an interrupted `pass`, and is then rejected and moved to passed/ by hand, is released if
+  its photo still has those bytes.
 
 ## Rules that must always hold
 1. No stage holds more than its limit, counting reserved places.

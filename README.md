@@ -60,11 +60,47 @@ and shows as missing, until someone restores the photo and moves the folder to t
 changed since its latest pass, and names each such image. Restore the photo, or move the image's
 folder to its order's incoming/ to start it again. Only `release` notices a change: the board doesn't
 read photos, and still shows the order as ready. A photo's time and the files beside it don't count.
-Images that passed before checksums were kept are released without the comparison.
+
+`release` also refuses the order if any image has no checksum, as when it was moved to passed/ by
+hand, and names each. Move those to incoming/ too. Orders that were added before this rule are let
+off: in those, an image with no checksum is released without the comparison.
 
 The exit code is 0 for done, 1 for refused, 2 for a bad command line, 3 for trouble with the files,
 and 4 for "not yet": nothing is waiting, no place is free, or the order isn't ready. After a 3 or a
 kill, the move was either made or not, and the board shows which.
+
+## A rush order
+```sh
+retouch line add zara shirts/*.jpg
+retouch line add nova shirts/*.jpg
+retouch line add rush shirts/*.jpg --due 2027-01-09T18:00+06:00
+retouch line due nova 2027-01-09T13:00Z     # or "none", to clear it
+retouch line claim outlining asha           # gets rush.1, and its due time on standard error
+retouch line board --now 2027-01-09T17:35+06:00
+```
+
+The board ends with:
+
+```text
+ORDER  PASSED  DUE                     LEFT   PACE  STATUS
+rush   0/2     2027-01-09T18:00+06:00  0h25m  5     in progress
+nova   0/2     2027-01-09T13:00Z       1h25m  3     not started
+zara   0/2     -                       -      -     not started
+```
+
+At every stage rework goes first, then the order that's due soonest, and then the oldest. Orders with
+no due time come after all that have one, so **an order with no due time can wait for ever while
+dated ones keep coming.** A change counts from the next claim. Being overdue refuses nothing.
+
+A time is `YYYY-MM-DDTHH:MM`, followed by `Z` or an offset of at most 14:00, such as `+06:00`. Times
+are compared as instants, and shown as they were written.
+
+LEFT counts from the clock, or from `--now`, and is negative when the order is overdue. PACE is the
+photos an hour that must pass to finish that order and all those above it in time. It's `-` if the
+order is ready or no time is left. The three columns only show while an open order has a due time.
+
+Update every worker's program together. One from before due times stops with exit code 3 while any
+open order has a due time, or was added by this one.
 
 ## Places
 A stage's load is the images that are waiting there or claimed there, and the places reserved there.
@@ -81,7 +117,7 @@ to the number of inspectors.
 ## The shared folder
 ```text
 limits.json, lock, office-lock
-orders/acme/order.json                the order's list of photos
+orders/acme/order.json                the order's list of photos, and its due time
 orders/acme/incoming/acme.2/          not started
 retouching/waiting/acme.1.rework/     in a stage's queue
 retouching/workers/rafi/acme.3/       claimed
@@ -113,7 +149,10 @@ and src/board.stet, in terms that src/rules.stet spells out apart from the code.
 - No stage exceeds its limit, counting reserved places, and only a rejection fills a spare place.
 - A worker who holds nothing gets an image just when there's room for the next one in the queue.
 - That's rework if any is in the stage's queue, and no new photo is started while rework is waiting
-  for outlining. Among equals, the oldest goes first. A rejected image is rework from then on.
+  for outlining. Among equals, the one due soonest goes first, and then the oldest. A rejected image
+  is rework from then on.
+- Except where rework or outlining's queue goes first, nobody is given an image while one due sooner
+  is waiting for that stage.
 - However full the line is, a worker can finish the image that they hold, and an inspector can send
   theirs back to either stage.
 - If images are waiting and nobody holds one, there's a stage at which a worker can claim one.
@@ -133,14 +172,18 @@ on what may be renamed or removed, also cover any command that's added later.
   off the stages if it has found none. The rules then count the image as missing, with no places.
 - A rejection saves its note first, and can only send the image back.
 - No image passes until its photo's checksum has been saved. If `release` finds one for an image, it
-  only goes ahead once the copy in the delivery has been found to have the same checksum.
+  only goes ahead once the copy in the delivery has been found to have the same checksum. If it finds
+  none, it only goes ahead if the order isn't marked as needing them.
+- `due` writes just the order's order.json, by a synced save of what it read there in the same turn,
+  with only the due time changed.
 - The board takes the line's lock before it reads the line.
 - `setup` only saves limits that fit the images which it found in the same turn.
 - `release` renames that order's folder and no other, in a turn in which it has found that all of
   the order's images have passed. By then it has copied each one's photo from passed/ to the
   delivery, under its own name, and synced the delivery.
 - Given the orders' lists and the folders that were seen, every photo is counted, at the place where
-  its image was seen, and the orders are sorted by the numbers that `add` gave them.
+  its image was seen, the orders are sorted by the numbers that `add` gave them, and the rules get
+  the due times that those lists hold.
 
 **Checked on every call:** a command that reads the line stops if its folders don't fit the limits,
 or an image is in two places. The check of the limits is proved to accept just the lines that fit
@@ -155,9 +198,11 @@ stop short of these.
 - Telling strays from the line's own files, and that none is lost.
 - That a copy has the same bytes as its photo, that a checksum covers all of them and reads back as
   it was saved, and that `release` notices a photo that changes or passes again while it's copying.
+- Which instant a time stands for, that it reads back as it was written, and that `add` saves it and
+  marks the order as needing checksums.
 - The command line, the messages, and the rest of the board.
 
-In a simulation, the tests race every pair of a dozen commands, and interrupt each with kills, power
+In a simulation, the tests race every pair of thirteen commands, and interrupt each with kills, power
 cuts and a failing disk. They then compare the board and the files, with their photos, notes,
 deliveries and reservations. A test of three workers at once tries only a sample of its faults. The
 scripts run nine real workers at once, and an order of 10,000 photos. Network disks and separate
