@@ -3,14 +3,16 @@
 ## Open questions
 SPEC.md is a short brief. These are the places where it's silent, and what was decided.
 
+- **May `release --also` deliver a second file that was changed or added after the pass?** No, since
+  rule 7 says that a customer gets exactly the bytes that the inspector passed. So a forgotten layered
+  copy can't just be dropped into passed/: its image has to pass again.
+- **What if the image passed before second files had checksums?** Nothing says what its second file
+  held then, so that's delivered without the comparison, as such photos are.
 - **How far back can an inspector send an image?** To retouching or to outlining. So claiming an
   image for inspection reserves a place at both, and the one that isn't used is given up.
 - **Do photos that nobody has started count toward a limit?** No. They wait with their order, and
   an image takes its place at outlining when an outliner claims it.
 - **May a worker hold several images?** No, one at a time.
-- **Should a rejection cancel an image's checksum?** It doesn't. So an image that has one from an
-  earlier or an interrupted `pass`, and is then rejected and moved to passed/ by hand, is released if
-  its photo still has those bytes.
 
 ## Rules that must always hold
 1. No stage holds more than its limit, counting reserved places.
@@ -28,6 +30,9 @@ SPEC.md is a short brief. These are the places where it's silent, and what was d
    is waiting for that stage.
 10. A due time changes completely or not at all, and nothing else about its order changes, even with
     commands running at once, a kill or a power cut.
+11. An order released with `--also` has all of its photos and their second files in its delivery, and
+    nothing else, even after a kill or a power cut.
+12. Without `--also`, the files beside a photo have no bearing on what `release` delivers or refuses.
 
 ## Other rules
 - Rework goes first. Within that, and within the rest, the order that's due soonest does, and those
@@ -53,14 +58,23 @@ SPEC.md is a short brief. These are the places where it's silent, and what was d
   printable UTF-8 and not sent-back.txt. The originals are left alone.
 - `release` checks the order again after copying its photos, and is refused if an image has been
   moved by hand meanwhile, or a photo has been replaced, has changed its size or time, or has passed
-  again with other bytes.
-- `pass` saves the photo's checksum first, so an interrupted one may leave that without the move.
+  again with other bytes. With `--also`, the same goes for the second files.
+- `pass` saves the checksums first, so an interrupted one may leave those without the move.
+- A rejection doesn't cancel an image's checksum. So an image that has one from an earlier or an
+  interrupted `pass`, and is then rejected and moved to passed/ by hand, is released if its photo
+  still has those bytes.
+- `pass` records a checksum of each file that `--also` could ask for. It goes ahead without one that
+  it may not read, or that changes as it's read, and `release --also` then refuses that file.
+- A second file may be empty, but may not be a link. Only its name picks it out, so for a photo called
+  sent-back.jpg, `--also txt` delivers the inspector's note.
+- A second file's name also clashes with another photo's, as with `--also psd` for a.jpg and a.psd.
+  The refusal names each image in a clash, along with any others that can't be delivered.
 - `add` marks each order as needing checksums, in its order.json. If any image of such an order has
   none, `release` exits with 1 and names each, along with any photos that are changed or empty. In an
   order without the mark, an image with no checksum is released without the comparison.
-- `release` exits with 3 if a checksum is damaged, unless it has to refuse an image for having none.
-  Passing that image again sets the damaged one aside as a stray. It also exits with 3 if a photo is
-  gone from passed/, unless it has an image to refuse.
+- `release` exits with 3 if a checksum is damaged, unless it has to refuse an image for having none,
+  or for a second file that's missing or clashes. Passing that image again sets the damaged one aside
+  as a stray. It also exits with 3 if a photo is gone from passed/, unless it has an image to refuse.
 - An order's name can't be used again while released/ still has it. Nothing there is ever deleted.
 - An image whose folder is in lost/, or has been taken away, shows as missing, gives up its places,
   and holds up its order. Putting the folder in the order's incoming/ starts it again, ahead of the
@@ -77,6 +91,8 @@ SPEC.md is a short brief. These are the places where it's silent, and what was d
 - `add` is refused if a stray in orders/ has the order's name, and both `add` and `release` are if
   one in released/ has.
 - An unfinished `release` may leave orders/NAME/delivery/. The next one replaces the files there
-  that are named like the order's photos, and is refused if there's anything else.
+  that are named like those that it delivers, and is refused if there's anything else, such as the
+  second files of an `--also` that it wasn't given. It leaves second files there alone if any image's
+  is missing or clashes.
 - An unfinished `add` may leave .draft/, which the next one discards. `setup` won't make a new line
   in a folder that has a .draft, a lock or a limits.json already.
