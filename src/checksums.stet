@@ -1,21 +1,45 @@
-// What each photo held when it was last passed. That's kept in the order's folder and not in the
-// image's, where it could clash with a photo's name, or be replaced along with the photo.
+// What each photo and its second files held when they were last passed. That's kept in the order's
+// folder and not in the image's, where it could clash with a photo's name, or be replaced along
+// with the photo.
 import codec
 import io
 import json { Json }
 import sha256 { Sha256 }
 import ./layout
 import ./line { Image }
+import ./second_files
 import ./survey
 
-pub type Checksum { sha256: Text }
-pub Checksum is Json { is_saved = true }
+// `sha256` is the photo's. A pass from before second files were delivered has none for those, which
+// differs from one that found no such file.
+pub data Checksum { sha256: Text, second_files: Map<Text, Text>? = none }
 
-pub fn of_file(folder: io.Folder, path: Str) -> Checksum {
+pub Checksum is Json {
+  is_saved = true
+  omits_defaults = true
+}
+
+// Nobody knows yet which second file the customer will want, so this covers them all. One that
+// can't be read is left out, since that mustn't keep the photo from passing.
+pub fn of_image(folder: io.Folder, image: Image) -> Checksum {
+  var by_name = Map<Text, Text>()
+  for name in folder.list_names(layout.image_folder(image)) {
+    if not second_files.could_go_with(image.photo, name) { continue }
+
+    path = layout.beside_photo(image, name)
+    {
+      if folder.stat(path)?.kind == :file { by_name[name] = of_file(folder, path) }
+    } catch io.Error { reason: :denied | :changed | :missing, .. } {}
+  }
+
+  Checksum { sha256: of_file(folder, layout.photo_file(image)), second_files: by_name }
+}
+
+pub fn of_file(folder: io.Folder, path: Str) -> Text {
   file = folder.open(path)
   var hash = Sha256.new()
   file.fail_if_changed(() => file.read_with(chunk => hash.add(chunk)))
-  Checksum { sha256: codec.hex(hash.digest()) }
+  codec.hex(hash.digest())
 }
 
 // Returns none if the image has never passed, or did so before checksums were kept.

@@ -42,8 +42,9 @@ pub fn hand_over(folder: io.Folder, worker: Str, outcome: Outcome) -> Image {
   // No image passes until its photo's checksum is on the disk.
   claim before move_image(_, move) {
     if move.to.place is :passed {
-      any checksums.of_file(_, photo) returned checksum {
-        photo == layout.photo_file(move.from)
+      any checksums.of_image(_, image) returned checksum {
+        image == move.from
+          and checksums.of_file(path: layout.photo_file(move.from)) returned (checksum.sha256)
           and any io.Folder.save(_, path, saved, _, durable) returned _ {
             path == layout.checksum_file(move.from)
               and saved == "{json.encode(checksum)}\n"
@@ -150,7 +151,7 @@ fn sync_remains(folder: io.Folder, path: Str, kind: FileKind) {
 
 // This replaces the checksum of any earlier pass, and sets aside anything else of that name.
 fn record_checksum(folder: io.Folder, turn: Turn, image: Image) {
-  checksum = checksums.of_file(folder, layout.photo_file(image))
+  checksum = checksums.of_image(folder, image)
   path = layout.checksum_file(image)
   turn.change(() => {
     make_folder(folder, layout.checksums_in(layout.order_folder(image.order)))

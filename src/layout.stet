@@ -102,6 +102,7 @@ pub fn image_folder(image: Image) -> Text {
 
 pub fn note_file(image: Image) -> Text { "{image_folder(image)}/{note_name}" }
 pub fn photo_file(image: Image) -> Text { "{image_folder(image)}/{image.photo}" }
+pub fn beside_photo(image: Image, name: Str) -> Text { "{image_folder(image)}/{name}" }
 
 pub fn delivered_photo(image: Image) -> Text {
   "{delivery_in(order_folder(image.order))}/{image.photo}"

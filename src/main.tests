@@ -10,6 +10,7 @@ import server/scenarios {
   CommandResult, check_all_or_nothing, check_concurrent, main_host, move_clock, power_loss,
   read_file, remove_file, run_command, write_file,
 }
+import ./checksums
 
 fn retouch(arguments: Str) -> CommandResult { run_command("line {arguments}") }
 
@@ -859,11 +860,13 @@ fn end_inspection(edit files: Contents, to: Str) {
   files.retain((path, _) => path is not "reserved/outlining/acme.1" | "reserved/retouching/acme.1")
 }
 
+fn digest(text: Str) -> Text { codec.hex(sha256.sha256(text)) }
+
 // A pass saves its checksum before it moves the image, and a rejection its note.
 fn with_verdict(command: Busy, take files: Contents) -> Contents {
   if command is :pass {
     files["orders/acme/checksums/acme.1"] =
-      "\{\"sha256\":\"{codec.hex(sha256.sha256("photo a"))}\"}\n"
+      "\{\"sha256\":\"{digest("photo a")}\",\"second_files\":\{}}\n"
   }
 
   if command is :reject | :reject_too {
@@ -1847,5 +1850,26 @@ test "a rush order overtakes older ones, and the board shows the pace that each 
       old    0/3     -                       -       -     in progress
 
       """
+  })
+}
+
+test "a pass records each second file that it can read, and no other file" with scenarios {
+  with_line(() => {
+    _ = ok("add acme in/a.jpg")
+    work_at([:outlining, :retouching])
+    _ = ok("claim inspection mita")
+    held = "line/inspection/workers/mita/acme.1"
+    for name in ["a.png", "a.psd", "a.psd~", "a.raw", "a.tif/page", "mask.psd"] {
+      write_file("{held}/{name}", name)
+    }
+
+    main_host().edit_disk((edit disk) => disk.denied = ["{held}/a.raw"])
+    expect ok("pass mita") == "acme.1 has passed\n"
+
+    saved = read_file("line/orders/acme/checksums/acme.1") else panic("it has passed")
+    expect json.try_decode<checksums.Checksum>(saved) == checksums.Checksum {
+      sha256: digest("photo a"),
+      second_files: Map.of_pairs([("a.png", digest("a.png")), ("a.psd", digest("a.psd"))]),
+    }
   })
 }

@@ -205,7 +205,8 @@ pub fn release(folder: io.Folder, order: Str) {
   turn = shared_folder.take_turn(folder)
   if survey.read_line(folder).images_to_release(order) != images { fail Refusal.changed(order) }
   if photo_stats(folder, images) != copied { fail Refusal.changed(order) }
-  if images.map(image => checksums.recorded(folder, image)) != approved {
+  if images.map(image => checksums.recorded(folder, image)?.sha256)
+      != approved.map(checksum => checksum?.sha256) {
     fail Refusal.changed(order)
   }
 
@@ -276,7 +277,7 @@ fn deliver(folder: io.Folder, image: Image, needs_checksum: Bool) -> Checksum? {
   claim if succeeds and result is some(approved) {
     after copy_photo returned _ {
       any checksums.of_file(_, path) returned found {
-        path == layout.delivered_photo(image) and found == approved
+        path == layout.delivered_photo(image) and found == approved.sha256
       }
     }
   }
@@ -285,7 +286,8 @@ fn deliver(folder: io.Folder, image: Image, needs_checksum: Bool) -> Checksum? {
   if approved is none and needs_checksum { fail Flaw.no_checksum(image) }
 
   copy_photo(folder.open(layout.photo_file(image)), folder, layout.delivered_photo(image))
-  if approved is not none and checksums.of_file(folder, layout.delivered_photo(image)) != approved {
+  if approved is some(checksum)
+      and checksums.of_file(folder, layout.delivered_photo(image)) != checksum.sha256 {
     fail Flaw.not_as_passed(image)
   }
 
