@@ -104,8 +104,10 @@ pub fn note_file(image: Image) -> Text { "{image_folder(image)}/{note_name}" }
 pub fn photo_file(image: Image) -> Text { "{image_folder(image)}/{image.photo}" }
 pub fn beside_photo(image: Image, name: Str) -> Text { "{image_folder(image)}/{name}" }
 
-pub fn delivered_photo(image: Image) -> Text {
-  "{delivery_in(order_folder(image.order))}/{image.photo}"
+pub fn delivered_photo(image: Image) -> Text { delivered_file(image, image.photo) }
+
+pub fn delivered_file(image: Image, name: Str) -> Text {
+  "{delivery_in(order_folder(image.order))}/{name}"
 }
 
 pub fn checksum_file(image: Image) -> Text {

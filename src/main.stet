@@ -9,6 +9,7 @@ import ./floor { PhotoProblem }
 import ./layout { Name }
 import ./line { Image, Line, NotReady }
 import ./office
+import ./second_files { Extension }
 import ./shared_folder { LimitsTooLow, NotALine, Turn, WouldBeLost }
 import ./stages { Limits, Stage }
 import ./survey { Damage }
@@ -27,7 +28,8 @@ type Command =
   | reject(worker: Name, Rejection)  // send an inspected image back
   | put_back(worker: Name)  // return an image to its queue, unfinished
   | board(BoardOptions)  // show each stage's load, the bottleneck and the orders
-  | release(order: Name)  // deliver an order whose images have all passed, and print its folder
+  // deliver an order whose images have all passed, and print its folder
+  | release(order: Name, Extras)
 
 data NewOrder {
   due: Time?,  // when it's due, such as 2027-01-09T18:00+06:00
@@ -56,6 +58,10 @@ data Rejection {
   note: Note,                     // what's wrong with it
 }
 
+data Extras {
+  also: Extension?,  // with each photo, deliver the file of its name that has this extension
+}
+
 table ReworkStage | stage: Stage {
   outlining       | :outlining
   retouching      | :retouching
@@ -68,6 +74,7 @@ Options is cli.Cli { line as "LINE", command as "COMMAND" }
 NewOrder is cli.Cli { due as "--due TIME" }
 BoardOptions is cli.Cli { now as "--now TIME" }
 Rejection is cli.Cli { to as "--to" }
+Extras is cli.Cli { also as "--also EXT" }
 
 // These rules cover every command, including any that's added later.
 //
@@ -97,7 +104,7 @@ claim never uses files except [
   io.Folder.rename_new,
   io.Folder.remove,
   office.write_draft,
-  office.copy_photo,
+  office.copy_file,
 ]
 
 claim never uses io.Folder.rename_new except [
@@ -205,8 +212,8 @@ fn run(line_folder: cli.File, command: Command) -> Text {
     }
     :board(BoardOptions { now }) =>
       board.render(shared_folder.look(shared_folder.open(path)), now?.instant else Clock.now())
-    :release(order) => {
-      office.release(shared_folder.open(path), order)
+    :release(order, Extras { also }) => {
+      office.release(shared_folder.open(path), order, also)
       "{line_folder.text()}/{layout.delivery_in(layout.released_folder(order))}\n"
     }
   }
@@ -282,6 +289,10 @@ fn describe_flaw(flaw: office.Flaw) -> Text {
     :empty(image) => "{layout.photo_file(image)} is empty: restore the photo of {layout.id(image)}"
     :not_as_passed(image) => "{layout.id(image)} has changed since it passed: restore {layout.photo_file(image)}, or move its folder to {layout.shelf(image.order, :incoming)}"
     :no_checksum(image) => "{layout.id(image)} has no checksum, so it may not have been inspected: move its folder to {layout.shelf(image.order, :incoming)}"
+    :no_second_file(image, name) => "{layout.id(image)} has no second file: {layout.beside_photo(image, name)} is missing, or isn't a regular file"
+    :name_clash(image, name) =>
+      "{layout.id(image)} isn't the only image that would deliver a file called {name}"
+    :second_not_as_passed(image, name) => "{layout.id(image)} didn't pass with this {name}: restore {layout.beside_photo(image, name)}, or move its folder to {layout.shelf(image.order, :incoming)}"
   }
 }
 

@@ -1873,3 +1873,203 @@ test "a pass records each second file that it can read, and no other file" with 
     }
   })
 }
+
+// What each file in a released order's delivery holds, by its name.
+fn delivered(order: Str) -> Contents {
+  delivery: Path = "line/released/{order}/delivery"
+  Map.of(files_in(delivery), name => {
+    (name, read_file("line/released/{order}/delivery/{name}") else panic("{name} is gone"))
+  })
+}
+
+fn no_second_file(id: Str, path: Str) -> CommandResult {
+  failure(
+    1,
+    "{id} has no second file: orders/acme/passed/{path} is missing, or isn't a regular file",
+  )
+}
+
+test "release --also delivers each photo's second file, and no other" with scenarios {
+  with_line(() => {
+    (shirt, cap) = ("inspection/workers/mita/acme.1", "inspection/workers/omar/acme.2.rework")
+    _ = ok("setup --outlining 4 --retouching 6 --inspection 3 --spare 2")
+    for (path, text) in [
+      (
+        "orders/acme/order.json",
+        `{"sequence": 1, "photos": ["shirt.jpg", "cap.v2.jpg"], "needs_checksums": true}`,
+      ),
+      ("orders/acme/incoming/.keep", ""),
+      ("orders/acme/passed/.keep", ""),
+    ] {
+      write_file("line/{path}", text)
+    }
+
+    for name in ["shirt.jpg", "shirt.psd", "shirt.png", "mask.psd"] {
+      write_file("line/{shirt}/{name}", "in {name}")
+    }
+
+    for name in ["cap.v2.jpg", "cap.v2.psd", "cap.png", "cap.v2.PNG", "sent-back.txt"] {
+      write_file("line/{cap}/{name}", "in {name}")
+    }
+
+    expect ok("pass mita") == "acme.1 has passed\n"
+    expect retouch("release acme --also {each("psd", "png")}")
+      == failure(4, "that order isn't ready: 1 of 2 passed")
+    expect ok("pass omar") == "acme.2 has passed\n"
+    expect retouch("release acme --also png")
+      == no_second_file("acme.2", "acme.2.rework/cap.v2.png")
+
+    expect ok("release acme --also psd") == "line/released/acme/delivery\n"
+    names: List<Text> = ["shirt.jpg", "shirt.psd", "cap.v2.jpg", "cap.v2.psd"]
+    expect delivered("acme") == Map.of(names, name => (name, "in {name}"))
+  })
+}
+
+test "--also needs no second file for a photo with that extension, and no checksum from an older pass"
+    with scenarios {
+  with_line(() => {
+    // This is how the program left an order before it kept checksums of second files.
+    for (path, text) in [
+      ("order.json", `{"sequence": 1, "photos": ["logo.png"], "needs_checksums": true}`),
+      ("incoming/.keep", ""),
+      ("passed/nova.1/logo.png", "logo\n"),
+      ("passed/nova.1/logo.psd", "layers"),
+      ("checksums/nova.1", "\{\"sha256\": \"{digest("logo\n")}\"}\n"),
+    ] {
+      write_file("line/orders/nova/{path}", text)
+    }
+
+    for bad in [".psd", "''", "", "afphoto22", "p/d", "é"] {
+      expect retouch("release nova --also {bad}") is CommandResult { exit_code: 2, stdout: "", .. }
+    }
+
+    option = each("", "--also png", "--also psd")
+    expect ok("release nova {option}") == "line/released/nova/delivery\n"
+    var expected: Contents = Map.of_pairs([("logo.png", "logo\n")])
+    if option == "--also psd" { expected["logo.psd"] = "layers" }
+    expect delivered("nova") == expected
+  })
+}
+
+// Adds acme, and passes each photo with a file of the given name beside it. Each file holds its
+// own name.
+fn pass_with(photos: [(Str, Str)]) {
+  for (photo, _) in photos { write_file("in/{photo}", photo) }
+  _ = ok("add acme {photos.map(((photo, _)) => "in/{photo}").join(" ")}")
+  for at, (_, second) in photos {
+    write_file("line/orders/acme/incoming/acme.{at + 1}/{second}", second)
+    work_at(Stage.all)
+  }
+}
+
+fn pass_layered_order() { pass_with([("a.jpg", "a.psd"), ("b.jpg", "b.psd")]) }
+
+fn holding_own_names(names: [Text]) -> Contents { Map.of(names, name => (name, name)) }
+
+test "release --also names each image whose second file isn't a regular file" with scenarios {
+  with_line(() => {
+    pass_with([("a.jpg", "a.psd"), ("b.jpg", "b.psd"), ("c.jpg", "c.PSD")])
+    lose("line/orders/acme/passed/acme.1/a.psd", each(:removed, :now_a_folder, :now_a_link))
+    write_file("line/orders/acme/passed/acme.1/layers.psd", "a.psd")
+    before = contents()
+
+    stderr = no_second_file("acme.1", "acme.1/a.psd").stderr
+      + no_second_file("acme.3", "acme.3/c.psd").stderr
+    expect retouch("release acme --also psd") == CommandResult { exit_code: 1, stderr }
+    expect contents() == before
+  })
+}
+
+test "release --also is refused if two files would have one name" with scenarios {
+  with_line(() => {
+    (first, last) = each(("a.jpg", "a.tif"), ("a.jpg", "a.psd"), ("a.psd", "a"))
+    pass_with([(first, "a.psd"), ("b.jpg", "b.psd"), (last, "a.psd")])
+    before = contents()
+
+    clash = "isn't the only image that would deliver a file called a.psd"
+    expect retouch("release acme --also psd") == CommandResult {
+      exit_code: 1,
+      stderr: "retouch: acme.1 {clash}\nretouch: acme.3 {clash}\n",
+    }
+
+    expect contents() == before
+
+    _ = ok("release acme")
+    expect delivered("acme") == holding_own_names([first, "b.jpg", last])
+  })
+}
+
+test "a missing second file is named along with the other flaws, whatever else is wrong"
+    with scenarios {
+  with_line(() => {
+    pass_with([("a.jpg", "a.psd"), ("b.jpg", "b.psd"), ("c.jpg", "c.png")])
+    write_file("line/orders/acme/passed/acme.2/b.jpg", "blurred")
+    if each(false, true) { write_file("line/orders/acme/checksums/acme.1", "damaged") }
+    if each(false, true) { remove_file("line/orders/acme/passed/acme.1/a.jpg") }
+
+    stderr = no_second_file("acme.3", "acme.3/c.psd").stderr + not_as_passed(2, "b.jpg").stderr
+    expect retouch("release acme --also psd") == CommandResult { exit_code: 1, stderr }
+  })
+}
+
+fn second_not_as_passed(number: Int, name: Str) -> CommandResult {
+  failure(
+    1,
+    "acme.{number} didn't pass with this {name}: restore orders/acme/passed/acme.{number}/{name}, or move its folder to orders/acme/incoming",
+  )
+}
+
+test "a second file that's changed or added after the pass isn't delivered" with scenarios {
+  with_line(() => {
+    pass_with([("a.jpg", "layers.psd"), ("b.jpg", "b.psd")])
+    write_file("line/orders/acme/passed/acme.1/a.psd", "a.psd")
+    write_file("line/orders/acme/passed/acme.2/b.psd", each("B.PSD", ""))
+    before = contents()
+
+    stderr = second_not_as_passed(1, "a.psd").stderr + second_not_as_passed(2, "b.psd").stderr
+    expect retouch("release acme --also psd") == CommandResult { exit_code: 1, stderr }
+    expect contents() == before
+
+    if each(false, true) {
+      _ = ok("release acme")
+      expect delivered("acme") == holding_own_names(["a.jpg", "b.jpg"])
+      return
+    }
+
+    by_hand(() => io.rename("line/orders/acme/passed/acme.1", "line/orders/acme/incoming/acme.1"))
+    work_at(Stage.all)
+    write_file("line/orders/acme/passed/acme.2/b.psd", "b.psd")
+    _ = ok("release acme --also psd")
+    expect delivered("acme") == holding_own_names(["a.jpg", "a.psd", "b.jpg", "b.psd"])
+  })
+}
+
+test "a second file that was empty when it passed is delivered" with scenarios {
+  with_line(() => {
+    _ = ok("add acme in/a.jpg")
+    write_file("line/orders/acme/incoming/acme.1/a.xmp", "")
+    work_at(Stage.all)
+    _ = ok("release acme --also xmp")
+    expect delivered("acme") == Map.of_pairs([("a.jpg", "photo a"), ("a.xmp", "")])
+  })
+}
+
+test "a second file in the delivery is only replaced by a release that delivers it" with scenarios {
+  with_line(() => {
+    pass_layered_order()
+    by_hand(() => {
+      io.make_folders("line/orders/acme/delivery")
+      io.rename("line/orders/acme/passed/acme.1/a.psd", "line/orders/acme/delivery/a.psd")
+    })
+
+    before = contents()
+    expect retouch("release acme --also psd") == no_second_file("acme.1", "acme.1/a.psd")
+    expect retouch("release acme {each("", "--also jpg")}")
+      == failure(1, "orders/acme/delivery/a.psd would be lost: move it first")
+    expect contents() == before
+
+    write_file("line/orders/acme/passed/acme.1/a.psd", "a.psd")
+    _ = ok("release acme --also psd")
+    expect delivered("acme") == holding_own_names(["a.jpg", "a.psd", "b.jpg", "b.psd"])
+  })
+}

@@ -7,6 +7,7 @@ import system { Stat }
 import ./checksums { Checksum }
 import ./layout { Label, Name }
 import ./line { Image, NotReady }
+import ./second_files { Extension }
 import ./shared_folder { WouldBeLost }
 import ./survey { Damage, Manifest, Photo, Photos }
 import ./times { Time }
@@ -22,8 +23,15 @@ pub type Refusal =
 
 pub data EmptyPhoto { path: Text }
 
-// Why a photo in passed/ can't be delivered.
-pub type Flaw = empty(Image) | not_as_passed(Image) | no_checksum(Image)
+// Why an image in passed/ can't be delivered.
+pub type Flaw =
+  | empty(Image)
+  | not_as_passed(Image)
+  | no_checksum(Image)
+  | no_second_file(Image, name: Text)
+  | name_clash(Image, name: Text)
+  | second_not_as_passed(Image, name: Text)
+
 pub data Undeliverable { flaws: List<Flaw> }
 
 // A file to copy in, and the name that it will have on the line.
@@ -142,9 +150,9 @@ pub fn set_due(folder: io.Folder, order: Str, due: Time?) {
   turn.change(() => folder.save(path, "{json.encode(manifest)}\n"))
 }
 
-// Gathers a finished order's photos in one folder for the customer, and takes the order off the
-// line.
-pub fn release(folder: io.Folder, order: Str) {
+// Gathers a finished order's photos in one folder for the customer, with their second files if
+// `also` is given, and takes the order off the line.
+pub fn release(folder: io.Folder, order: Str, also: Extension?) {
   // The only thing that's renamed is this order's folder.
   claim before io.Folder.rename_new(_, from, to, durable, into) {
     from == layout.order_folder(order)
@@ -157,19 +165,21 @@ pub fn release(folder: io.Folder, order: Str) {
   claim if fails Refusal.already_released(_) { has_seen_released(order) }
 
   // In the turn that renames it, each of its images has been found to have passed, and the delivery
-  // has a copy of that image's photo.
+  // has a copy of that image's photo, and of any second file that was asked for.
   claim before io.Folder.rename_new(_, _, _, _, _) {
     shared_folder.take_turn returned _
       and (after shared_folder.take_turn returned _ { survey.read_line returned _ })
       and last survey.read_line returned line
       and line.images.any(image => image.order == order)
       and every image in line.images {
-        if image.order == order { image.place is :passed and deliver(image: image) returned _ }
+        if image.order == order {
+          image.place is :passed and deliver(image: image, also: also) returned _
+        }
       }
   }
 
   // An image is only let off having a checksum if its order's own file says so.
-  claim before deliver(_, _, needs_checksum) {
+  claim before deliver(_, _, needs_checksum, _) {
     last survey.read_json<Manifest>(
       _,
       layout.manifest_in(layout.order_folder(order)),
@@ -178,7 +188,7 @@ pub fn release(folder: io.Folder, order: Str) {
 
   // The copies are on the disk by then, and haven't been discarded.
   claim before io.Folder.rename_new(_, _, _, _, _) {
-    after copy_photo returned _ {
+    after copy_file returned _ {
       io.Folder.sync_tree(path: layout.delivery_in(layout.order_folder(order))) returned _
         and io.Folder.remove_tree never called
     }
@@ -195,18 +205,32 @@ pub fn release(folder: io.Folder, order: Str) {
   images = shared_folder.look(folder).images_to_release(order)
   needs_checksums = survey.read_manifest(folder, order).needs_checksums
   delivery = layout.delivery_in(layout.order_folder(order))
-  check_replaceable(folder, delivery, images)
-  copied = photo_stats(folder, images)
+  copied = (photo_stats(folder, images), second_stats(folder, images, also))
+  flaws = second_file_flaws(images, also, copied.1)
+
+  // If a second file is missing, one that's in the delivery may be the only copy.
+  if find_unreplaceable(folder, delivery, images, if flaws.is_empty() { also } else { none })
+      is some(path) {
+    if not flaws.is_empty() { fail Undeliverable { flaws } }
+    fail WouldBeLost { path }
+  }
+
   var approved = List<Checksum?>()
-  write_draft(folder, delivery, () => approved = fill_delivery(folder, images, needs_checksums))
+  write_draft(
+    folder,
+    delivery,
+    () => approved = fill_delivery(folder, images, needs_checksums, also, flaws),
+  )
 
   // No command moves an image that has passed, but a person may have while the photos were copied.
   // It may even have been reworked, and have passed again.
   turn = shared_folder.take_turn(folder)
   if survey.read_line(folder).images_to_release(order) != images { fail Refusal.changed(order) }
-  if photo_stats(folder, images) != copied { fail Refusal.changed(order) }
-  if images.map(image => checksums.recorded(folder, image)?.sha256)
-      != approved.map(checksum => checksum?.sha256) {
+  if (photo_stats(folder, images), second_stats(folder, images, also)) != copied {
+    fail Refusal.changed(order)
+  }
+
+  if images.map(image => narrowed(checksums.recorded(folder, image), also)) != approved {
     fail Refusal.changed(order)
   }
 
@@ -218,30 +242,78 @@ fn photo_stats(folder: io.Folder, images: [Image]) -> List<Stat?> {
   images.map(image => folder.stat(layout.photo_file(image)))
 }
 
-// An interrupted release leaves nothing in the delivery but copies of these images' photos.
-fn check_replaceable(folder: io.Folder, delivery: Str, images: [Image]) {
-  found = folder.stat(delivery) else return
-  if found.kind is not :folder { fail WouldBeLost { path: delivery } }
+// The Stat of each image's second file, if it needs one and has it.
+fn second_stats(folder: io.Folder, images: [Image], also: Extension?) -> List<Stat?> {
+  images.map(image => {
+    name = try second_files.name_for(image.photo, also)
 
-  photos = Set.of(images.map(image => image.photo))
-  for entry in folder.list(delivery) {
-    if not (entry.stat.kind is :file and photos.has(entry.name)) {
-      fail WouldBeLost { path: "{delivery}/{entry.name}" }
-    }
-  }
+    // A longer extension can make a name that's too long for any file to have.
+    folder.stat(layout.beside_photo(image, name)) catch io.Error { reason: :invalid, .. } { none }
+  })
 }
 
-// Returns what `deliver` did for each image. It goes on past any that fails, so that a refusal
-// names every flaw, even if another photo is gone.
-fn fill_delivery(folder: io.Folder, images: [Image], needs_checksums: Bool) -> List<Checksum?> {
-  var approved = List<Checksum?>(), flaws = List<Flaw>()
+// Returns the flaws that show before anything is copied. `stats` are from `second_stats`.
+fn second_file_flaws(images: [Image], also: Extension?, stats: [Stat?]) -> List<Flaw> {
+  require stats.size == images.size
+
+  var flaws = List<Flaw>()
+  if also is none { return flaws }
+
+  clashing = second_files.clashing_names(images, also)
+  for at, image in images {
+    if second_files.name_for(image.photo, also) is some(name) and stats[at]?.kind != :file {
+      flaws.push(:no_second_file(image, name))
+    }
+
+    for name in second_files.delivered_names(image, also) {
+      if clashing.has(name) { flaws.push(:name_clash(image, name)) }
+    }
+  }
+
+  flaws
+}
+
+// An interrupted release leaves nothing in the delivery but copies of these images' files. Returns
+// the path of anything else.
+fn find_unreplaceable(
+  folder: io.Folder,
+  delivery: Str,
+  images: [Image],
+  also: Extension?,
+) -> Text? {
+  found = try folder.stat(delivery)
+  if found.kind is not :folder { return delivery }
+
+  names = Set.of(images.flat_map(image => second_files.delivered_names(image, also)))
+  for entry in folder.list(delivery) {
+    if not (entry.stat.kind is :file and names.has(entry.name)) { return "{delivery}/{entry.name}" }
+  }
+
+  none
+}
+
+// Leaves out the second files' checksums if the release has nothing to do with those.
+fn narrowed(checksum: Checksum?, also: Extension?) -> Checksum? {
+  if also is none { Checksum { sha256: try checksum?.sha256 } } else { checksum }
+}
+
+// Returns the checksums that each image was held to. It goes on past any that fails, and adds to
+// the `flaws` that are known, so that a refusal names every one, even if another photo is gone.
+fn fill_delivery(
+  folder: io.Folder,
+  images: [Image],
+  needs_checksums: Bool,
+  also: Extension?,
+  take flaws: List<Flaw>,
+) -> List<Checksum?> {
+  var approved = List<Checksum?>()
   var trouble: io.Error? = none, damage: Damage? = none
   for at, image in images {
     invariant if flaws.is_empty() and trouble is none and damage is none {
-      every done in images[..at] { deliver(image: done) returned _ }
+      every done in images[..at] { deliver(image: done, also: also) returned _ }
     }
 
-    approved.push(deliver(folder, image, needs_checksums)) catch e {
+    approved.push(narrowed(deliver(folder, image, needs_checksums, also), also)) catch e {
       match e {
         EmptyPhoto(_) => flaws.push(:empty(image))
         Flaw(flaw) => flaws.push(flaw)
@@ -251,16 +323,37 @@ fn fill_delivery(folder: io.Folder, images: [Image], needs_checksums: Bool) -> L
     }
   }
 
-  if damage is some(found) and not flaws.any(flaw => flaw is :no_checksum(_)) { fail found }
+  outranks_damage =
+    flaws.any(flaw => flaw is :no_checksum(_) | :no_second_file(_, _) | :name_clash(_, _))
+  if damage is some(found) and not outranks_damage { fail found }
   if not flaws.is_empty() { fail Undeliverable { flaws } }
   if trouble is some(error) { fail error }
   approved
 }
 
-// Copies the image's photo to its order's delivery, under the name that it came with. Returns the
-// recorded checksum, if any. It's the copy that's compared with that, since the photo could change
-// between a comparison and the copying.
-fn deliver(folder: io.Folder, image: Image, needs_checksum: Bool) -> Checksum? {
+// Copies the image's photo to its order's delivery, and any second file that's asked for. Returns
+// the recorded checksum, if any.
+fn deliver(folder: io.Folder, image: Image, needs_checksum: Bool, also: Extension?) -> Checksum? {
+  claim if succeeds {
+    deliver_photo(image: image, needs_checksum: needs_checksum) returned (result)
+  }
+
+  claim if succeeds and second_files.name_for(image.photo, also) is some(name) {
+    deliver_second_file(_, image, name, result) returned _
+  }
+
+  approved = deliver_photo(folder, image, needs_checksum)
+  if second_files.name_for(image.photo, also) is some(name) {
+    deliver_second_file(folder, image, name, approved)
+  }
+
+  approved
+}
+
+// Copies the photo under the name that it came with. Returns the recorded checksum, if any. It's
+// the copy that's compared with that, since the photo could change between a comparison and the
+// copying.
+fn deliver_photo(folder: io.Folder, image: Image, needs_checksum: Bool) -> Checksum? {
   claim before copy_photo(original, _, path) {
     path == layout.delivered_photo(image) and any io.Folder.open(_, opened) returned file {
       opened == layout.photo_file(image) and file.name == original.name
@@ -294,6 +387,33 @@ fn deliver(folder: io.Folder, image: Image, needs_checksum: Bool) -> Checksum? {
   approved
 }
 
+fn deliver_second_file(folder: io.Folder, image: Image, name: Str, approved: Checksum?) {
+  claim before copy_file(original, _, path) {
+    path == layout.delivered_file(image, name) and any io.Folder.open(_, opened) returned file {
+      opened == layout.beside_photo(image, name) and file.name == original.name
+    }
+  }
+
+  claim if succeeds { copy_file returned _ }
+
+  // The customer gets no file that the inspector didn't pass, nor other bytes in one that they did.
+  claim if succeeds and approved is some(checksum) and checksum.second_files is some(passed) {
+    after copy_file returned _ {
+      any checksums.of_file(_, path) returned found {
+        path == layout.delivered_file(image, name) and passed.get(name) == found
+      }
+    }
+  }
+
+  path = layout.delivered_file(image, name)
+  _ = copy_file(folder.open(layout.beside_photo(image, name)), folder, path)
+  if approved is some(checksum)
+      and checksum.second_files is some(passed)
+      and passed.get(name) != checksums.of_file(folder, path) {
+    fail Flaw.second_not_as_passed(image, name)
+  }
+}
+
 // Has `fill` write a new folder at `path`, and makes that durable. One that an interrupted command
 // left there is discarded. So is this one if it fails, since it may be what has filled the disk.
 fn write_draft<E>(folder: io.Folder, path: Str, fill: fn() fails E) {
@@ -311,14 +431,18 @@ fn write_draft<E>(folder: io.Folder, path: Str, fill: fn() fails E) {
   }
 }
 
-// The copy gets the permissions of any new file, and not the original's, so that every worker can
-// edit it even if the original was read-only.
 fn copy_photo(original: io.File, folder: io.Folder, path: Str) {
   // Every photo comes onto the line and leaves it by this function, so none does so empty.
   claim if succeeds {
     any io.File.add(_, chunk) returned _ { chunk.size > 0 }
   }
 
+  if not copy_file(original, folder, path) { fail EmptyPhoto { path: original.name } }
+}
+
+// Returns whether it had any bytes. The copy gets the permissions of any new file, and not the
+// original's, so that every worker can edit it even if the original was read-only.
+fn copy_file(original: io.File, folder: io.Folder, path: Str) -> Bool {
   duplicate = folder.create_new(path, replacing: none)
   var has_bytes = false
   original.fail_if_changed(() => original.read_with(chunk => {
@@ -327,5 +451,5 @@ fn copy_photo(original: io.File, folder: io.Folder, path: Str) {
   }))
 
   duplicate.close()
-  if not has_bytes { fail EmptyPhoto { path: original.name } }
+  has_bytes
 }
