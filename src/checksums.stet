@@ -20,7 +20,7 @@ pub Checksum is Json {
 }
 
 // Nobody knows yet which second file the customer will want, so this covers them all. One that
-// can't be read is left out, since that mustn't keep the photo from passing.
+// is private, or is being saved, is left out, since that mustn't keep the photo from passing.
 pub fn of_image(folder: io.Folder, image: Image) -> Checksum {
   var by_name = Map<Text, Text>()
   for name in folder.list_names(layout.image_folder(image)) {
@@ -29,7 +29,7 @@ pub fn of_image(folder: io.Folder, image: Image) -> Checksum {
     path = layout.beside_photo(image, name)
     {
       if folder.stat(path)?.kind == :file { by_name[name] = of_file(folder, path) }
-    } catch io.Error { reason: :denied | :changed | :missing, .. } {}
+    } catch io.Error { reason: :denied | :changed | :busy | :missing, .. } {}
   }
 
   Checksum { sha256: of_file(folder, layout.photo_file(image)), second_files: by_name }

@@ -1023,12 +1023,16 @@ test "a power cut doesn't lose the work on a photo that has moved on" with scena
 fn release_while(interfere: concurrent fn()) -> CommandResult? {
   _ = ok("add acme in/a.jpg in/b.jpg")
   for _ in 0..2 { work_at(Stage.all) }
+  pause_release("release acme", 240, interfere)
+}
 
-  operation = each(1..=240)
+// The command has to make fewer file operations than `operations`.
+fn pause_release(command: Str, operations: Int, interfere: concurrent fn()) -> CommandResult? {
+  operation = each(1..=operations)
   (ran, has_interfered) = sim.pause_at_file_operation(
     operation,
     1m,
-    () => retouch("release acme"),
+    () => retouch(command),
     _ => {
       delivery = "line/orders/acme/delivery"
       is_copying =
@@ -1038,7 +1042,7 @@ fn release_while(interfere: concurrent fn()) -> CommandResult? {
     },
   )
 
-  if operation == 240 { expect has_interfered is none }  // So no operation was left out.
+  if operation == operations { expect has_interfered is none }  // So no operation was left out.
   if has_interfered == true { return ran }
 
   expect ran.exit_code == 0
@@ -1093,17 +1097,21 @@ test "an image that's reworked while the photos are copied isn't delivered as it
 
 type Tampering = written_over | replaced | emptied | removed
 
+fn tamper_with(file: Path, tampering: Tampering) {
+  by_hand(() => match tampering {
+    :written_over => io.open_to_write(file).write_at(0, "PHOTO")
+    :replaced => io.rename("in/c.jpg", file)
+    :emptied => io.open_to_write(file).resize(0)
+    :removed => io.remove(file)
+  })
+}
+
 test "however a photo changes during the copying, the order isn't released" with scenarios {
   set_time_limit(120s)
   tampering = each(Tampering.all)
   photo: Path = "line/orders/acme/passed/acme.1/a.jpg"
   with_line(() => {
-    ran = release_while(() => by_hand(() => match tampering {
-      :written_over => io.open_to_write(photo).write_at(0, "PHOTO")
-      :replaced => io.rename("in/c.jpg", photo)
-      :emptied => io.open_to_write(photo).resize(0)
-      :removed => io.remove(photo)
-    }))
+    ran = release_while(() => tamper_with(photo, tampering))
 
     if ran is some(ended) {
       expect files_in("line/released") == []
@@ -2071,5 +2079,146 @@ test "a second file in the delivery is only replaced by a release that delivers 
     write_file("line/orders/acme/passed/acme.1/a.psd", "a.psd")
     _ = ok("release acme --also psd")
     expect delivered("acme") == holding_own_names(["a.jpg", "a.psd", "b.jpg", "b.psd"])
+  })
+}
+
+test "whatever fails, an order released with --also has all its files and no others"
+    with scenarios {
+  set_time_limit(120s)
+  with_line(() => {
+    pass_with([("a.jpg", "a.psd"), ("logo.psd", "logo.png")])
+    if each(false, true) { write_file("line/orders/acme/delivery/a.psd", "half a co") }
+
+    ran = simulate(() => retouch("release acme --also psd"))
+    if each(false, true) { power_loss() }
+    if read_file("line/released/acme/order.json") is none {
+      expect ran.exit_code != 0
+      _ = ok("release acme --also psd")
+      power_loss()
+    }
+
+    expect delivered("acme") == holding_own_names(["a.jpg", "a.psd", "logo.psd"])
+  })
+}
+
+test "an interrupted release --also leaves nothing in a delivery that's made without it"
+    with scenarios {
+  set_time_limit(120s)
+  with_line(() => {
+    pass_with([("a.jpg", "a.psd")])
+    _ = simulate(() => retouch("release acme --also psd"))
+    if read_file("line/released/acme/order.json") is not none { return }
+
+    if read_file("line/orders/acme/delivery/a.psd") is not none {
+      expect retouch("release acme")
+        == failure(1, "orders/acme/delivery/a.psd would be lost: move it first")
+      remove_file("line/orders/acme/delivery/a.psd")
+    }
+
+    _ = ok("release acme")
+    expect delivered("acme") == holding_own_names(["a.jpg"])
+  })
+}
+
+test "whatever fails, no image passes without its second file's checksum" with scenarios {
+  set_time_limit(120s)
+  with_line(() => {
+    _ = ok("add acme in/a.jpg")
+    write_file("line/orders/acme/incoming/acme.1/a.psd", "layers")
+    work_at([:outlining, :retouching])
+    _ = ok("claim inspection mita")
+
+    _ = simulate(() => retouch("pass mita"))
+    power_loss()
+    if holds_at(:inspection, :mita) { _ = ok("pass mita") }
+
+    write_file("line/orders/acme/passed/acme.1/a.psd", "LAYERS")
+    expect retouch("release acme --also psd") == second_not_as_passed(1, "a.psd")
+    write_file("line/orders/acme/passed/acme.1/a.psd", "layers")
+    _ = ok("release acme --also psd")
+  })
+}
+
+test "release --also acts as if it ran before or after another command on its order"
+    with scenarios {
+  set_time_limit(120s)
+  other = each(
+    "release acme",
+    "release acme --also psd",
+    "release acme --also png",
+    "due acme 2027-01-09T12:00Z",
+  )
+  with_line(() => {
+    pass_layered_order()
+    check_concurrent("line release acme --also psd", "line {other}")
+  })
+}
+
+test "however a second file changes during the copying, the order isn't released" with scenarios {
+  set_time_limit(120s)
+  tampering = each(Tampering.all)
+  second: Path = "line/orders/acme/passed/acme.1/a.psd"
+  with_line(() => {
+    _ = ok("add acme in/a.jpg in/b.jpg")
+    write_file("line/orders/acme/incoming/acme.1/a.psd", "layers a")
+    write_file("line/orders/acme/incoming/acme.2/b.psd", "layers b")
+    for _ in 0..2 { work_at(Stage.all) }
+
+    ran = pause_release("release acme --also psd", 320, () => tamper_with(second, tampering))
+      else return
+
+    before_copy = if tampering is :removed {
+      failure(3, "line/orders/acme/passed/acme.1/a.psd: no such file or folder")
+    } else {
+      second_not_as_passed(1, "a.psd")
+    }
+
+    during_copy =
+      failure(3, "line/orders/acme/passed/acme.1/a.psd: it has changed since it was read")
+    cut_short = failure(3, "line/orders/acme/passed/acme.1/a.psd: it's busy")
+    after_copy = failure(1, "acme was changed by hand while it was being copied: release it again")
+    expect [before_copy, during_copy, after_copy].has(ran)
+      or (tampering is :emptied and ran == cut_short)
+    expect files_in("line/released") == []
+  })
+}
+
+test "a new pass of a second file doesn't upset a release that leaves it out" with scenarios {
+  set_time_limit(120s)
+  with_line(() => {
+    ran = release_while(() => {
+      write_file("line/orders/acme/passed/acme.1/a.psd", "layers")
+      by_hand(() => io.rename("line/orders/acme/passed/acme.1", "line/inspection/waiting/acme.1"))
+      work_at([:inspection])
+    }) else return
+
+    expect ran == CommandResult { stdout: "line/released/acme/delivery\n" }
+  })
+}
+
+test "a second file that changes during a pass doesn't stop it" with scenarios {
+  set_time_limit(120s)
+  (tampering, operation) = (each(Tampering.all), each(1..=160))
+  with_line(() => {
+    _ = ok("add acme in/a.jpg")
+    write_file("line/orders/acme/incoming/acme.1/a.psd", "layers")
+    work_at([:outlining, :retouching])
+    _ = ok("claim inspection mita")
+
+    (ran, was_paused) = sim.pause_at_file_operation(
+      operation,
+      1m,
+      () => retouch("pass mita"),
+      _ => {
+        if holds_at(:inspection, :mita) {
+          tamper_with("line/inspection/workers/mita/acme.1/a.psd", tampering)
+        }
+
+        true
+      },
+    )
+
+    if operation == 160 { expect was_paused is none }  // So no operation was left out.
+    expect ran == CommandResult { stdout: "acme.1 has passed\n" }
   })
 }

@@ -40,4 +40,17 @@ for photo in changed/orders/big/passed/*/*.jpg; do echo blurred >> "$photo"; don
 if "$PROGRAM" changed release big 2> err; then exit 1; fi
 [ "$(grep -c '^retouch: big\.[0-9]* has changed' err)" = 10000 ]
 
+# So it does every image that has no second file. Then each gets one.
+cp -R line layered
+if "$PROGRAM" layered release big --also psd 2> err; then exit 1; fi
+[ "$(grep -c '^retouch: big\.[0-9]* has no second file' err)" = 10000 ]
+
+cp -R in both
+for photo in layered/orders/big/passed/*/*.jpg; do
+  second=${photo%.jpg}.psd
+  echo "$second" > "$second"
+  echo "$second" > "both/${second##*/}"
+done
+diff -r both "$("$PROGRAM" layered release big --also psd)"
+
 diff -r in "$(retouch release big)"

@@ -69,6 +69,30 @@ delivery=$(retouch release "$order")
 printf 'first\noutlined\n' | cmp - "$delivery/$long"
 cmp "$bengali" "$delivery/$bengali"
 
+# A second file can't be a pipe, or have a name that's too long for the disk.
+retouch add layered "$long" "$bengali" > /dev/null
+second=${bengali%.jpg}.psd
+head -c 20000003 /dev/urandom > "$second"
+cp "$second" line/orders/layered/incoming/layered.2/
+echo layers > "line/orders/layered/incoming/layered.1/${long%.jpg}.psd"
+mkfifo "line/orders/layered/incoming/layered.2/${bengali%.jpg}.afphoto"
+for _ in 1 2; do
+  for stage in outlining retouching; do
+    retouch claim "$stage" asha > /dev/null
+    retouch finish asha > /dev/null
+  done
+  retouch claim inspection mita > /dev/null
+  retouch pass mita > /dev/null
+done
+
+status=0
+retouch release layered --also afphoto 2> err || status=$?
+[ "$status $(grep -c 'has no second file' err)" = '1 2' ] || fail "$(cat err)"
+
+delivery=$(retouch release layered --also psd)
+cmp "$second" "$delivery/$second"
+[ "$(ls -A "$delivery" | wc -l)" = 4 ] || fail "the delivery doesn't hold just the four files"
+
 # The line's own path needn't be UTF-8, and is printed as it was given.
 retouch add nova "$long" > /dev/null
 share=$(printf 'caf\351')
