@@ -22,6 +22,9 @@ pub Checksum is Json {
 // Nobody knows yet which second file the customer will want, so this covers them all. One that
 // is private, or is being saved, is left out, since that mustn't keep the photo from passing.
 pub fn of_image(folder: io.Folder, image: Image) -> Checksum {
+  // A new pass is never taken for an older one, whose second files are let off the comparison.
+  claim if succeeds { result.second_files is not none }
+
   var by_name = Map<Text, Text>()
   for name in folder.list_names(layout.image_folder(image)) {
     if not second_files.could_go_with(image.photo, name) { continue }

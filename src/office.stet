@@ -178,6 +178,11 @@ pub fn release(folder: io.Folder, order: Str, also: Extension?) {
       }
   }
 
+  // No other order's files are copied, and no second file unless it's asked for.
+  claim before deliver(_, image, _, asked) { image.order == order and asked == also }
+  claim if also is none { deliver_second_file never called }
+  claim never uses copy_file except [deliver]
+
   // An image is only let off having a checksum if its order's own file says so.
   claim before deliver(_, _, needs_checksum, _) {
     last survey.read_json<Manifest>(
@@ -209,8 +214,8 @@ pub fn release(folder: io.Folder, order: Str, also: Extension?) {
   flaws = second_file_flaws(images, also, copied.1)
 
   // If a second file is missing, one that's in the delivery may be the only copy.
-  if find_unreplaceable(folder, delivery, images, if flaws.is_empty() { also } else { none })
-      is some(path) {
+  replaceable = if flaws.is_empty() { also } else { none }
+  if find_unreplaceable(folder, delivery, images, replaceable) is some(path) {
     if not flaws.is_empty() { fail Undeliverable { flaws } }
     fail WouldBeLost { path }
   }
@@ -340,6 +345,13 @@ fn deliver(folder: io.Folder, image: Image, needs_checksum: Bool, also: Extensio
 
   claim if succeeds and second_files.name_for(image.photo, also) is some(name) {
     deliver_second_file(_, image, name, result) returned _
+  }
+
+  // Nothing else is put in the delivery.
+  claim before copy_file(_, _, path) {
+    path == layout.delivered_photo(image)
+      or (second_files.name_for(image.photo, also) is some(name)
+        and path == layout.delivered_file(image, name))
   }
 
   approved = deliver_photo(folder, image, needs_checksum)
