@@ -59,7 +59,8 @@ and shows as missing, until someone restores the photo and moves the folder to t
 `pass` records a checksum of the photo. `release` refuses the order if any photo's bytes have
 changed since its latest pass, and names each such image. Restore the photo, or move the image's
 folder to its order's incoming/ to start it again. Only `release` notices a change: the board doesn't
-read photos, and still shows the order as ready. A photo's time and the files beside it don't count.
+read photos, and still shows the order as ready. A photo's time doesn't count, and nor do the files
+beside it, unless they're being delivered.
 
 `release` also refuses the order if any image has no checksum, as when it was moved to passed/ by
 hand, and names each. Move those to incoming/ too. Orders that were added before this rule are let
@@ -68,6 +69,28 @@ off: in those, an image with no checksum is released without the comparison.
 The exit code is 0 for done, 1 for refused, 2 for a bad command line, 3 for trouble with the files,
 and 4 for "not yet": nothing is waiting, no place is free, or the order isn't ready. After a 3 or a
 kill, the move was either made or not, and the board shows which.
+
+## Delivering the layered copies
+```sh
+retouch line release acme --also psd    # delivers blue.jpg, blue.psd, red.jpg and red.psd
+```
+
+With each photo, `--also EXT` delivers its *second file*. That's the one in the image's folder that
+has the photo's name, with its last extension replaced by EXT: cap.v2.psd for cap.v2.jpg. A name with
+no dot after its first character just gains `.psd`, and a photo whose extension is EXT already needs
+no second file. EXT is 1 to 8 ASCII letters or digits, and its case matters.
+
+`release` exits with 1, names each image at fault and leaves the order open if:
+- an image has no regular file of that name.
+- two files would have one name in the delivery, as a.psd would for a.jpg and a.tif.
+- a second file was changed or added after its image's latest pass. So **save it before the image
+  passes.** Otherwise restore it, or move the image's folder to incoming/. An image that passed before
+  the program had `--also` is let off this comparison.
+
+If the release is interrupted, run it again with the same option.
+
+Update every worker's program together. One from before `--also` takes the checksums that this one
+records for damaged, and its own passes leave second files unchecked.
 
 ## A rush order
 ```sh
@@ -123,15 +146,15 @@ retouching/waiting/acme.1.rework/     in a stage's queue
 retouching/workers/rafi/acme.3/       claimed
 reserved/inspection/acme.3            a reserved place
 orders/acme/passed/acme.4/            passed
-orders/acme/checksums/acme.4          its photo's SHA-256 at its latest pass
+orders/acme/checksums/acme.4          its photo's and second files' SHA-256 at its latest pass
 orders/acme/lost/acme.5/              put back with no photo
 released/acme/delivery/               the photos for the customer
 ```
 
 Each image travels in a folder of its own, and a move is one rename of that. Save the photo under
-the name that it has. Other files beside it, such as a layered copy, travel with it but aren't
-delivered. Leave the moving of those folders to the commands. Don't delete the lock files: a lock
-ends with its command, and deleting one that's held would let two commands in at once.
+the name that it has. Other files beside it, such as a layered copy, travel with it, but are only
+delivered by `--also`. Leave the moving of those folders to the commands. Don't delete the lock files:
+a lock ends with its command, and deleting one that's held would let two commands in at once.
 
 Commands wait for the lock for as long as it takes, so one that's suspended in its turn, as by
 Ctrl-Z, holds up everyone. Find it with `ps -C retouch -o pid,user,stat,args`, where its state is T,
@@ -181,6 +204,9 @@ on what may be renamed or removed, also cover any command that's added later.
 - `release` renames that order's folder and no other, in a turn in which it has found that all of
   the order's images have passed. By then it has copied each one's photo from passed/ to the
   delivery, under its own name, and synced the delivery.
+- With `--also`, it has copied and synced the second file of each image that needs one too. If the
+  image's pass recorded second files, the copy has been found to have the checksum recorded for that
+  name. It copies no other file, and without `--also`, no second file.
 - Given the orders' lists and the folders that were seen, every photo is counted, at the place where
   its image was seen, the orders are sorted by the numbers that `add` gave them, and the rules get
   the due times that those lists hold.
@@ -198,15 +224,20 @@ stop short of these.
 - Telling strays from the line's own files, and that none is lost.
 - That a copy has the same bytes as its photo, that a checksum covers all of them and reads back as
   it was saved, and that `release` notices a photo that changes or passes again while it's copying.
+- Which name a second file has and which photos need one, finding those that are missing or clash,
+  that `pass` records each one that it can read, and that `release` notices one that changes while
+  it's copying.
 - Which instant a time stands for, that it reads back as it was written, and that `add` saves it and
   marks the order as needing checksums.
 - The command line, the messages, and the rest of the board.
 
 In a simulation, the tests race every pair of thirteen commands, and interrupt each with kills, power
 cuts and a failing disk. They then compare the board and the files, with their photos, notes,
-deliveries and reservations. A test of three workers at once tries only a sample of its faults. The
-scripts run nine real workers at once, and an order of 10,000 photos. Network disks and separate
-accounts haven't been tried.
+deliveries and reservations. `release --also` is interrupted in the same ways, and raced with other
+releases and `due`. A test of three workers at once tries only a sample of its faults. The scripts
+run nine real workers at once, and an order of 10,000 photos. Network disks and separate accounts
+haven't been tried.
 
 Each command reads all the open orders. A move took 0.05 s with 10,000 photos in them, and 0.3 s
-with 100,000. The checksum adds about 0.1 s to `pass` and `release` for each 100 MB of photos.
+with 100,000. The checksum adds about 0.1 s to `pass` and `release` for each 100 MB of photos. So it
+does for second files, all of which `pass` reads while it holds the line's lock.
