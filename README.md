@@ -183,52 +183,59 @@ and src/board.stet, in terms that src/rules.stet spells out apart from the code.
   one, and no move changes one that has passed.
 - The bottleneck is chosen as NOTES.md says.
 
-**The order of the work on the files** is proved too. The claims in src/main.stet, on the lock and
-on what may be renamed or removed, also cover any command that's added later.
-- A worker's command takes the line's lock for itself, and then reads the line, has the rules choose
-  one move, and makes it by one synced rename, all in that one turn.
-- The files that reserve an image's next places are created and synced before the rename that claims
-  it. No reservation is removed until its image is no longer claimed.
-- Before a photo is finished or passed, it's found to be a regular file that isn't empty, and is
-  synced. No copy of a photo, by `add` or `release`, succeeds without writing some bytes.
+**The order of the work on the files** is proved too. These rules say what has to come before a step,
+and not that a command ever goes ahead. The claims in src/main.stet, on the lock and on which code may
+rename or remove files, also cover any command that's added later.
+- A worker's command takes the line's lock, reads the line, has the rules choose one move, and makes
+  it by one synced rename. It holds the lock throughout.
+- An image's next places are reserved, by synced files, before the rename that claims it. No
+  reservation is removed while its image is claimed.
+- `finish` and `pass` only move an image once its photo is synced, and has been found to be a regular
+  file that isn't empty. `pass` saves the photo's checksum first.
 - `put-back` only returns an image to its queue if it has found a photo like that, and only takes it
-  off the stages if it has found none. The rules then count the image as missing, with no places.
-- A rejection saves its note first, and can only send the image back.
-- No image passes until its photo's checksum has been saved. If `release` finds one for an image, it
-  only goes ahead once the copy in the delivery has been found to have the same checksum. If it finds
-  none, it only goes ahead if the order isn't marked as needing them.
-- `due` writes just the order's order.json, by a synced save of what it read there in the same turn,
-  with only the due time changed.
-- The board takes the line's lock before it reads the line.
-- `setup` only saves limits that fit the images which it found in the same turn.
-- `release` renames that order's folder and no other, in a turn in which it has found that all of
-  the order's images have passed. By then it has copied each one's photo from passed/ to the
-  delivery, under its own name, and synced the delivery.
-- With `--also`, it has copied and synced the second file of each image that needs one too. If the
-  image's pass recorded second files, the copy has been found to have the checksum recorded for that
-  name. It copies no other file, and without `--also`, no second file.
-- Given the orders' lists and the folders that were seen, every photo is counted, at the place where
-  its image was seen, the orders are sorted by the numbers that `add` gave them, and the rules get
-  the due times that those lists hold.
+  off the stages if it has found none. The image then counts as missing, with no places.
+- `reject` saves its note first, and can only send the image back.
+- `due` changes an order's due time and nothing else, by one synced save under the lock.
+- The board takes the lock before it reads the line.
+- `setup` only saves limits that fit the images which it found under the lock.
+- `release` only closes the order that it was given, and only if it finds, under the lock, that all of
+  its images have passed. By then it has copied each photo from passed/ to the delivery, and synced it.
+- No photo was empty when `release` copied it, and each copy matched the checksum from its pass. An
+  image with no checksum is only let off if its order isn't marked as needing them.
+- With `--also`, each second file that's needed has been copied and synced too, and its copy matched
+  the checksum from the pass. An image with no checksum, or one from before `--also`, is let off that
+  comparison. `release` copies no other file.
+
+Those proofs leave room for two known bugs in `release`, which REVIEWS.md shows. It discards an
+unfinished delivery even if that holds a photo's only copy. And it doesn't notice if someone changes
+the delivery while it's running.
+
+**Parts of reading the line** are proved, each by itself. Orders are sorted by the numbers that `add`
+gave them, each photo on an order's list is counted where its image was seen, and the rules get the
+orders' due times.
 
 **Checked on every call:** a command that reads the line stops if its folders don't fit the limits,
-or an image is in two places. The check of the limits is proved to accept just the lines that fit
-them and leave the spare places' worth of room for rework to go round.
+or an image is in two places. That check of the limits is proved to accept a line just when it fits
+them and still has its spare room for rework.
 
-**Only tested:** the proofs say which calls are made, and not what the disk does with them, so they
-stop short of these.
+**Only tested:**
+- That each command asks the rules for the right move, as `put-back` does for a return to the queue,
+  and goes ahead when it should.
 - That the lock keeps other commands out, that boards don't keep workers waiting, and that nothing
   is lost in a kill or a power cut.
-- The names of the files, listing the folders and which place each stands for, numbering the orders,
-  and clearing stale reservations or restoring lost ones.
+- That every order and image in the folders is found, and reaches the rules in the right place, oldest
+  first. The limits and the queues depend on this.
+- The names of the files, numbering the orders, and clearing stale reservations or restoring lost ones.
 - Telling strays from the line's own files, and that none is lost.
-- That a copy has the same bytes as its photo, that a checksum covers all of them and reads back as
-  it was saved, and that `release` notices a photo that changes or passes again while it's copying.
+- That a copy has the same bytes as its original, and that a checksum covers all of them and reads
+  back as it was saved.
+- That a delivery keeps nothing from an interrupted `release`, and that `release` notices a file in
+  passed/ that changes, or passes again, while it's copying.
 - Which name a second file has and which photos need one, finding those that are missing or clash,
-  that `pass` records each one that it can read, and that `release` notices one that changes while
-  it's copying.
-- Which instant a time stands for, that it reads back as it was written, and that `add` saves it and
-  marks the order as needing checksums.
+  and that `pass` records each one that it can read.
+- That `add` copies every photo, refuses an empty one, saves the due time, and marks the order as
+  needing checksums.
+- Which instant a time stands for, and that it reads back as it was written.
 - The command line, the messages, and the rest of the board.
 
 In a simulation, the tests race every pair of thirteen commands, and interrupt each with kills, power
