@@ -2222,3 +2222,56 @@ test "a second file that changes during a pass doesn't stop it" with scenarios {
     expect ran == CommandResult { stdout: "acme.1 has passed\n" }
   })
 }
+
+fn would_be_lost(name: Str) -> CommandResult {
+  failure(1, "orders/acme/delivery/{name} would be lost: move it first")
+}
+
+// A refusal that gives all of these reasons.
+fn refusal(reasons: [CommandResult]) -> CommandResult {
+  CommandResult { exit_code: 1, stderr: reasons.map(reason => reason.stderr).join("") }
+}
+
+fn move_to_delivery(image: Str, name: Str) {
+  by_hand(() => {
+    io.make_folders("line/orders/acme/delivery")
+    io.rename("line/orders/acme/passed/{image}/{name}", "line/orders/acme/delivery/{name}")
+  })
+}
+
+test "a photo that was moved to the delivery by hand isn't deleted" with scenarios {
+  with_line(() => {
+    pass_with([("a.jpg", "a.psd")])
+    move_to_delivery("acme.1", "a.jpg")
+    before = contents()
+
+    ran = retouch("release acme")
+    expect contents() == before
+    expect ran == would_be_lost("a.jpg")
+
+    expect retouch("release acme --also png")
+      == refusal([no_second_file("acme.1", "acme.1/a.png"), would_be_lost("a.jpg")])
+    expect contents() == before
+  })
+}
+
+test "an interrupted release's copy is kept while its original is overwritten" with scenarios {
+  with_line(() => {
+    pass_with([("a.jpg", "a.psd")])
+    (name, flaw) =
+      each(("a.jpg", not_as_passed(1, "a.jpg")), ("a.psd", second_not_as_passed(1, "a.psd")))
+    for copied in ["a.jpg", "a.psd"] { write_file("line/orders/acme/delivery/{copied}", copied) }
+    write_file("line/orders/acme/passed/acme.1/{name}", "overwritten")
+    before = contents()
+
+    ran = retouch("release acme --also psd")
+    expect contents() == before
+    expect ran == refusal([flaw, would_be_lost(name)])
+
+    // Once passed/ is intact, even a copy that was cut short is replaced.
+    write_file("line/orders/acme/passed/acme.1/{name}", name)
+    write_file("line/orders/acme/delivery/a.psd", "a.")
+    expect ok("release acme --also psd") == "line/released/acme/delivery\n"
+    expect delivered("acme") == holding_own_names(["a.jpg", "a.psd"])
+  })
+}
