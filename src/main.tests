@@ -2275,3 +2275,182 @@ test "an interrupted release's copy is kept while its original is overwritten" w
     expect delivered("acme") == holding_own_names(["a.jpg", "a.psd"])
   })
 }
+
+table AcmeFile | number: Int | file_name: Str | is_second: Bool {
+  a_jpg        | 1           | "a.jpg"        | false
+  a_psd        | 1           | "a.psd"        | true
+  b_jpg        | 2           | "b.jpg"        | false
+  b_psd        | 2           | "b.psd"        | true
+}
+
+fn AcmeFile.original(self) -> Text { "line/orders/acme/passed/acme.{@number}/{@file_name}" }
+fn AcmeFile.draft(self) -> Text { "line/orders/acme/delivery/{@file_name}" }
+
+// What the line has on record of acme.1's pass.
+type Record = whole | from_before_also | from_before_checksums | deleted | damaged
+
+// Writes acme as it is once both of its layered images have passed. Each file holds its own name.
+fn write_passed_order(record: Record) {
+  by_hand(() => {
+    for folder in ["orders", "released"] { io.remove_tree("line/{folder}/acme") }
+    io.make_folders("line/orders/acme/incoming")
+  })
+
+  manifest = survey.Manifest {
+    sequence: 1,
+    photos: ["a.jpg", "b.jpg"],
+    needs_checksums: record is not :from_before_checksums,
+  }
+
+  write_file("line/orders/acme/order.json", json.encode(manifest))
+  for file in AcmeFile.all { write_file(file.original(), file.file_name) }
+  for (id, photo, second) in [("acme.1", "a.jpg", "a.psd"), ("acme.2", "b.jpg", "b.psd")] {
+    checksum = checksums.Checksum {
+      sha256: digest(photo),
+      second_files: Map.of_pairs([(Text(second), digest(second))]),
+    }
+
+    write_file("line/orders/acme/checksums/{id}", json.encode(checksum))
+  }
+
+  path = "line/orders/acme/checksums/acme.1"
+  match record {
+    :whole => {}
+    :from_before_also =>
+      write_file(path, json.encode(checksums.Checksum { sha256: digest("a.jpg") }))
+    :from_before_checksums | :deleted => remove_file(path)
+    :damaged => write_file(path, "damaged")
+  }
+}
+
+type Mishap = overwritten | lost(Loss)
+type Mishaps = List<(AcmeFile, Mishap)> where it.size <= 3
+
+// Whether passed/ still has the file as it passed, in the ticket's words.
+fn is_still_in_passed(file: AcmeFile, mishap: Mishap?, record: Record) -> Bool {
+  match if file.number == 1 { record } else { Record.whole } {
+    :deleted | :damaged => false
+    :from_before_checksums => mishap is none | some(:overwritten)
+    :from_before_also => mishap is none or (file.is_second and mishap == :overwritten)
+    :whole => mishap is none
+  }
+}
+
+test "a file in the delivery is discarded only if passed/ has it, and any other is named" (
+  record: Record,
+  mishaps: Mishaps,
+  in_delivery: [Bool; 4],
+) with scenarios {
+  set_time_limit(120s)
+  with_also = each(false, true)
+  command = if with_also { "release acme --also psd" } else { "release acme" }
+  by_file = Map.of_pairs(mishaps)
+  with_line(() => {
+    // The first release has no delivery to begin with, and shows what's refused in any case.
+    var runs = List<CommandResult>(), at_risk = List<AcmeFile>()
+    for has_delivery in [false, true] {
+      write_passed_order(record)
+      for file, mishap in by_file {
+        match mishap {
+          :overwritten => write_file(file.original(), "overwritten")
+          :lost(loss) => lose(file.original(), loss)
+        }
+      }
+
+      for file in AcmeFile.all {
+        if not (has_delivery and in_delivery[Int(file)]) { continue }
+        write_file(file.draft(), "found here")
+        is_asked_for = with_also or not file.is_second
+        if not (is_asked_for and is_still_in_passed(file, by_file.get(file), record)) {
+          at_risk.push(file)
+        }
+      }
+
+      runs.push(retouch(command))
+    }
+
+    for file in at_risk { expect read_file(file.draft()) == "found here" }
+
+    named = refusal(at_risk.map(file => would_be_lost(file.file_name)))
+    if at_risk.is_empty() {
+      expect runs[1] == runs[0]
+    } else if runs[0].exit_code == 1 {
+      expect runs[1] == refusal([runs[0], named])
+    } else {
+      expect runs[1].exit_code == 1 and runs[1].stderr.ends_with(named.stderr)
+    }
+  })
+}
+
+test "whatever fails, release keeps the last copy of what passed" with scenarios {
+  set_time_limit(120s)
+  file = each(AcmeFile.a_jpg, AcmeFile.b_psd)
+  with_line(() => {
+    write_passed_order(:whole)
+    for other in AcmeFile.all { write_file(other.draft(), other.file_name) }
+    write_file(file.original(), "overwritten")
+
+    // A photo that has just been restored may not be on the disk yet.
+    if each(false, true) {
+      by_hand(() => {
+        io.Folder.open_to_edit(".").open_to_write(file.original()).resize(0)
+        io.Folder.open_to_edit(".").open_to_write(file.original()).write_at(0, file.file_name)
+      })
+    }
+
+    simulate(() => _ = retouch("release acme --also psd"))
+    power_loss()
+    expect contents().values().has(file.file_name)
+  })
+}
+
+// Runs a release once for each of its file operations, each time on the order that `arrange`
+// writes. `interfere` is called just before that operation, and returns whether it did anything. If
+// so, `inspect` is given the operation's number, and how the release ended.
+fn at_each_step_of_release(
+  command: Str,
+  arrange: fn(),
+  interfere: concurrent fn() -> Bool,
+  inspect: fn(Int, CommandResult),
+) {
+  var operation = 1
+  loop {
+    arrange()
+    (ran, has_interfered) =
+      sim.pause_at_file_operation(operation, 1m, () => retouch(command), _ => interfere())
+    if has_interfered is none { return }
+    if has_interfered == true { inspect(operation, ran) }
+    operation += 1
+  }
+}
+
+// The release has to discard a draft first, and its own copies later, since b.jpg is refused.
+test "a photo's last copy is kept if the photo leaves passed/ during a release" with scenarios {
+  set_time_limit(120s)
+  (record, is_moved) = (each(Record.whole, Record.from_before_checksums), each(false, true))
+  photo = AcmeFile.a_jpg
+  with_line(() => {
+    var losses = List<Int>()
+    at_each_step_of_release(
+      "release acme",
+      () => {
+        write_passed_order(record)
+        write_file(photo.draft(), "a.jpg")
+        write_file(AcmeFile.b_jpg.original(), "blurred")
+      },
+      () => {
+        if is_moved { move_to_delivery("acme.1", "a.jpg") } else { remove_file(photo.original()) }
+        read_file(photo.draft()) == "a.jpg"
+      },
+      (operation, ran) => if read_file(photo.draft()) == "a.jpg" {
+        expect ran.exit_code == 1
+      } else {
+        losses.push(operation)
+      },
+    )
+
+    // No program can check one file and remove another in a single step. So each of the two
+    // removals misses a change that comes between its check and itself, and only that.
+    expect losses.size <= 2
+  })
+}
