@@ -33,6 +33,8 @@ SPEC.md is a short brief. These are the places where it's silent, and what was d
 11. An order released with `--also` has all of its photos and their second files in its delivery, and
     nothing else, even after a kill or a power cut.
 12. Without `--also`, the files beside a photo have no bearing on what `release` delivers or refuses.
+13. `release` never destroys the last copy of a file that the inspector passed, even if it fails or is
+    killed.
 
 ## Other rules
 - Rework goes first. Within that, and within the rest, the order that's due soonest does, and those
@@ -73,7 +75,7 @@ SPEC.md is a short brief. These are the places where it's silent, and what was d
   none, `release` exits with 1 and names each, along with any photos that are changed or empty. In an
   order without the mark, an image with no checksum is released without the comparison.
 - `release` exits with 3 if a checksum is damaged, unless it has to refuse an image for having none,
-  or for a second file that's missing or clashes. Passing that image again sets the damaged one aside
+  or for a second file that's missing or clashes, or has a file in delivery/ to name. Passing that image again sets the damaged one aside
   as a stray. It also exits with 3 if a photo is gone from passed/, unless it has an image to refuse.
 - An order's name can't be used again while released/ still has it. Nothing there is ever deleted.
 - An image whose folder is in lost/, or has been taken away, shows as missing, gives up its places,
@@ -90,9 +92,11 @@ SPEC.md is a short brief. These are the places where it's silent, and what was d
   move needs is renamed to NAME.stray-1, or the next free number.
 - `add` is refused if a stray in orders/ has the order's name, and both `add` and `release` are if
   one in released/ has.
-- An unfinished `release` may leave orders/NAME/delivery/. The next one replaces the files there
-  that are named like those that it delivers, and is refused if there's anything else, such as the
-  second files of an `--also` that it wasn't given. It leaves second files there alone if any image's
-  is missing or clashes.
+- An unfinished `release` may leave orders/NAME/delivery/. The next one is refused, and touches nothing
+  there, if that has any file that it doesn't deliver, such as the second files of an `--also` that it
+  wasn't given, or any that passed/ no longer has as it passed. A file counts as that too if its
+  checksum is damaged, or missing when it's needed, or if the one in passed/ is private.
+- A `release` that fails while copying discards its own copies by the same rule. If it has to keep
+  one, it exits with 1.
 - An unfinished `add` may leave .draft/, which the next one discards. `setup` won't make a new line
   in a folder that has a .draft, a lock or a limits.json already.

@@ -66,6 +66,13 @@ beside it, unless they're being delivered.
 hand, and names each. Move those to incoming/ too. Orders that were added before this rule are let
 off: in those, an image with no checksum is released without the comparison.
 
+`release` gathers its copies in the order's delivery/, and may find files there already. It only
+discards one if passed/ still has that file as it passed, or for a file that's let off the comparison,
+a regular one that isn't empty. Otherwise it leaves the file alone, gives its path and exits with 1. So
+an interrupted release can just be run again, but **an edit made by hand in delivery/ is replaced,**
+without warning. Each file is checked just before it's discarded. A photo that leaves passed/ in the
+instant between the two isn't noticed, so don't move photos while `release` is running.
+
 The exit code is 0 for done, 1 for refused, 2 for a bad command line, 3 for trouble with the files,
 and 4 for "not yet": nothing is waiting, no place is free, or the order isn't ready. After a 3 or a
 kill, the move was either made or not, and the board shows which.
@@ -205,10 +212,12 @@ rename or remove files, also cover any command that's added later.
 - With `--also`, each second file that's needed has been copied and synced too, and its copy matched
   the checksum from the pass. An image with no checksum, or one from before `--also`, is let off that
   comparison. `release` copies no other file.
+- `release` only removes a file from the delivery once it has synced the one in passed/, and found that
+  to match its checksum, or if it's let off, to be a regular file that isn't empty. The one exception
+  is a copy that it has just tried to make, and has found not to be what passed.
 
-Those proofs leave room for two known bugs in `release`, which REVIEWS.md shows. It discards an
-unfinished delivery even if that holds a photo's only copy. And it doesn't notice if someone changes
-the delivery while it's running.
+Those proofs leave room for a known bug in `release`, which REVIEWS.md shows. It doesn't notice if
+someone changes the delivery while it's running.
 
 **Parts of reading the line** are proved, each by itself. Orders are sorted by the numbers that `add`
 gave them, each photo on an order's list is counted where its image was seen, and the rules get the

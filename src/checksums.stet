@@ -54,3 +54,37 @@ pub fn recorded(folder: io.Folder, image: Image) -> Checksum? {
   path = layout.checksum_file(image)
   if folder.exists(path) { survey.read_json<Checksum>(folder, path) } else { none }
 }
+
+// What a file has to hold to be as it passed.
+pub type Standard =
+  | sha256(Text)
+  | let_off  // It passed before its checksum was kept, so any file that isn't empty will do.
+  | never_passed
+
+// The standard for the image's photo, or for its second file of this name.
+pub fn standard_for(image: Image, name: Str, approved: Checksum?, is_needed: Bool) -> Standard {
+  checksum = approved else return if is_needed { :never_passed } else { :let_off }
+  if name == image.photo { return :sha256(checksum.sha256) }
+
+  passed = checksum.second_files else return :let_off
+  :sha256(passed.get(name) else return :never_passed)
+}
+
+// Whether there's a regular file at `path` that meets the standard. One that's private, or that
+// changes or moves while it's read, doesn't.
+pub fn meets(folder: io.Folder, path: Str, standard: Standard) -> Bool {
+  found = folder.stat(path) else return false
+  if found.kind is not :file { return false }
+
+  match standard {
+    :sha256(passed) => (of_file(folder, path) == passed
+        and folder.stat(path) == found) catch io.Error {
+          reason: :denied | :changed | :busy | :missing,
+          ..,
+        } {
+      false
+    }
+    :let_off => found.size > 0
+    :never_passed => false
+  }
+}

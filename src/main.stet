@@ -5,6 +5,7 @@ import cli
 import io
 import system
 import ./board
+import ./copies
 import ./floor { PhotoProblem }
 import ./layout { Name }
 import ./line { Image, Line, NotReady }
@@ -83,7 +84,13 @@ Extras is cli.Cli { also as "--also EXT" }
 // stands.
 claim before shared_folder.take_turn(_) { not shared_folder.take_turn called }
 claim before io.Folder.rename_new(_, _, _, _, _) inside Turn.change { true }
-claim before io.Folder.remove(_, _, _) inside Turn.change { true }
+
+claim before io.Folder.remove(_, _, _) inside Turn.change,
+    copies.discard_if_spare,
+    office.copy_out {
+  true
+}
+
 claim before floor.reserve(_, _) inside Turn.change { true }
 claim before io.Folder.save(_, _, _, _, _) inside Turn.change, office.write_draft { true }
 
@@ -103,6 +110,8 @@ claim never uses files except [
   io.Folder.save,
   io.Folder.rename_new,
   io.Folder.remove,
+  io.Folder.remove_folder_if_empty,
+  io.Folder.sync_tree,
   office.write_draft,
   office.copy_file,
 ]
@@ -120,8 +129,14 @@ claim never uses floor.set_aside except [
   floor.clear_way_to_lost,
 ]
 
-claim never uses io.Folder.remove except [floor.record_reservations]
-claim never uses office.write_draft except [office.add_order, office.release]
+claim never uses io.Folder.remove except [
+  floor.record_reservations,
+  copies.discard_if_spare,
+  office.copy_out,
+]
+
+claim never uses io.Folder.remove_folder_if_empty except [copies.discard]
+claim never uses office.write_draft except [office.add_order]
 claim never uses io.File.resize except [Turn.change]
 claim never uses io.File.unlock
 
@@ -279,10 +294,13 @@ fn describe_office_refusal(refusal: office.Refusal) -> Text {
   }
 }
 
-fn report_flaws(flaws: [office.Flaw]) -> u8 {
-  for flaw in flaws { _ = report(refused, describe_flaw(flaw)) }
+fn report_undeliverable(order: office.Undeliverable) -> u8 {
+  for flaw in order.flaws { _ = report(refused, describe_flaw(flaw)) }
+  for path in order.at_risk { _ = report(refused, describe_risk(path)) }
   refused
 }
+
+fn describe_risk(path: Str) -> Text { "{path} would be lost: move it first" }
 
 fn describe_flaw(flaw: office.Flaw) -> Text {
   match flaw {
@@ -313,10 +331,10 @@ fn main() -> u8 {
   output = run(options.line, options.command) catch e {
     return match e {
       LimitsTooLow(_) => report(refused, "the work in progress doesn't fit those limits")
-      WouldBeLost(stray) => report(refused, "{stray.path} would be lost: move it first")
+      WouldBeLost(stray) => report(refused, describe_risk(stray.path))
       office.Refusal(refusal) => report(refused, describe_office_refusal(refusal))
       office.EmptyPhoto(photo) => report(refused, "{photo.path} is empty")
-      office.Undeliverable(order) => report_flaws(order.flaws)
+      office.Undeliverable(order) => report_undeliverable(order)
       line.Refusal(refusal) => report_refusal(refusal)
       NotReady(reason) => report_not_ready(reason)
       PhotoProblem(problem) => report(refused, describe_photo_problem(problem))

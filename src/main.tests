@@ -1115,7 +1115,12 @@ test "however a photo changes during the copying, the order isn't released" with
 
     if ran is some(ended) {
       expect files_in("line/released") == []
-      expect ended.stderr.contains("changed")
+      expect read_file("line/orders/acme/delivery/a.jpg") == "photo a"
+
+      // The first is for a photo that's emptied just before its own copy has ended.
+      empty = failure(1, "orders/acme/passed/acme.1/a.jpg is empty: restore the photo of acme.1")
+      expect (tampering is :emptied and ended == refusal([empty, would_be_lost("a.jpg")]))
+        or ended.stderr.contains("changed")
     }
   })
 }
@@ -2071,7 +2076,8 @@ test "a second file in the delivery is only replaced by a release that delivers 
     })
 
     before = contents()
-    expect retouch("release acme --also psd") == no_second_file("acme.1", "acme.1/a.psd")
+    expect retouch("release acme --also psd")
+      == refusal([no_second_file("acme.1", "acme.1/a.psd"), would_be_lost("a.psd")])
     expect retouch("release acme {each("", "--also jpg")}")
       == failure(1, "orders/acme/delivery/a.psd would be lost: move it first")
     expect contents() == before
@@ -2173,12 +2179,14 @@ test "however a second file changes during the copying, the order isn't released
       second_not_as_passed(1, "a.psd")
     }
 
-    during_copy =
-      failure(3, "line/orders/acme/passed/acme.1/a.psd: it has changed since it was read")
-    cut_short = failure(3, "line/orders/acme/passed/acme.1/a.psd: it's busy")
+    // The copy was whole by then, and is now the only one.
+    at_end_of_copy = refusal([second_not_as_passed(1, "a.psd"), would_be_lost("a.psd")])
     after_copy = failure(1, "acme was changed by hand while it was being copied: release it again")
-    expect [before_copy, during_copy, after_copy].has(ran)
-      or (tampering is :emptied and ran == cut_short)
+    expect [before_copy, at_end_of_copy, after_copy].has(ran)
+    if ran != before_copy {
+      expect read_file("line/orders/acme/delivery/a.psd") == "layers a"
+    }
+
     expect files_in("line/released") == []
   })
 }
@@ -2450,7 +2458,7 @@ test "a photo's last copy is kept if the photo leaves passed/ during a release" 
     )
 
     // No program can check one file and remove another in a single step. So each of the two
-    // removals misses a change that comes between its check and itself, and only that.
-    expect losses.size <= 2
+    // removals misses a change that comes during its own two operations, an open and an unlink.
+    expect losses is [first, _, second, _] and losses == [first, first + 1, second, second + 1]
   })
 }

@@ -4,11 +4,12 @@ import file_details
 import io
 import json
 import system { Stat }
-import ./checksums { Checksum }
+import ./checksums { Checksum, Standard }
+import ./copies { Plan }
 import ./layout { Label, Name }
 import ./line { Image, NotReady }
 import ./second_files { Extension }
-import ./shared_folder { WouldBeLost }
+import ./shared_folder
 import ./survey { Damage, Manifest, Photo, Photos }
 import ./times { Time }
 
@@ -32,7 +33,8 @@ pub type Flaw =
   | name_clash(Image, name: Text)
   | second_not_as_passed(Image, name: Text)
 
-pub data Undeliverable { flaws: List<Flaw> }
+// `at_risk` has the paths in the delivery that the release would have had to destroy.
+pub data Undeliverable { flaws: List<Flaw>, at_risk: List<Text> }
 
 // A file to copy in, and the name that it will have on the line.
 pub data Source { path: Path, name: Text }
@@ -64,7 +66,7 @@ pub fn add_order(folder: io.Folder, order: Name, sources: [Source], due: Time?) 
   check_unreleased(folder, order)
 
   manifest = Manifest { sequence: next_sequence(folder), photos, needs_checksums: true, due }
-  write_draft(folder, layout.draft, () => fill_order(folder, order, manifest, sources))
+  write_draft(folder, () => fill_order(folder, order, manifest, sources))
 
   turn = shared_folder.take_turn(folder)
   if survey.find_at_stages(folder, order) is some(path) { fail Refusal.left_over(path) }
@@ -195,37 +197,28 @@ pub fn release(folder: io.Folder, order: Str, also: Extension?) {
   claim before io.Folder.rename_new(_, _, _, _, _) {
     after copy_file returned _ {
       io.Folder.sync_tree(path: layout.delivery_in(layout.order_folder(order))) returned _
-        and io.Folder.remove_tree never called
+        and io.Folder.remove never called
     }
   }
 
-  // Nothing is discarded but a draft of the delivery.
-  claim before io.Folder.remove_tree(_, path, _) {
-    path == layout.delivery_in(layout.order_folder(order))
-  }
+  // Nothing is discarded but this order's files in its delivery, and those one at a time.
+  claim before copies.discard_if_spare(_, _, image, _) { image.order == order }
+  claim never uses io.Folder.remove_tree
 
   _office = shared_folder.lock_office(folder)
   check_unreleased(folder, order)
 
   images = shared_folder.look(folder).images_to_release(order)
   needs_checksums = survey.read_manifest(folder, order).needs_checksums
-  delivery = layout.delivery_in(layout.order_folder(order))
+  plan = Plan { order, images, also, needs_checksums }
   copied = (photo_stats(folder, images), second_stats(folder, images, also))
-  flaws = second_file_flaws(images, also, copied.1)
-
-  // If a second file is missing, one that's in the delivery may be the only copy.
-  replaceable = if flaws.is_empty() { also } else { none }
-  if find_unreplaceable(folder, delivery, images, replaceable) is some(path) {
-    if not flaws.is_empty() { fail Undeliverable { flaws } }
-    fail WouldBeLost { path }
-  }
-
-  var approved = List<Checksum?>()
-  write_draft(
+  refuse_if_any(
     folder,
-    delivery,
-    () => approved = fill_delivery(folder, images, needs_checksums, also, flaws),
+    plan,
+    second_file_flaws(images, also, copied.1),
+    copies.irreplaceable(folder, plan),
   )
+  approved = write_delivery(folder, plan)
 
   // No command moves an image that has passed, but a person may have while the photos were copied.
   // It may even have been reworked, and have passed again.
@@ -278,23 +271,44 @@ fn second_file_flaws(images: [Image], also: Extension?, stats: [Stat?]) -> List<
   flaws
 }
 
-// An interrupted release leaves nothing in the delivery but copies of these images' files. Returns
-// the path of anything else.
-fn find_unreplaceable(
-  folder: io.Folder,
-  delivery: Str,
-  images: [Image],
-  also: Extension?,
-) -> Text? {
-  found = try folder.stat(delivery)
-  if found.kind is not :folder { return delivery }
+// If anything has been found to be wrong, this refuses the order, and names all else that is.
+fn refuse_if_any(folder: io.Folder, plan: Plan, flaws: [Flaw], at_risk: [Text]) {
+  if flaws.is_empty() and at_risk.is_empty() { return }
+  fail Undeliverable { flaws: flaws + audit(folder, plan).0, at_risk }
+}
 
-  names = Set.of(images.flat_map(image => second_files.delivered_names(image, also)))
-  for entry in folder.list(delivery) {
-    if not (entry.stat.kind is :file and names.has(entry.name)) { return "{delivery}/{entry.name}" }
+// Compares passed/ with the checksums. Returns the flaws, and the first checksum that's damaged. It
+// goes on past any file that it can't read, so that a refusal names every image at fault.
+fn audit(folder: io.Folder, plan: Plan) -> (List<Flaw>, Damage?) {
+  var flaws = List<Flaw>(), damage: Damage? = none
+  for image in plan.images {
+    audit_image(folder, plan, image) catch e {
+      match e {
+        Flaw(flaw) => flaws.push(flaw)
+        Damage(found) => if damage is none { damage = found }
+        io.Error(_) => {}
+      }
+    }
   }
 
-  none
+  (flaws, damage)
+}
+
+fn audit_image(folder: io.Folder, plan: Plan, image: Image) {
+  approved = checksums.recorded(folder, image)
+  if approved is none and plan.needs_checksums { fail Flaw.no_checksum(image) }
+
+  if folder.open(layout.photo_file(image)).size() == 0 { fail Flaw.empty(image) }
+  checksum = approved else return
+  if checksums.of_file(folder, layout.photo_file(image)) != checksum.sha256 {
+    fail Flaw.not_as_passed(image)
+  }
+
+  if second_files.name_for(image.photo, plan.also) is some(name)
+      and checksum.second_files is some(passed)
+      and passed.get(name) != checksums.of_file(folder, layout.beside_photo(image, name)) {
+    fail Flaw.second_not_as_passed(image, name)
+  }
 }
 
 // Leaves out the second files' checksums if the release has nothing to do with those.
@@ -302,37 +316,35 @@ fn narrowed(checksum: Checksum?, also: Extension?) -> Checksum? {
   if also is none { Checksum { sha256: try checksum?.sha256 } } else { checksum }
 }
 
-// Returns the checksums that each image was held to. It goes on past any that fails, and adds to
-// the `flaws` that are known, so that a refusal names every one, even if another photo is gone.
-fn fill_delivery(
-  folder: io.Folder,
-  images: [Image],
-  needs_checksums: Bool,
-  also: Extension?,
-  take flaws: List<Flaw>,
-) -> List<Checksum?> {
-  var approved = List<Checksum?>()
-  var trouble: io.Error? = none, damage: Damage? = none
-  for at, image in images {
-    invariant if flaws.is_empty() and trouble is none and damage is none {
-      every done in images[..at] { deliver(image: done, also: also) returned _ }
+// Writes the delivery anew, and makes it durable. Returns the checksums that each image was held
+// to. If it fails, its copies are discarded, since they may be what has filled the disk.
+fn write_delivery(folder: io.Folder, plan: Plan) -> List<Checksum?> {
+  refuse_if_any(folder, plan, [], copies.discard(folder, plan))
+  fill_delivery(folder, plan) catch e {
+    at_risk = copies.discard(folder, plan) catch cleanup {
+      Log.line("retouch: a draft is left behind: {cleanup}")
+      []
     }
 
-    approved.push(narrowed(deliver(folder, image, needs_checksums, also), also)) catch e {
-      match e {
-        EmptyPhoto(_) => flaws.push(:empty(image))
-        Flaw(flaw) => flaws.push(flaw)
-        io.Error(error) => if trouble is none { trouble = error }
-        Damage(found) => if damage is none { damage = found }
-      }
-    }
+    refuse_if_any(folder, plan, [], at_risk)
+    (flaws, damage) = audit(folder, plan)
+    if damage is some(found) and not flaws.any(flaw => flaw is :no_checksum(_)) { fail found }
+    if not flaws.is_empty() { fail Undeliverable { flaws, at_risk: [] } }
+    fail e
+  }
+}
+
+fn fill_delivery(folder: io.Folder, plan: Plan) -> List<Checksum?> {
+  folder.make_folders(plan.delivery())
+  var approved = List<Checksum?>()
+  for at, image in plan.images {
+    invariant every done in plan.images[..at] { deliver(image: done, also: plan.also) returned _ }
+    invariant io.Folder.remove never called
+
+    approved.push(narrowed(deliver(folder, image, plan.needs_checksums, plan.also), plan.also))
   }
 
-  outranks_damage =
-    flaws.any(flaw => flaw is :no_checksum(_) | :no_second_file(_, _) | :name_clash(_, _))
-  if damage is some(found) and not outranks_damage { fail found }
-  if not flaws.is_empty() { fail Undeliverable { flaws } }
-  if trouble is some(error) { fail error }
+  folder.sync_tree(plan.delivery())
   approved
 }
 
@@ -388,18 +400,18 @@ fn deliver_photo(folder: io.Folder, image: Image, needs_checksum: Bool) -> Check
   }
 
   approved = checksums.recorded(folder, image)
-  if approved is none and needs_checksum { fail Flaw.no_checksum(image) }
-
-  copy_photo(folder.open(layout.photo_file(image)), folder, layout.delivered_photo(image))
-  if approved is some(checksum)
-      and checksums.of_file(folder, layout.delivered_photo(image)) != checksum.sha256 {
-    fail Flaw.not_as_passed(image)
-  }
-
+  copy_out(
+    folder,
+    image,
+    image.photo,
+    checksums.standard_for(image, image.photo, approved, needs_checksum),
+  )
   approved
 }
 
 fn deliver_second_file(folder: io.Folder, image: Image, name: Str, approved: Checksum?) {
+  require name != image.photo
+
   claim before copy_file(original, _, path) {
     path == layout.delivered_file(image, name) and any io.Folder.open(_, opened) returned file {
       opened == layout.beside_photo(image, name) and file.name == original.name
@@ -417,25 +429,53 @@ fn deliver_second_file(folder: io.Folder, image: Image, name: Str, approved: Che
     }
   }
 
+  copy_out(folder, image, name, checksums.standard_for(image, name, approved, is_needed: false))
+}
+
+// Copies the image's file of this name to the delivery, and fails unless the copy meets the
+// standard. An audit then says why, unless something was changed meanwhile.
+fn copy_out(folder: io.Folder, image: Image, name: Str, standard: Standard) {
+  // It only removes the copy that it set out to make, and only if that isn't what passed.
+  claim before io.Folder.remove(_, path, _) {
+    path == layout.delivered_file(image, name)
+      and copy_file(path: path) called
+      and last checksums.meets(_, path, standard) returned false
+  }
+
+  if standard is :never_passed { fail Refusal.changed(image.order) }
+
+  original = folder.open(layout.beside_photo(image, name))
   path = layout.delivered_file(image, name)
-  _ = copy_file(folder.open(layout.beside_photo(image, name)), folder, path)
-  if approved is some(checksum)
-      and checksum.second_files is some(passed)
-      and passed.get(name) != checksums.of_file(folder, path) {
-    fail Flaw.second_not_as_passed(image, name)
+  {
+    if name == image.photo {
+      copy_photo(original, folder, path)
+    } else {
+      _ = copy_file(original, folder, path)
+    }
+
+    if standard is not :let_off and not checksums.meets(folder, path, standard) {
+      fail Refusal.changed(image.order)
+    }
+  } catch e {
+    // A bad copy that was made here is of no use. But a good one may have outlived its original.
+    if e is not io.Error { reason: :exists, .. } and not checksums.meets(folder, path, standard) {
+      folder.remove(path, durable: false)
+    }
+
+    fail e
   }
 }
 
-// Has `fill` write a new folder at `path`, and makes that durable. One that an interrupted command
-// left there is discarded. So is this one if it fails, since it may be what has filled the disk.
-fn write_draft<E>(folder: io.Folder, path: Str, fill: fn() fails E) {
-  folder.remove_tree(path)
+// Has `fill` write a new order's draft, and makes that durable. One that an interrupted command
+// left is discarded. So is this one if it fails, since it may be what has filled the disk.
+fn write_draft<E>(folder: io.Folder, fill: fn() fails E) {
+  folder.remove_tree(layout.draft)
   {
-    folder.make_folders(path)
+    folder.make_folders(layout.draft)
     fill()
-    folder.sync_tree(path)
+    folder.sync_tree(layout.draft)
   } catch e {
-    folder.remove_tree(path) catch cleanup {
+    folder.remove_tree(layout.draft) catch cleanup {
       Log.line("retouch: a draft is left behind: {cleanup}")
     }
 

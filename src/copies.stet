@@ -1,0 +1,101 @@
+// The files in an open order's delivery/. They should be copies of those in passed/, but people
+// can change either folder at any time, so one of them may be all that's left of a photo.
+import io
+import ./checksums
+import ./layout
+import ./line { Image }
+import ./second_files { Extension }
+import ./survey { Damage }
+
+// What a release is to deliver.
+pub data Plan { order: Text, images: List<Image>, also: Extension?, needs_checksums: Bool }
+
+pub fn Plan.delivery(self) -> Text { layout.delivery_in(layout.order_folder(@order)) }
+
+// Returns the path of all that's in the delivery and that this release couldn't make again.
+pub fn irreplaceable(folder: io.Folder, plan: Plan) -> List<Text> {
+  found = folder.stat(plan.delivery()) else return []
+  if found.kind is not :folder { return [plan.delivery()] }
+
+  var wanted = Set<Text>(), lacking = Set<Text>()
+  for image in plan.images {
+    for name in second_files.delivered_names(image, plan.also) {
+      wanted.add(name)
+      if is_file(folder, image, name) and not has_original(folder, plan, image, name) {
+        lacking.add(name)
+      }
+    }
+  }
+
+  folder.list(plan.delivery())
+    .filter(
+      entry => entry.stat.kind is not :file or not wanted.has(entry.name) or lacking.has(entry.name)
+    )
+    .map(entry => "{plan.delivery()}/{entry.name}")
+}
+
+// Removes each file that passed/ still has, and then the delivery's folder if that's all of them.
+// Returns the path of all that's left.
+pub fn discard(folder: io.Folder, plan: Plan) -> List<Text> {
+  found = folder.stat(plan.delivery()) else return []
+  if found.kind is not :folder { return [plan.delivery()] }
+
+  for image in plan.images {
+    for name in second_files.delivered_names(image, plan.also) {
+      if is_file(folder, image, name) { discard_if_spare(folder, plan, image, name) }
+    }
+  }
+
+  if folder.remove_folder_if_empty(plan.delivery()) { return [] }
+  folder.list_names(plan.delivery()).map(name => "{plan.delivery()}/{name}")
+}
+
+spec fn has_seen_bytes(path: Str) -> Bool {
+  any io.Folder.stat(_, seen) returned some(found) {
+    seen == path and found.kind is :file and found.size > 0
+  }
+}
+
+spec fn has_seen_sum(path: Str, sha256: Text?) -> Bool {
+  any checksums.of_file(_, seen) returned found { seen == path and sha256 == found }
+}
+
+fn discard_if_spare(folder: io.Folder, plan: Plan, image: Image, name: Str) {
+  // A file is only removed from the delivery once passed/ has been found to have it as it passed,
+  // and on the disk.
+  claim before io.Folder.remove(_, path, _) {
+    path == layout.delivered_file(image, name)
+      and io.Folder.sync(path: layout.beside_photo(image, name)) returned _
+      and last checksums.recorded(_, image) returned approved
+      and match approved {
+        none => not plan.needs_checksums and has_seen_bytes(layout.beside_photo(image, name))
+        some(checksum) if name == image.photo =>
+          has_seen_sum(layout.photo_file(image), checksum.sha256)
+        some(checksum) => match checksum.second_files {
+          none => has_seen_bytes(layout.beside_photo(image, name))
+          some(passed) => has_seen_sum(layout.beside_photo(image, name), passed.get(name))
+        }
+      }
+  }
+
+  // The original may have just been restored, and a power cut could then take both.
+  original = layout.beside_photo(image, name)
+  if folder.stat(original)?.kind != :file { return }
+  folder.sync(original)
+  folder.sync(layout.image_folder(image))
+
+  if has_original(folder, plan, image, name) {
+    folder.remove(layout.delivered_file(image, name), durable: false)
+  }
+}
+
+fn is_file(folder: io.Folder, image: Image, name: Str) -> Bool {
+  folder.stat(layout.delivered_file(image, name))?.kind == :file
+}
+
+// Whether passed/ has the image's file of this name, as it passed.
+fn has_original(folder: io.Folder, plan: Plan, image: Image, name: Str) -> Bool {
+  approved = checksums.recorded(folder, image) catch Damage(_) { return false }
+  standard = checksums.standard_for(image, name, approved, plan.needs_checksums)
+  checksums.meets(folder, layout.beside_photo(image, name), standard)
+}
