@@ -2462,3 +2462,31 @@ test "a photo's last copy is kept if the photo leaves passed/ during a release" 
     expect losses is [first, _, second, _] and losses == [first, first + 1, second, second + 1]
   })
 }
+
+fn changed_by_hand() -> CommandResult {
+  failure(1, "acme was changed by hand while it was being copied: release it again")
+}
+
+test "a delivery that's changed while release waits for a busy line doesn't go out" with scenarios {
+  with_line(() => {
+    pass_with([("a.jpg", "a.psd")])
+    (_, ran) = tasks.all(
+      () => by_hand(() => {
+        _lock = io.lock("line/lock", shared: true)
+        _ = tasks.sleep(1s)
+        io.save("line/orders/acme/delivery/a.jpg", "blur")
+        io.remove("line/orders/acme/delivery/a.psd")
+        io.save("line/orders/acme/delivery/Thumbs.db", "")
+      }),
+      () => retouch("release acme --also psd"),
+    )
+
+    expect ran == changed_by_hand()
+    expect files_in("line/released") == []
+
+    expect retouch("release acme --also psd") == would_be_lost("Thumbs.db")
+    remove_file("line/orders/acme/delivery/Thumbs.db")
+    _ = ok("release acme --also psd")
+    expect delivered("acme") == holding_own_names(["a.jpg", "a.psd"])
+  })
+}
