@@ -2490,3 +2490,93 @@ test "a delivery that's changed while release waits for a busy line doesn't go o
     expect delivered("acme") == holding_own_names(["a.jpg", "a.psd"])
   })
 }
+
+// What may happen to one file in a delivery, or to its folder.
+type Meddling =
+  | saved_over
+  | written_over_in_secret
+  | appended_to
+  | removed
+  | now_a_folder
+  | now_a_link
+  | stray_file
+  | stray_folder
+  | all_removed
+  | all_now_a_file
+
+// Returns false if there was nothing to meddle with yet.
+fn meddle(file: AcmeFile, meddling: Meddling) -> Bool {
+  delivery: Path = "line/orders/acme/delivery"
+  path: Path = "{delivery}/{file.file_name}"
+  if not main_host().edit_disk(disk => disk.is_folder("line/orders/acme/delivery")) { return false }
+  if meddling is :written_over_in_secret and read_file(file.draft()) is none { return false }
+
+  _ = tasks.sleep(10ms)  // A change within a tick of the disk's clock needn't show.
+  match meddling {
+    :saved_over => by_hand(() => io.save(path, "blurred"))
+    :written_over_in_secret => by_hand(() => {
+      before = io.open(path).stat()
+      io.open_to_write(path).write_at(0, file.file_name.upper_ascii())
+      file_details.set_times(path, before.modified, before.modified)
+    })
+    :appended_to => by_hand(() => io.open_to_write(path).write_at(5, "more"))
+    :removed => lose(file.draft(), :removed)
+    :now_a_folder => lose(file.draft(), :now_a_folder)
+    :now_a_link => lose(file.draft(), :now_a_link)
+    :stray_file => by_hand(() => io.save("{delivery}/Thumbs.db", ""))
+    :stray_folder => by_hand(() => io.make_folders("{delivery}/.thumbnails"))
+    :all_removed | :all_now_a_file => by_hand(() => {
+      io.remove_tree(delivery)
+      if meddling is :all_now_a_file { io.save(delivery, "a stray") }
+    })
+  }
+
+  true
+}
+
+fn is_turn_taken() -> Bool {
+  main_host().run_function(() => {
+    _ = io.lock("line/lock", wait: 0s, shared: true) catch e {
+      if e.reason is :busy { return true } else { panic("{e}") }
+    }
+
+    false
+  })
+}
+
+// Its last check of the delivery is in its turn, so a change during that may come too late.
+test "however the delivery changes before release's turn, it's right or the order stays open"
+    with scenarios {
+  set_time_limit(120s)
+  meddling = each(Meddling.all)
+  (option, file, record, has_draft) = each(
+    ("", AcmeFile.a_jpg, Record.from_before_checksums, false),
+    ("--also psd", AcmeFile.b_psd, Record.whole, true),
+  )
+  names = AcmeFile.all
+    .filter(other => option != "" or not other.is_second)
+    .map(other => Text(other.file_name))
+  with_line(() => {
+    var refusals = 0
+    at_each_step_of_release(
+      "release acme {option}",
+      () => {
+        write_passed_order(record)
+        if has_draft { write_file(file.draft(), "b.") }
+      },
+      () => not is_turn_taken() and meddle(file, meddling),
+      (_, ran) => if ran.exit_code == 0 {
+        expect delivered("acme") == holding_own_names(names)
+        expect main_host().run_function(() => io.list_names("line/released/acme/delivery") catch e {
+          panic("{e}")
+        }) == names
+      } else {
+        expect ran.exit_code == 1 and files_in("line/released") == []
+        expect not ran.stderr.contains("passed")  // Nothing is wrong with the images.
+        refusals += 1
+      },
+    )
+
+    expect refusals > 0
+  })
+}
