@@ -30,8 +30,8 @@ SPEC.md is a short brief. These are the places where it's silent, and what was d
    is waiting for that stage.
 10. A due time changes completely or not at all, and nothing else about its order changes, even with
     commands running at once, a kill or a power cut.
-11. An order released with `--also` has all of its photos and their second files in its delivery, and
-    nothing else, even after a kill or a power cut.
+11. A released order's delivery holds exactly the files that were asked for, as they passed, even after
+    a kill or a power cut.
 12. Without `--also`, the files beside a photo have no bearing on what `release` delivers or refuses.
 13. `release` never destroys the last copy of a file that the inspector passed, even if it fails or is
     killed.
@@ -61,6 +61,7 @@ SPEC.md is a short brief. These are the places where it's silent, and what was d
 - `release` checks the order again after copying its photos, and is refused if an image has been
   moved by hand meanwhile, or a photo has been replaced, has changed its size or time, or has passed
   again with other bytes. With `--also`, the same goes for the second files.
+- A change of a copy's permissions or links in delivery/ during a `release` counts as a change to it.
 - `pass` saves the checksums first, so an interrupted one may leave those without the move.
 - A rejection doesn't cancel an image's checksum. So an image that has one from an earlier or an
   interrupted `pass`, and is then rejected and moved to passed/ by hand, is released if its photo

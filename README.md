@@ -73,6 +73,15 @@ an interrupted release can just be run again, but **an edit made by hand in deli
 without warning. Each file is checked just before it's discarded. A photo that leaves passed/ in the
 instant between the two isn't noticed, so don't move photos while `release` is running.
 
+Just before it closes the order, `release` checks that delivery/ holds exactly the copies that it made
+and verified. If a file there has been changed, removed or added, it exits with 1 and leaves the order
+open. It goes by each file's identity, size and time of last change (ctime), so it can't notice:
+- a change that comes after that file's last check, in the final moments or once the order is released.
+- a write that keeps a file's size, and comes in the same tick of the disk's clock as the copying of
+  that file. That's a few milliseconds on most disks, and up to 2 s on some.
+- a write that Linux hasn't dated yet, such as one through a memory mapping, or from another machine
+  on a network disk.
+
 The exit code is 0 for done, 1 for refused, 2 for a bad command line, 3 for trouble with the files,
 and 4 for "not yet": nothing is waiting, no place is free, or the order isn't ready. After a 3 or a
 kill, the move was either made or not, and the board shows which.
@@ -212,12 +221,11 @@ rename or remove files, also cover any command that's added later.
 - With `--also`, each second file that's needed has been copied and synced too, and its copy matched
   the checksum from the pass. An image with no checksum, or one from before `--also`, is let off that
   comparison. `release` copies no other file.
+- `release` reads each copy back after noting its size and times, and only closes the order if its
+  check of the delivery, under the lock, has passed. What that check notices is only tested.
 - `release` only removes a file from the delivery once it has synced the one in passed/, and found that
   to match its checksum, or if it's let off, to be a regular file that isn't empty. The one exception
   is a copy that it has just tried to make, and has found not to be what passed.
-
-Those proofs leave room for a known bug in `release`, which REVIEWS.md shows. It doesn't notice if
-someone changes the delivery while it's running.
 
 **Parts of reading the line** are proved, each by itself. Orders are sorted by the numbers that `add`
 gave them, each photo on an order's list is counted where its image was seen, and the rules get the
@@ -239,7 +247,7 @@ them and still has its spare room for rework.
 - That a copy has the same bytes as its original, and that a checksum covers all of them and reads
   back as it was saved.
 - That a delivery keeps nothing from an interrupted `release`, and that `release` notices a file in
-  passed/ that changes, or passes again, while it's copying.
+  passed/ that changes, or passes again, while it's copying, and any change to the delivery.
 - Which name a second file has and which photos need one, finding those that are missing or clash,
   and that `pass` records each one that it can read.
 - That `add` copies every photo, refuses an empty one, saves the due time, and marks the order as

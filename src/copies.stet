@@ -1,6 +1,8 @@
 // The files in an open order's delivery/. They should be copies of those in passed/, but people
 // can change either folder at any time, so one of them may be all that's left of a photo.
+import file_details
 import io
+import system { FileTime }
 import ./checksums
 import ./layout
 import ./line { Image }
@@ -98,4 +100,29 @@ fn has_original(folder: io.Folder, plan: Plan, image: Image, name: Str) -> Bool 
   approved = checksums.recorded(folder, image) catch Damage(_) { return false }
   standard = checksums.standard_for(image, name, approved, plan.needs_checksums)
   checksums.meets(folder, layout.beside_photo(image, name), standard)
+}
+
+// This differs once a file has been written or replaced, even if its size and time were put back,
+// since nobody can set `changed`. It needn't for a write in the same tick of the disk's clock.
+pub data Stamp { inode: Int, size: Int, changed: FileTime }
+
+// By the name of each file in a delivery.
+pub type Stamps = Map<Text, Stamp?>
+
+pub fn stamp(folder: io.Folder, path: Str) -> Stamp? {
+  found = try file_details.metadata_in(folder, path)
+  Stamp { inode: found.inode, size: found.size, changed: found.changed }
+}
+
+// Whether the delivery holds just these files, as they were when they were stamped.
+pub fn are_unchanged(folder: io.Folder, plan: Plan, stamps: Stamps) -> Bool {
+  names = folder.list_names(plan.delivery())
+  Map.of(names, name => (name, stamp(folder, "{plan.delivery()}/{name}"))) == stamps
+}
+
+// Whether the error shows that someone else has changed the delivery, and not that the disk is at
+// fault.
+pub fn is_interference(folder: io.Folder, plan: Plan, error: io.Error) -> Bool {
+  "{error.path}/".starts_with("{folder.name_of(plan.delivery())}/")
+    and error.reason is :missing | :exists | :changed | :link | :is_folder | :not_folder | :not_file
 }

@@ -1066,7 +1066,7 @@ test "an order isn't released if an image is moved while the photos are copied" 
       == if is_taken_back {
         failure(4, "that order isn't ready: 1 of 2 passed")
       } else {
-        failure(1, "acme was changed by hand while it was being copied: release it again")
+        changed_by_hand()
       }
 
     expect files_in("line/released") == []
@@ -1090,7 +1090,7 @@ test "an image that's reworked while the photos are copied isn't delivered as it
     // The first is for a change that comes just before that photo's own copy has ended.
     expect [
       failure(3, "line/orders/acme/passed/acme.1/a.jpg: it has changed since it was read"),
-      failure(1, "acme was changed by hand while it was being copied: release it again"),
+      changed_by_hand(),
     ].has(ran)
   })
 }
@@ -1346,7 +1346,7 @@ test "a new pass during the copying is noticed, even if the photo keeps its size
       work_at([:inspection])
     }) else return
 
-    expect ran == failure(1, "acme was changed by hand while it was being copied: release it again")
+    expect ran == changed_by_hand()
   })
 }
 
@@ -2181,7 +2181,7 @@ test "however a second file changes during the copying, the order isn't released
 
     // The copy was whole by then, and is now the only one.
     at_end_of_copy = refusal([second_not_as_passed(1, "a.psd"), would_be_lost("a.psd")])
-    after_copy = failure(1, "acme was changed by hand while it was being copied: release it again")
+    after_copy = changed_by_hand()
     expect [before_copy, at_end_of_copy, after_copy].has(ran)
     if ran != before_copy {
       expect read_file("line/orders/acme/delivery/a.psd") == "layers a"

@@ -5,11 +5,11 @@ import io
 import json
 import system { Stat }
 import ./checksums { Checksum, Standard }
-import ./copies { Plan }
+import ./copies { Plan, Stamp, Stamps }
 import ./layout { Label, Name }
 import ./line { Image, NotReady }
 import ./second_files { Extension }
-import ./shared_folder
+import ./shared_folder { Turn }
 import ./survey { Damage, Manifest, Photo, Photos }
 import ./times { Time }
 
@@ -181,12 +181,12 @@ pub fn release(folder: io.Folder, order: Str, also: Extension?) {
   }
 
   // No other order's files are copied, and no second file unless it's asked for.
-  claim before deliver(_, image, _, asked) { image.order == order and asked == also }
+  claim before deliver(_, image, _, asked, _) { image.order == order and asked == also }
   claim if also is none { deliver_second_file never called }
   claim never uses copy_file except [deliver]
 
   // An image is only let off having a checksum if its order's own file says so.
-  claim before deliver(_, _, needs_checksum, _) {
+  claim before deliver(_, _, needs_checksum, _, _) {
     last survey.read_json<Manifest>(
       _,
       layout.manifest_in(layout.order_folder(order)),
@@ -201,6 +201,11 @@ pub fn release(folder: io.Folder, order: Str, also: Extension?) {
     }
   }
 
+  // The delivery has been looked at again since the wait for that turn.
+  claim before io.Folder.rename_new(_, _, _, _, _) {
+    after shared_folder.take_turn returned _ { last copies.are_unchanged returned true }
+  }
+
   // Nothing is discarded but this order's files in its delivery, and those one at a time.
   claim before copies.discard_if_spare(_, _, image, _) { image.order == order }
   claim never uses io.Folder.remove_tree
@@ -211,14 +216,23 @@ pub fn release(folder: io.Folder, order: Str, also: Extension?) {
   images = shared_folder.look(folder).images_to_release(order)
   needs_checksums = survey.read_manifest(folder, order).needs_checksums
   plan = Plan { order, images, also, needs_checksums }
+  turn = prepare_release(folder, plan) catch io.Error(error) {
+    if copies.is_interference(folder, plan, error) { fail Refusal.changed(order) }
+    fail error
+  }
+
+  turn.change(() => folder.rename_new(layout.order_folder(order), layout.released_folder(order)))
+}
+
+// Writes the delivery, and returns a turn in which it has been found to be right still.
+fn prepare_release(folder: io.Folder, plan: Plan) -> Turn {
+  Plan { order, images, also, .. } = plan
   copied = (photo_stats(folder, images), second_stats(folder, images, also))
-  refuse_if_any(
-    folder,
-    plan,
-    second_file_flaws(images, also, copied.1),
-    copies.irreplaceable(folder, plan),
-  )
-  approved = write_delivery(folder, plan)
+  flaws = second_file_flaws(images, also, copied.1)
+  refuse_if_any(folder, plan, flaws, copies.irreplaceable(folder, plan))
+
+  var stamps: Stamps = Map()
+  approved = write_delivery(folder, plan, edit stamps)
 
   // No command moves an image that has passed, but a person may have while the photos were copied.
   // It may even have been reworked, and have passed again.
@@ -232,7 +246,9 @@ pub fn release(folder: io.Folder, order: Str, also: Extension?) {
     fail Refusal.changed(order)
   }
 
-  turn.change(() => folder.rename_new(layout.order_folder(order), layout.released_folder(order)))
+  // This comes last, since any later change to the delivery goes out with it.
+  if not copies.are_unchanged(folder, plan, stamps) { fail Refusal.changed(order) }
+  turn
 }
 
 // A photo's Stat changes when it's edited or replaced.
@@ -318,9 +334,9 @@ fn narrowed(checksum: Checksum?, also: Extension?) -> Checksum? {
 
 // Writes the delivery anew, and makes it durable. Returns the checksums that each image was held
 // to. If it fails, its copies are discarded, since they may be what has filled the disk.
-fn write_delivery(folder: io.Folder, plan: Plan) -> List<Checksum?> {
+fn write_delivery(folder: io.Folder, plan: Plan, edit stamps: Stamps) -> List<Checksum?> {
   refuse_if_any(folder, plan, [], copies.discard(folder, plan))
-  fill_delivery(folder, plan) catch e {
+  fill_delivery(folder, plan, edit stamps) catch e {
     at_risk = copies.discard(folder, plan) catch cleanup {
       Log.line("retouch: a draft is left behind: {cleanup}")
       []
@@ -334,14 +350,15 @@ fn write_delivery(folder: io.Folder, plan: Plan) -> List<Checksum?> {
   }
 }
 
-fn fill_delivery(folder: io.Folder, plan: Plan) -> List<Checksum?> {
+fn fill_delivery(folder: io.Folder, plan: Plan, edit stamps: Stamps) -> List<Checksum?> {
   folder.make_folders(plan.delivery())
   var approved = List<Checksum?>()
   for at, image in plan.images {
     invariant every done in plan.images[..at] { deliver(image: done, also: plan.also) returned _ }
     invariant io.Folder.remove never called
 
-    approved.push(narrowed(deliver(folder, image, plan.needs_checksums, plan.also), plan.also))
+    checksum = deliver(folder, image, plan.needs_checksums, plan.also, edit stamps)
+    approved.push(narrowed(checksum, plan.also))
   }
 
   folder.sync_tree(plan.delivery())
@@ -350,13 +367,19 @@ fn fill_delivery(folder: io.Folder, plan: Plan) -> List<Checksum?> {
 
 // Copies the image's photo to its order's delivery, and any second file that's asked for. Returns
 // the recorded checksum, if any.
-fn deliver(folder: io.Folder, image: Image, needs_checksum: Bool, also: Extension?) -> Checksum? {
+fn deliver(
+  folder: io.Folder,
+  image: Image,
+  needs_checksum: Bool,
+  also: Extension?,
+  edit stamps: Stamps,
+) -> Checksum? {
   claim if succeeds {
     deliver_photo(image: image, needs_checksum: needs_checksum) returned (result)
   }
 
   claim if succeeds and second_files.name_for(image.photo, also) is some(name) {
-    deliver_second_file(_, image, name, result) returned _
+    deliver_second_file(_, image, name, result, _) returned _
   }
 
   // Nothing else is put in the delivery.
@@ -366,9 +389,9 @@ fn deliver(folder: io.Folder, image: Image, needs_checksum: Bool, also: Extensio
         and path == layout.delivered_file(image, name))
   }
 
-  approved = deliver_photo(folder, image, needs_checksum)
+  approved = deliver_photo(folder, image, needs_checksum, edit stamps)
   if second_files.name_for(image.photo, also) is some(name) {
-    deliver_second_file(folder, image, name, approved)
+    deliver_second_file(folder, image, name, approved, edit stamps)
   }
 
   approved
@@ -377,7 +400,12 @@ fn deliver(folder: io.Folder, image: Image, needs_checksum: Bool, also: Extensio
 // Copies the photo under the name that it came with. Returns the recorded checksum, if any. It's
 // the copy that's compared with that, since the photo could change between a comparison and the
 // copying.
-fn deliver_photo(folder: io.Folder, image: Image, needs_checksum: Bool) -> Checksum? {
+fn deliver_photo(
+  folder: io.Folder,
+  image: Image,
+  needs_checksum: Bool,
+  edit stamps: Stamps,
+) -> Checksum? {
   claim before copy_photo(original, _, path) {
     path == layout.delivered_photo(image) and any io.Folder.open(_, opened) returned file {
       opened == layout.photo_file(image) and file.name == original.name
@@ -400,16 +428,18 @@ fn deliver_photo(folder: io.Folder, image: Image, needs_checksum: Bool) -> Check
   }
 
   approved = checksums.recorded(folder, image)
-  copy_out(
-    folder,
-    image,
-    image.photo,
-    checksums.standard_for(image, image.photo, approved, needs_checksum),
-  )
+  standard = checksums.standard_for(image, image.photo, approved, needs_checksum)
+  stamps[image.photo] = copy_out(folder, image, image.photo, standard)
   approved
 }
 
-fn deliver_second_file(folder: io.Folder, image: Image, name: Str, approved: Checksum?) {
+fn deliver_second_file(
+  folder: io.Folder,
+  image: Image,
+  name: Str,
+  approved: Checksum?,
+  edit stamps: Stamps,
+) {
   require name != image.photo
 
   claim before copy_file(original, _, path) {
@@ -429,12 +459,21 @@ fn deliver_second_file(folder: io.Folder, image: Image, name: Str, approved: Che
     }
   }
 
-  copy_out(folder, image, name, checksums.standard_for(image, name, approved, is_needed: false))
+  standard = checksums.standard_for(image, name, approved, is_needed: false)
+  stamps[name] = copy_out(folder, image, name, standard)
 }
 
 // Copies the image's file of this name to the delivery, and fails unless the copy meets the
 // standard. An audit then says why, unless something was changed meanwhile.
-fn copy_out(folder: io.Folder, image: Image, name: Str, standard: Standard) {
+fn copy_out(folder: io.Folder, image: Image, name: Str, standard: Standard) -> Stamp? {
+  // The copy is stamped before it's read back, so no change can come between the two unnoticed.
+  claim if succeeds {
+    copies.stamp(path: layout.delivered_file(image, name)) returned (result)
+      and after copies.stamp returned _ {
+        checksums.of_file(path: layout.delivered_file(image, name)) returned _
+      }
+  }
+
   // It only removes the copy that it set out to make, and only if that isn't what passed.
   claim before io.Folder.remove(_, path, _) {
     path == layout.delivered_file(image, name)
@@ -453,9 +492,16 @@ fn copy_out(folder: io.Folder, image: Image, name: Str, standard: Standard) {
       _ = copy_file(original, folder, path)
     }
 
-    if standard is not :let_off and not checksums.meets(folder, path, standard) {
-      fail Refusal.changed(image.order)
+    // With no checksum to go by, the copy has to match its original.
+    expected: Standard = if standard is :let_off {
+      :sha256(checksums.of_file(folder, layout.beside_photo(image, name)))
+    } else {
+      standard
     }
+
+    stamp = copies.stamp(folder, path)
+    if not checksums.meets(folder, path, expected) { fail Refusal.changed(image.order) }
+    stamp
   } catch e {
     // A bad copy that was made here is of no use. But a good one may have outlived its original.
     if e is not io.Error { reason: :exists, .. } and not checksums.meets(folder, path, standard) {
