@@ -19,20 +19,20 @@ pub fn irreplaceable(folder: io.Folder, plan: Plan) -> List<Text> {
   found = folder.stat(plan.delivery()) else return []
   if found.kind is not :folder { return [plan.delivery()] }
 
+  entries = folder.list(plan.delivery())
+  files = file_names(entries)
   var wanted = Set<Text>(), lacking = Set<Text>()
   for image in plan.images {
     for name in second_files.delivered_names(image, plan.also) {
+      if not files.has(name) { continue }
+
       wanted.add(name)
-      if is_file(folder, image, name) and not has_original(folder, plan, image, name) {
-        lacking.add(name)
-      }
+      if not has_original(folder, plan, image, name) { lacking.add(name) }
     }
   }
 
-  folder.list(plan.delivery())
-    .filter(
-      entry => entry.stat.kind is not :file or not wanted.has(entry.name) or lacking.has(entry.name)
-    )
+  entries
+    .filter(entry => not wanted.has(entry.name) or lacking.has(entry.name))
     .map(entry => "{plan.delivery()}/{entry.name}")
 }
 
@@ -42,9 +42,10 @@ pub fn discard(folder: io.Folder, plan: Plan) -> List<Text> {
   found = folder.stat(plan.delivery()) else return []
   if found.kind is not :folder { return [plan.delivery()] }
 
+  files = file_names(folder.list(plan.delivery()))
   for image in plan.images {
     for name in second_files.delivered_names(image, plan.also) {
-      if is_file(folder, image, name) { discard_if_spare(folder, plan, image, name) }
+      if files.has(name) { discard_if_spare(folder, plan, image, name) }
     }
   }
 
@@ -91,8 +92,8 @@ fn discard_if_spare(folder: io.Folder, plan: Plan, image: Image, name: Str) {
   }
 }
 
-fn is_file(folder: io.Folder, image: Image, name: Str) -> Bool {
-  folder.stat(layout.delivered_file(image, name))?.kind == :file
+fn file_names(entries: [io.Entry]) -> Set<Text> {
+  Set.of(entries.filter(entry => entry.stat.kind is :file).map(entry => entry.name))
 }
 
 // Whether passed/ has the image's file of this name, as it passed.

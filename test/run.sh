@@ -85,6 +85,7 @@ for _ in 1 2; do
   retouch pass mita > /dev/null
 done
 
+mkdir line/orders/layered/delivery
 status=0
 retouch release layered --also afphoto 2> err || status=$?
 [ "$status $(grep -c 'has no second file' err)" = '1 2' ] || fail "$(cat err)"
