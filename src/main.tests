@@ -2057,13 +2057,72 @@ test "a second file that's changed or added after the pass isn't delivered" with
   })
 }
 
-test "a second file that was empty when it passed is delivered" with scenarios {
+fn empty_second_file(number: Int, name: Str) -> CommandResult {
+  failure(
+    1,
+    "acme.{number} has an empty second file: restore orders/acme/passed/acme.{number}/{name}, or move its folder to orders/acme/incoming",
+  )
+}
+
+test "a second file that was empty when it passed isn't delivered" with scenarios {
   with_line(() => {
     _ = ok("add acme in/a.jpg")
-    write_file("line/orders/acme/incoming/acme.1/a.xmp", "")
+    write_file("line/orders/acme/incoming/acme.1/a.psd", "")
     work_at(Stage.all)
-    _ = ok("release acme --also xmp")
-    expect delivered("acme") == Map.of_pairs([("a.jpg", "photo a"), ("a.xmp", "")])
+    expect retouch("release acme --also psd") == empty_second_file(1, "a.psd")
+
+    expect ok("release acme") == "line/released/acme/delivery\n"
+    expect delivered("acme") == Map.of_pairs([("a.jpg", "photo a")])
+  })
+}
+
+fn open_in_editor(path: Str) -> io.File {
+  main_host()
+    .run_function(() => io.Folder.open_to_edit(".").open_to_write(path) catch e { panic("{e}") })
+}
+
+fn still_being_saved(number: Int, name: Str) -> CommandResult {
+  failure(
+    1,
+    "acme.{number} has a second file that's still being saved: close orders/acme/passed/acme.{number}/{name}",
+  )
+}
+
+test "a second file that's still being saved passes, but isn't delivered" with scenarios {
+  with_line(() => {
+    _ = ok("add acme in/a.jpg")
+    write_file("line/orders/acme/incoming/acme.1/a.psd", "half of the lay")
+    _editor = open_in_editor("line/orders/acme/incoming/acme.1/a.psd")
+    work_at(Stage.all)
+    expect retouch("release acme --also psd") == still_being_saved(1, "a.psd")
+
+    _ = ok("release acme")
+    expect delivered("acme") == Map.of_pairs([("a.jpg", "photo a")])
+  })
+}
+
+test "an inspector's note isn't delivered as a second file" with scenarios {
+  with_line(() => {
+    photo = each("sent-back.jpg", "sent-back")
+    write_file("in/{photo}", photo)
+    _ = ok("add acme in/{photo}")
+    work_at([:outlining, :retouching])
+    _ = ok("claim inspection mita")
+    _ = ok("reject mita --note 'halo on the sleeve'")
+    work_at([:retouching, :inspection])
+    if each(false, true) {
+      write_file("line/orders/acme/checksums/acme.1", json.encode(checksums.Checksum {
+        sha256: digest(photo),
+      }))
+    }
+
+    expect retouch("release acme --also txt") == failure(
+      1,
+      "acme.1 can't have sent-back.txt as its second file, since that name is for the inspector's note",
+    )
+
+    _ = ok("release acme")
+    expect delivered("acme") == holding_own_names([photo])
   })
 }
 
