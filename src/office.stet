@@ -152,6 +152,13 @@ pub fn set_due(folder: io.Folder, order: Str, due: Time?) {
   turn.change(() => folder.save(path, "{json.encode(manifest)}\n"))
 }
 
+// The second file isn't an inspector's note, and Linux hasn't said that it's still being saved.
+spec fn is_seen_fit(image: Image, name: Str) -> Bool {
+  name != layout.note_name and any io.Folder.is_open_for_writing(_, path) returned is_open {
+    path == layout.beside_photo(image, name) and is_open != true
+  }
+}
+
 // Gathers a finished order's photos in one folder for the customer, with their second files if
 // `also` is given, and takes the order off the line.
 pub fn release(folder: io.Folder, order: Str, also: Extension?) {
@@ -198,6 +205,17 @@ pub fn release(folder: io.Folder, order: Str, also: Extension?) {
     after copy_file returned _ {
       io.Folder.sync_tree(path: layout.delivery_in(layout.order_folder(order))) returned _
         and io.Folder.remove never called
+    }
+  }
+
+  // In that turn, each second file has been found fit for a customer, whatever its checksum says.
+  claim before io.Folder.rename_new(_, _, _, _, _) {
+    after shared_folder.take_turn returned _ {
+      last survey.read_line returned line and every image in line.images {
+        if image.order == order and second_files.name_for(image.photo, also) is some(name) {
+          is_seen_fit(image, name)
+        }
+      }
     }
   }
 
@@ -541,6 +559,11 @@ fn copy_photo(original: io.File, folder: io.Folder, path: Str) {
 // Returns whether it had any bytes. The copy gets the permissions of any new file, and not the
 // original's, so that every worker can edit it even if the original was read-only.
 fn copy_file(original: io.File, folder: io.Folder, path: Str) -> Bool {
+  // Every file comes onto the line and leaves it by this function, so none does so empty.
+  claim if succeeds {
+    any io.File.add(_, chunk) returned _ { chunk.size > 0 }
+  }
+
   duplicate = folder.create_new(path, replacing: none)
   var has_bytes = false
   original.fail_if_changed(() => original.read_with(chunk => {
