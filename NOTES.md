@@ -3,11 +3,6 @@
 ## Open questions
 SPEC.md is a short brief. These are the places where it's silent, and what was decided.
 
-- **May `release --also` deliver a second file that was changed or added after the pass?** No, since
-  rule 7 says that a customer gets exactly the bytes that the inspector passed. So a forgotten layered
-  copy can't just be dropped into passed/: its image has to pass again.
-- **What if the image passed before second files had checksums?** Nothing says what its second file
-  held then, so that's delivered without the comparison, as such photos are.
 - **How far back can an inspector send an image?** To retouching or to outlining. So claiming an
   image for inspection reserves a place at both, and the one that isn't used is given up.
 - **Do photos that nobody has started count toward a limit?** No. They wait with their order, and
@@ -23,7 +18,7 @@ SPEC.md is a short brief. These are the places where it's silent, and what was d
 5. An order is released only when every one of its images has passed.
 6. No photo is lost or given to two workers, even if commands run at once, or one is killed, or the
    power fails.
-7. A customer gets exactly the bytes that the inspector passed, and never an empty photo.
+7. A customer gets exactly the bytes that the inspector passed, and never an empty file.
 8. Once it's put back, an image with no photo holds up no other image, and none of its files is lost,
    even in a kill or a power cut.
 9. Except where rework or outlining's queue goes first, nobody is given an image while one due sooner
@@ -68,16 +63,20 @@ SPEC.md is a short brief. These are the places where it's silent, and what was d
   still has those bytes.
 - `pass` records a checksum of each file that `--also` could ask for. It goes ahead without one that
   it may not read, or that changes as it's read, and `release --also` then refuses that file.
-- A second file may be empty, but may not be a link. Only its name picks it out, so for a photo called
-  sent-back.jpg, `--also txt` delivers the inspector's note.
+- `release --also` refuses a second file that was changed or added after the pass. So a forgotten
+  layered copy can't just be dropped into passed/: its image has to pass again.
+- If an image passed before second files had checksums, its second file isn't compared.
+- A second file may not be a link. One called sent-back.txt is refused even if its image was never
+  rejected. Whether one is open for writing is asked before the copying, and again after it.
 - A second file's name also clashes with another photo's, as with `--also psd` for a.jpg and a.psd.
   The refusal names each image in a clash, along with any others that can't be delivered.
 - `add` marks each order as needing checksums, in its order.json. If any image of such an order has
   none, `release` exits with 1 and names each, along with any photos that are changed or empty. In an
   order without the mark, an image with no checksum is released without the comparison.
 - `release` exits with 3 if a checksum is damaged, unless it has to refuse an image for having none,
-  or for a second file that's missing or clashes, or has a file in delivery/ to name. Passing that image again sets the damaged one aside
-  as a stray. It also exits with 3 if a photo is gone from passed/, unless it has an image to refuse.
+  or for anything about a second file other than its checksum, or has a file in delivery/ to name.
+  Passing that image again sets the damaged one aside as a stray. It also exits with 3 if a photo is
+  gone from passed/, unless it has an image to refuse or a file to name.
 - An order's name can't be used again while released/ still has it. Nothing there is ever deleted.
 - An image whose folder is in lost/, or has been taken away, shows as missing, gives up its places,
   and holds up its order. Putting the folder in the order's incoming/ starts it again, ahead of the

@@ -98,10 +98,13 @@ no second file. EXT is 1 to 8 ASCII letters or digits, and its case matters.
 
 `release` exits with 1, names each image at fault and leaves the order open if:
 - an image has no regular file of that name.
+- a second file is empty, or is called sent-back.txt, like an inspector's note.
+- a second file is open for writing. Linux can only tell for your own files on a local disk, or for
+  anyone's there if you're root. Nothing notices a save that was abandoned halfway before the pass.
 - two files would have one name in the delivery, as a.psd would for a.jpg and a.tif.
 - a second file was changed or added after its image's latest pass. So **save it before the image
   passes.** Otherwise restore it, or move the image's folder to incoming/. An image that passed before
-  the program had `--also` is let off this comparison.
+  the program had `--also` is let off this comparison, but not the other checks.
 
 If the release is interrupted, run it again with the same option.
 
@@ -216,11 +219,13 @@ rename or remove files, also cover any command that's added later.
 - `setup` only saves limits that fit the images which it found under the lock.
 - `release` only closes the order that it was given, and only if it finds, under the lock, that all of
   its images have passed. By then it has copied each photo from passed/ to the delivery, and synced it.
-- No photo was empty when `release` copied it, and each copy matched the checksum from its pass. An
-  image with no checksum is only let off if its order isn't marked as needing them.
+- No file was empty when `release` copied it, and each photo's copy matched the checksum from its pass.
+  An image with no checksum is only let off if its order isn't marked as needing them.
 - With `--also`, each second file that's needed has been copied and synced too, and its copy matched
   the checksum from the pass. An image with no checksum, or one from before `--also`, is let off that
   comparison. `release` copies no other file.
+- No second file is called sent-back.txt. Under the lock, Linux has been asked whether each is open for
+  writing, and hasn't said that it is.
 - `release` reads each copy back after noting its size and times, and only closes the order if its
   check of the delivery, under the lock, has passed. What that check notices is only tested.
 - `release` only removes a file from the delivery once it has synced the one in passed/, and found that

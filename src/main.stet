@@ -120,7 +120,7 @@ claim never uses io.Folder.rename_new except [
   floor.move_image,
   floor.set_aside,
   office.add_order,
-  office.release,
+  office.close_order,
 ]
 
 claim never uses floor.set_aside except [
@@ -308,6 +308,9 @@ fn describe_flaw(flaw: office.Flaw) -> Text {
     :not_as_passed(image) => "{layout.id(image)} has changed since it passed: restore {layout.photo_file(image)}, or move its folder to {layout.shelf(image.order, :incoming)}"
     :no_checksum(image) => "{layout.id(image)} has no checksum, so it may not have been inspected: move its folder to {layout.shelf(image.order, :incoming)}"
     :no_second_file(image, name) => "{layout.id(image)} has no second file: {layout.beside_photo(image, name)} is missing, or isn't a regular file"
+    :empty_second_file(image, name) => "{layout.id(image)} has an empty second file: restore {layout.beside_photo(image, name)}, or move its folder to {layout.shelf(image.order, :incoming)}"
+    :second_is_note(image) => "{layout.id(image)} can't have {layout.note_name} as its second file, since that name is for the inspector's note"
+    :second_being_written(image, name) => "{layout.id(image)} has a second file that's still being saved: close {layout.beside_photo(image, name)}"
     :name_clash(image, name) =>
       "{layout.id(image)} isn't the only image that would deliver a file called {name}"
     :second_not_as_passed(image, name) => "{layout.id(image)} didn't pass with this {name}: restore {layout.beside_photo(image, name)}, or move its folder to {layout.shelf(image.order, :incoming)}"

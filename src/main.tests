@@ -2036,11 +2036,14 @@ test "a second file that's changed or added after the pass isn't delivered" with
   with_line(() => {
     pass_with([("a.jpg", "layers.psd"), ("b.jpg", "b.psd")])
     write_file("line/orders/acme/passed/acme.1/a.psd", "a.psd")
-    write_file("line/orders/acme/passed/acme.2/b.psd", each("B.PSD", ""))
+    (bytes, reasons) = each(
+      ("B.PSD", [second_not_as_passed(1, "a.psd"), second_not_as_passed(2, "b.psd")]),
+      ("", [empty_second_file(2, "b.psd"), second_not_as_passed(1, "a.psd")]),
+    )
+    write_file("line/orders/acme/passed/acme.2/b.psd", bytes)
     before = contents()
 
-    stderr = second_not_as_passed(1, "a.psd").stderr + second_not_as_passed(2, "b.psd").stderr
-    expect retouch("release acme --also psd") == CommandResult { exit_code: 1, stderr }
+    expect retouch("release acme --also psd") == refusal(reasons)
     expect contents() == before
 
     if each(false, true) {
@@ -2232,14 +2235,14 @@ test "however a second file changes during the copying, the order isn't released
     ran = pause_release("release acme --also psd", 320, () => tamper_with(second, tampering))
       else return
 
-    before_copy = if tampering is :removed {
-      failure(3, "line/orders/acme/passed/acme.1/a.psd: no such file or folder")
-    } else {
-      second_not_as_passed(1, "a.psd")
+    before_copy = match tampering {
+      :removed => no_second_file("acme.1", "acme.1/a.psd")
+      :emptied => empty_second_file(1, "a.psd")
+      :written_over | :replaced => second_not_as_passed(1, "a.psd")
     }
 
     // The copy was whole by then, and is now the only one.
-    at_end_of_copy = refusal([second_not_as_passed(1, "a.psd"), would_be_lost("a.psd")])
+    at_end_of_copy = refusal([before_copy, would_be_lost("a.psd")])
     after_copy = changed_by_hand()
     expect [before_copy, at_end_of_copy, after_copy].has(ran)
     if ran != before_copy {
@@ -2637,5 +2640,53 @@ test "however the delivery changes before release's turn, it's right or the orde
     )
 
     expect refusals > 0
+  })
+}
+
+test "each second file that's empty or open is named, whatever is on record" with scenarios {
+  (record, is_empty) = (
+    each(Record.whole, Record.from_before_also, Record.from_before_checksums, Record.damaged),
+    each(false, true),
+  )
+  with_line(() => {
+    write_passed_order(record)
+    seconds = [AcmeFile.a_psd, AcmeFile.b_psd]
+    var editors = List<io.File>()
+    for file in seconds {
+      if is_empty {
+        write_file(file.original(), "")
+      } else {
+        editors.push(open_in_editor(file.original()))
+      }
+    }
+
+    expect retouch("release acme --also psd") == refusal(seconds.map(file => {
+      if is_empty {
+        empty_second_file(file.number, file.file_name)
+      } else {
+        still_being_saved(file.number, file.file_name)
+      }
+    }))
+
+    expect files_in("line/released") == []
+  })
+}
+
+test "a second file that's opened while release waits for a busy line isn't delivered"
+    with scenarios {
+  with_line(() => {
+    pass_with([("a.jpg", "a.psd")])
+    (_, ran) = tasks.all(
+      () => by_hand(() => {
+        lock = io.lock("line/lock", shared: true)
+        _ = tasks.sleep(1s)
+        _editor = io.open_to_write("line/orders/acme/passed/acme.1/a.psd")
+        _ = take lock
+        _ = tasks.sleep(1s)
+      }),
+      () => retouch("release acme --also psd"),
+    )
+
+    expect ran == still_being_saved(1, "a.psd")
   })
 }

@@ -9,7 +9,7 @@ import ./copies { Plan, Stamp, Stamps }
 import ./layout { Label, Name }
 import ./line { Image, NotReady }
 import ./second_files { Extension }
-import ./shared_folder { Turn }
+import ./shared_folder
 import ./survey { Damage, Manifest, Photo, Photos }
 import ./times { Time }
 
@@ -30,6 +30,9 @@ pub type Flaw =
   | not_as_passed(Image)
   | no_checksum(Image)
   | no_second_file(Image, name: Text)
+  | empty_second_file(Image, name: Text)
+  | second_is_note(Image)
+  | second_being_written(Image, name: Text)
   | name_clash(Image, name: Text)
   | second_not_as_passed(Image, name: Text)
 
@@ -112,7 +115,7 @@ fn fill_order(folder: io.Folder, order: Str, manifest: Manifest, sources: [Sourc
     image_folder = "{layout.incoming_in(layout.draft)}/{label.folder_name()}"
     original = file_details.open_regular_file(source.path)
     folder.make_folders(image_folder, durable: false)
-    copy_photo(original, folder, "{image_folder}/{source.name}")
+    copy_file(original, folder, "{image_folder}/{source.name}")
   }
 
   folder.make_folders(layout.passed_in(layout.draft), durable: false)
@@ -162,60 +165,105 @@ spec fn is_seen_fit(image: Image, name: Str) -> Bool {
 // Gathers a finished order's photos in one folder for the customer, with their second files if
 // `also` is given, and takes the order off the line.
 pub fn release(folder: io.Folder, order: Str, also: Extension?) {
+  claim if fails Refusal.already_released(_) { has_seen_released(order) }
+
+  // It does what it was asked to. An image is only let off having a checksum if its order's own
+  // file says so.
+  claim before carry_out(_, plan) {
+    plan.order == order
+      and plan.also == also
+      and (every image in plan.images { image.order == order })
+      and last survey.read_json<Manifest>(
+        _,
+        layout.manifest_in(layout.order_folder(order)),
+      ) returned saved
+      and plan.needs_checksums == saved.needs_checksums
+  }
+
+  claim if succeeds { carry_out returned _ }
+  claim never uses files except [
+    files.read,
+    shared_folder.lock_office,
+    shared_folder.look,
+    carry_out,
+  ]
+
+  _office = shared_folder.lock_office(folder)
+  check_unreleased(folder, order)
+
+  images = shared_folder.look(folder).images_to_release(order)
+  needs_checksums = survey.read_manifest(folder, order).needs_checksums
+  plan = Plan { order, images, also, needs_checksums }
+  carry_out(folder, plan) catch io.Error(error) {
+    if copies.is_interference(folder, plan, error) { fail Refusal.changed(order) }
+    fail error
+  }
+}
+
+// Writes the delivery, and closes the order.
+fn carry_out(folder: io.Folder, plan: Plan) {
+  // By the time that the order is closed, the delivery has a copy of each image's photo, and of any
+  // second file that was asked for. The copies are on the disk, and haven't been discarded.
+  claim before close_order(_, closed, _, _, _) { closed == plan and has_filled(plan) }
+  claim if succeeds { close_order returned _ }
+  claim never uses copy_file except [write_delivery]
+
+  // Nothing is discarded but files in the delivery, and those one at a time.
+  claim never uses io.Folder.remove except [write_delivery]
+  claim never uses io.Folder.remove_tree
+  claim before write_delivery(_, written, _) { written == plan }
+
+  copied = (photo_stats(folder, plan.images), second_stats(folder, plan.images, plan.also))
+  flaws = second_file_flaws(folder, plan, copied.1)
+  refuse_if_any(folder, plan, flaws, copies.irreplaceable(folder, plan))
+
+  var stamps: Stamps = Map()
+  approved = write_delivery(folder, plan, edit stamps)
+  close_order(folder, plan, copied, approved, stamps)
+}
+
+spec fn has_filled(plan: Plan) -> Bool {
+  (every image in plan.images { deliver(image: image, also: plan.also) returned _ })
+    and after copy_file returned _ {
+      io.Folder.sync_tree(path: plan.delivery()) returned _ and io.Folder.remove never called
+    }
+}
+
+// Takes the order off the line, if it and its delivery are still as they were when it was copied.
+fn close_order(
+  folder: io.Folder,
+  plan: Plan,
+  copied: (List<Stat?>, List<Stat?>),
+  approved: [Checksum?],
+  stamps: Stamps,
+) {
+  require copied.1.size == plan.images.size
+
   // The only thing that's renamed is this order's folder.
   claim before io.Folder.rename_new(_, from, to, durable, into) {
-    from == layout.order_folder(order)
-      and to == layout.released_folder(order)
+    from == layout.order_folder(plan.order)
+      and to == layout.released_folder(plan.order)
       and durable
       and into is none
   }
 
   claim if succeeds { io.Folder.rename_new returned _ }
-  claim if fails Refusal.already_released(_) { has_seen_released(order) }
 
-  // In the turn that renames it, each of its images has been found to have passed, and the delivery
-  // has a copy of that image's photo, and of any second file that was asked for.
+  // In the turn that renames it, each of its images has been found to have passed, and to be in the
+  // plan. Each second file has been found fit for a customer, whatever its checksum says.
   claim before io.Folder.rename_new(_, _, _, _, _) {
-    shared_folder.take_turn returned _
-      and (after shared_folder.take_turn returned _ { survey.read_line returned _ })
-      and last survey.read_line returned line
-      and line.images.any(image => image.order == order)
-      and every image in line.images {
-        if image.order == order {
-          image.place is :passed and deliver(image: image, also: also) returned _
+    shared_folder.take_turn returned _ and after shared_folder.take_turn returned _ {
+      last survey.read_line returned line
+        and line.images.any(image => image.order == plan.order)
+        and every image in line.images {
+          if image.order == plan.order {
+            image.place is :passed
+              and plan.images.has(image)
+              and if second_files.name_for(image.photo, plan.also) is some(name) {
+                is_seen_fit(image, name)
+              }
+          }
         }
-      }
-  }
-
-  // No other order's files are copied, and no second file unless it's asked for.
-  claim before deliver(_, image, _, asked, _) { image.order == order and asked == also }
-  claim if also is none { deliver_second_file never called }
-  claim never uses copy_file except [deliver]
-
-  // An image is only let off having a checksum if its order's own file says so.
-  claim before deliver(_, _, needs_checksum, _, _) {
-    last survey.read_json<Manifest>(
-      _,
-      layout.manifest_in(layout.order_folder(order)),
-    ) returned saved and needs_checksum == saved.needs_checksums
-  }
-
-  // The copies are on the disk by then, and haven't been discarded.
-  claim before io.Folder.rename_new(_, _, _, _, _) {
-    after copy_file returned _ {
-      io.Folder.sync_tree(path: layout.delivery_in(layout.order_folder(order))) returned _
-        and io.Folder.remove never called
-    }
-  }
-
-  // In that turn, each second file has been found fit for a customer, whatever its checksum says.
-  claim before io.Folder.rename_new(_, _, _, _, _) {
-    after shared_folder.take_turn returned _ {
-      last survey.read_line returned line and every image in line.images {
-        if image.order == order and second_files.name_for(image.photo, also) is some(name) {
-          is_seen_fit(image, name)
-        }
-      }
     }
   }
 
@@ -224,33 +272,7 @@ pub fn release(folder: io.Folder, order: Str, also: Extension?) {
     after shared_folder.take_turn returned _ { last copies.are_unchanged returned true }
   }
 
-  // Nothing is discarded but this order's files in its delivery, and those one at a time.
-  claim before copies.discard_if_spare(_, _, image, _) { image.order == order }
-  claim never uses io.Folder.remove_tree
-
-  _office = shared_folder.lock_office(folder)
-  check_unreleased(folder, order)
-
-  images = shared_folder.look(folder).images_to_release(order)
-  needs_checksums = survey.read_manifest(folder, order).needs_checksums
-  plan = Plan { order, images, also, needs_checksums }
-  turn = prepare_release(folder, plan) catch io.Error(error) {
-    if copies.is_interference(folder, plan, error) { fail Refusal.changed(order) }
-    fail error
-  }
-
-  turn.change(() => folder.rename_new(layout.order_folder(order), layout.released_folder(order)))
-}
-
-// Writes the delivery, and returns a turn in which it has been found to be right still.
-fn prepare_release(folder: io.Folder, plan: Plan) -> Turn {
   Plan { order, images, also, .. } = plan
-  copied = (photo_stats(folder, images), second_stats(folder, images, also))
-  flaws = second_file_flaws(images, also, copied.1)
-  refuse_if_any(folder, plan, flaws, copies.irreplaceable(folder, plan))
-
-  var stamps: Stamps = Map()
-  approved = write_delivery(folder, plan, edit stamps)
 
   // No command moves an image that has passed, but a person may have while the photos were copied.
   // It may even have been reworked, and have passed again.
@@ -264,9 +286,13 @@ fn prepare_release(folder: io.Folder, plan: Plan) -> Turn {
     fail Refusal.changed(order)
   }
 
+  // An editor may have opened a second file, and not yet written to it.
+  flaws = second_file_flaws(folder, plan, copied.1)
+  if not flaws.is_empty() { fail Undeliverable { flaws, at_risk: [] } }
+
   // This comes last, since any later change to the delivery goes out with it.
   if not copies.are_unchanged(folder, plan, stamps) { fail Refusal.changed(order) }
-  turn
+  turn.change(() => folder.rename_new(layout.order_folder(order), layout.released_folder(order)))
 }
 
 // A photo's Stat changes when it's edited or replaced.
@@ -285,24 +311,47 @@ fn second_stats(folder: io.Folder, images: [Image], also: Extension?) -> List<St
 }
 
 // Returns the flaws that show before anything is copied. `stats` are from `second_stats`.
-fn second_file_flaws(images: [Image], also: Extension?, stats: [Stat?]) -> List<Flaw> {
-  require stats.size == images.size
+fn second_file_flaws(folder: io.Folder, plan: Plan, stats: [Stat?]) -> List<Flaw> {
+  require stats.size == plan.images.size
+
+  claim if succeeds and result.is_empty() {
+    every image in plan.images {
+      if second_files.name_for(image.photo, plan.also) is some(name) { is_seen_fit(image, name) }
+    }
+  }
 
   var flaws = List<Flaw>()
-  if also is none { return flaws }
+  if plan.also is none { return flaws }
 
-  clashing = second_files.clashing_names(images, also)
-  for at, image in images {
-    if second_files.name_for(image.photo, also) is some(name) and stats[at]?.kind != :file {
-      flaws.push(:no_second_file(image, name))
+  clashing = second_files.clashing_names(plan.images, plan.also)
+  for at, image in plan.images {
+    invariant if flaws.is_empty() {
+      every done in plan.images[..at] {
+        if second_files.name_for(done.photo, plan.also) is some(name) { is_seen_fit(done, name) }
+      }
     }
 
-    for name in second_files.delivered_names(image, also) {
+    if second_files.name_for(image.photo, plan.also) is some(name)
+        and second_file_flaw(folder, image, name, stats[at]) is some(flaw) {
+      flaws.push(flaw)
+    }
+
+    for name in second_files.delivered_names(image, plan.also) {
       if clashing.has(name) { flaws.push(:name_clash(image, name)) }
     }
   }
 
   flaws
+}
+
+fn second_file_flaw(folder: io.Folder, image: Image, name: Str, found: Stat?) -> Flaw? {
+  if found?.kind != :file { return :no_second_file(image, name) }
+  if name == layout.note_name { return :second_is_note(image) }
+  if folder.is_open_for_writing(layout.beside_photo(image, name)) == true {
+    return :second_being_written(image, name)
+  }
+
+  if found?.size == 0 { :empty_second_file(image, name) } else { none }
 }
 
 // If anything has been found to be wrong, this refuses the order, and names all else that is.
@@ -338,8 +387,10 @@ fn audit_image(folder: io.Folder, plan: Plan, image: Image) {
     fail Flaw.not_as_passed(image)
   }
 
+  // One that's missing or empty is left to `second_file_flaws`.
   if second_files.name_for(image.photo, plan.also) is some(name)
       and checksum.second_files is some(passed)
+      and folder.open(layout.beside_photo(image, name)).size() > 0
       and passed.get(name) != checksums.of_file(folder, layout.beside_photo(image, name)) {
     fail Flaw.second_not_as_passed(image, name)
   }
@@ -353,6 +404,21 @@ fn narrowed(checksum: Checksum?, also: Extension?) -> Checksum? {
 // Writes the delivery anew, and makes it durable. Returns the checksums that each image was held
 // to. If it fails, its copies are discarded, since they may be what has filled the disk.
 fn write_delivery(folder: io.Folder, plan: Plan, edit stamps: Stamps) -> List<Checksum?> {
+  claim if succeeds { has_filled(plan) }
+
+  // No other order's files are copied or discarded, and no second file is copied unless it's asked
+  // for.
+  claim before deliver(_, image, needs_checksum, also, _) {
+    plan.images.has(image) and needs_checksum == plan.needs_checksums and also == plan.also
+  }
+
+  claim before copies.discard_if_spare(_, given, image, _) {
+    given == plan and plan.images.has(image)
+  }
+
+  claim if plan.also is none { deliver_second_file never called }
+  claim never uses copy_file except [deliver]
+
   refuse_if_any(folder, plan, [], copies.discard(folder, plan))
   fill_delivery(folder, plan, edit stamps) catch e {
     at_risk = copies.discard(folder, plan) catch cleanup {
@@ -360,7 +426,8 @@ fn write_delivery(folder: io.Folder, plan: Plan, edit stamps: Stamps) -> List<Ch
       []
     }
 
-    refuse_if_any(folder, plan, [], at_risk)
+    seconds = second_stats(folder, plan.images, plan.also)
+    refuse_if_any(folder, plan, second_file_flaws(folder, plan, seconds), at_risk)
     (flaws, damage) = audit(folder, plan)
     if damage is some(found) and not flaws.any(flaw => flaw is :no_checksum(_)) { fail found }
     if not flaws.is_empty() { fail Undeliverable { flaws, at_risk: [] } }
@@ -424,13 +491,13 @@ fn deliver_photo(
   needs_checksum: Bool,
   edit stamps: Stamps,
 ) -> Checksum? {
-  claim before copy_photo(original, _, path) {
+  claim before copy_file(original, _, path) {
     path == layout.delivered_photo(image) and any io.Folder.open(_, opened) returned file {
       opened == layout.photo_file(image) and file.name == original.name
     }
   }
 
-  claim if succeeds { copy_photo returned _ }
+  claim if succeeds { copy_file returned _ }
   claim if succeeds and needs_checksum { result is not none }
 
   claim if succeeds {
@@ -438,7 +505,7 @@ fn deliver_photo(
   }
 
   claim if succeeds and result is some(approved) {
-    after copy_photo returned _ {
+    after copy_file returned _ {
       any checksums.of_file(_, path) returned found {
         path == layout.delivered_photo(image) and found == approved.sha256
       }
@@ -504,11 +571,7 @@ fn copy_out(folder: io.Folder, image: Image, name: Str, standard: Standard) -> S
   original = folder.open(layout.beside_photo(image, name))
   path = layout.delivered_file(image, name)
   {
-    if name == image.photo {
-      copy_photo(original, folder, path)
-    } else {
-      _ = copy_file(original, folder, path)
-    }
+    copy_file(original, folder, path)
 
     // With no checksum to go by, the copy has to match its original.
     expected: Standard = if standard is :let_off {
@@ -547,18 +610,9 @@ fn write_draft<E>(folder: io.Folder, fill: fn() fails E) {
   }
 }
 
-fn copy_photo(original: io.File, folder: io.Folder, path: Str) {
-  // Every photo comes onto the line and leaves it by this function, so none does so empty.
-  claim if succeeds {
-    any io.File.add(_, chunk) returned _ { chunk.size > 0 }
-  }
-
-  if not copy_file(original, folder, path) { fail EmptyPhoto { path: original.name } }
-}
-
-// Returns whether it had any bytes. The copy gets the permissions of any new file, and not the
-// original's, so that every worker can edit it even if the original was read-only.
-fn copy_file(original: io.File, folder: io.Folder, path: Str) -> Bool {
+// The copy gets the permissions of any new file, and not the original's, so that every worker can
+// edit it even if the original was read-only.
+fn copy_file(original: io.File, folder: io.Folder, path: Str) {
   // Every file comes onto the line and leaves it by this function, so none does so empty.
   claim if succeeds {
     any io.File.add(_, chunk) returned _ { chunk.size > 0 }
@@ -572,5 +626,5 @@ fn copy_file(original: io.File, folder: io.Folder, path: Str) -> Bool {
   }))
 
   duplicate.close()
-  has_bytes
+  if not has_bytes { fail EmptyPhoto { path: original.name } }
 }

@@ -90,6 +90,12 @@ status=0
 retouch release layered --also afphoto 2> err || status=$?
 [ "$status $(grep -c 'has no second file' err)" = '1 2' ] || fail "$(cat err)"
 
+# Nor does one go out while an editor has it open.
+exec 3>> "line/orders/layered/passed/layered.2/$second"
+if retouch release layered --also psd 2> err; then fail "a second file went out half saved"; fi
+grep -q 'layered.2 has a second file that.s still being saved' err
+exec 3>&-
+
 delivery=$(retouch release layered --also psd)
 cmp "$second" "$delivery/$second"
 [ "$(ls -A "$delivery" | wc -l)" = 4 ] || fail "the delivery doesn't hold just the four files"
