@@ -2690,3 +2690,21 @@ test "a second file that's opened while release waits for a busy line isn't deli
     expect ran == still_being_saved(1, "a.psd")
   })
 }
+
+test "a second --also is a bad command line, and changes nothing" with scenarios {
+  with_line(() => {
+    _ = ok("add acme in/a.jpg")
+    for name in ["a.psd", "a.png"] { write_file("line/orders/acme/incoming/acme.1/{name}", name) }
+    work_at(Stage.all)
+    before = contents()
+
+    arguments = each(
+      "acme --also psd --also png",
+      "acme --also psd --also psd",
+      "--also=png acme --also=psd",
+      "acme --also psd --also png --also psd",
+    )
+    expect retouch("release {arguments}") is CommandResult { exit_code: 2, stdout: "", .. }
+    expect contents() == before
+  })
+}
