@@ -3,6 +3,8 @@
 ## Open questions
 SPEC.md is a short brief. These are the places where it's silent, and what was decided.
 
+- **Should any other option be refused if it's repeated, as `--also` is?** No, its last value is used.
+  So `reject --note a --note b` keeps only b.
 - **How far back can an inspector send an image?** To retouching or to outlining. So claiming an
   image for inspection reserves a place at both, and the one that isn't used is given up.
 - **Do photos that nobody has started count toward a limit?** No. They wait with their order, and

@@ -94,7 +94,8 @@ retouch line release acme --also psd    # delivers blue.jpg, blue.psd, red.jpg a
 With each photo, `--also EXT` delivers its *second file*. That's the one in the image's folder that
 has the photo's name, with its last extension replaced by EXT: cap.v2.psd for cap.v2.jpg. A name with
 no dot after its first character just gains `.psd`, and a photo whose extension is EXT already needs
-no second file. EXT is 1 to 8 ASCII letters or digits, and its case matters.
+no second file. EXT is 1 to 8 ASCII letters or digits, and its case matters. Giving `--also` more
+than once is a bad command line, even with the same EXT.
 
 `release` exits with 1, names each image at fault and leaves the order open if:
 - an image has no regular file of that name.

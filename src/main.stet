@@ -331,6 +331,12 @@ fn report(exit_code: u8, message: Str) -> u8 {
 
 fn main() -> u8 {
   options = cli.read<Options>("retouch") catch e { return cli.report(e) }
+
+  // A repeated option's last value usually stands, but nobody means one --also to cancel another.
+  if options.command is :release(_, _) {
+    _ = cli.read<Options>("retouch", reject_repeats: true) catch e { return cli.report(e) }
+  }
+
   output = run(options.line, options.command) catch e {
     return match e {
       LimitsTooLow(_) => report(refused, "the work in progress doesn't fit those limits")

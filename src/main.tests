@@ -2708,3 +2708,10 @@ test "a second --also is a bad command line, and changes nothing" with scenarios
     expect contents() == before
   })
 }
+
+test "any other option that's repeated has its last value" with scenarios {
+  with_line(() => {
+    _ = ok("add acme in/a.jpg --due 2027-01-09T12:00Z --due 2027-01-10T12:00Z")
+    expect saved_due("acme") == "2027-01-10T12:00Z"
+  })
+}
