@@ -83,6 +83,8 @@ SPEC.md is a short brief. These are the places where it's silent, and what was d
 - An image whose folder is in lost/, or has been taken away, shows as missing, gives up its places,
   and holds up its order. Putting the folder in the order's incoming/ starts it again, ahead of the
   new photos if it's rework.
+- A command only says to leave a folder if it has one to move. So `release` still exits with 4 from
+  inside an order that isn't ready.
 - `claim` doesn't look at the photo, and `reject` works without one.
 - Before `put-back` moves a folder to lost/, it syncs all the files there that it may read. Anything
   in lost/ with that name, even a folder, is set aside as a stray.

@@ -52,6 +52,12 @@ retouch line release acme             # prints the folder to send to the custome
 `put-back WORKER` returns an unfinished image to its queue, as when someone has gone home. Running
 `setup` again changes the limits, if the work in progress fits them.
 
+**Leave an image's folder before you hand it over.** The program may only write inside the line, and
+with such a limit its runtime won't move the folder that it's run from, or one above that. So `finish`,
+`pass`, `reject`, `put-back` and `claim` exit with 1 if you're in or below the image's folder, and so
+does `release` in or below the order's. They tell you to leave it, after a line from the runtime that
+begins "Limits:", and they save and copy nothing. `cd ..` from the image's folder is enough.
+
 If the photo is gone, empty or not a regular file, the image can't be finished or passed. `put-back`
 then moves its whole folder to lost/ in its order's folder, and says so. The image gives up its places
 and shows as missing, until someone restores the photo and moves the folder to the order's incoming/.
@@ -259,6 +265,7 @@ them and still has its spare room for rework.
 - That `add` copies every photo, refuses an empty one, saves the due time, and marks the order as
   needing checksums.
 - Which instant a time stands for, and that it reads back as it was written.
+- That a command which is run from inside the folder that it would move is refused.
 - The command line, the messages, and the rest of the board.
 
 In a simulation, the tests race every pair of thirteen commands, and interrupt each with kills, power

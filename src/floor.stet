@@ -20,11 +20,15 @@ pub type PhotoProblem = absent(path: Text) | empty(path: Text) | being_written(p
 // Returns the image, and its order's due time as it was in the same turn.
 pub fn claim_next(folder: io.Folder, stage: Stage, worker: Str) -> (Image, Time?) {
   var due: Time? = none
-  image = make_move(folder, (_, edit line) => {
-    move = line.claim_next(stage, worker)
-    due = line.due_times.get(move.to.order)
-    move
-  })
+  image = make_move(
+    folder,
+    (edit line) => {
+      move = line.claim_next(stage, worker)
+      due = line.due_times.get(move.to.order)
+      move
+    },
+    (_, _) => {},
+  )
 
   (image, due)
 }
@@ -54,16 +58,18 @@ pub fn hand_over(folder: io.Folder, worker: Str, outcome: Outcome) -> Image {
     }
   }
 
-  make_move(folder, (turn, edit line) => {
-    move = line.hand_over(worker, outcome)
-    if outcome is :finished | :passed {
-      check_photo(folder, move.from)
-      sync_photo(folder, move.from)
-    }
+  make_move(
+    folder,
+    (edit line) => line.hand_over(worker, outcome),
+    (turn, move) => {
+      if outcome is :finished | :passed {
+        check_photo(folder, move.from)
+        sync_photo(folder, move.from)
+      }
 
-    if outcome is :passed { record_checksum(folder, turn, move.from) }
-    move
-  })
+      if outcome is :passed { record_checksum(folder, turn, move.from) }
+    },
+  )
 }
 
 pub fn reject(folder: io.Folder, worker: Str, back_to: Stage, note: Str) -> Image {
@@ -77,15 +83,16 @@ pub fn reject(folder: io.Folder, worker: Str, back_to: Stage, note: Str) -> Imag
     }
   }
 
-  make_move(folder, (turn, edit line) => {
-    move = line.hand_over(worker, :rejected(back_to))
-    turn.change(() => {
-      set_aside_stray(folder, layout.note_file(move.from), :file)
-      folder.save(layout.note_file(move.from), "{note}\n")
-    })
-
-    move
-  })
+  make_move(
+    folder,
+    (edit line) => line.hand_over(worker, :rejected(back_to)),
+    (turn, move) => {
+      turn.change(() => {
+        set_aside_stray(folder, layout.note_file(move.from), :file)
+        folder.save(layout.note_file(move.from), "{note}\n")
+      })
+    },
+  )
 }
 
 // An image with no photo could never be finished, and would be handed out ahead of the others each
@@ -101,15 +108,16 @@ pub fn put_back(folder: io.Folder, worker: Str) -> Image {
     }
   }
 
-  make_move(folder, (_, edit line) => {
-    is_lost = line.image_held_by(worker) is some(held) and photo_loss(folder, held) is not none
-    move = line.hand_over(worker, if is_lost { :lost } else { :put_back })
-    if is_lost {
+  make_move(
+    folder,
+    (edit line) => {
+      is_lost = line.image_held_by(worker) is some(held) and photo_loss(folder, held) is not none
+      line.hand_over(worker, if is_lost { :lost } else { :put_back })
+    },
+    (_, move) => if move.to.place is :missing {
       sync_remains(folder, layout.image_folder(move.from), :folder)
-    }
-
-    move
-  })
+    },
+  )
 }
 
 // Returns how the image has lost its photo, if it has.
@@ -161,14 +169,20 @@ fn record_checksum(folder: io.Folder, turn: Turn, image: Image) {
   })
 }
 
-// Takes a turn at the line, and makes the move that `choose` returns. Returns the image as it then
-// is.
-fn make_move<E>(folder: io.Folder, choose: fn(Turn, edit Line) -> Move fails E) -> Image {
+// Takes a turn at the line, and makes the move that `choose` returns, once `prepare` has checked
+// and saved what that needs. Returns the image as it then is.
+fn make_move<E>(
+  folder: io.Folder,
+  choose: fn(edit Line) -> Move fails E,
+  prepare: fn(Turn, Move) fails E,
+) -> Image {
   turn = shared_folder.take_turn(folder)
   var line = survey.read_line(folder)
   record_reservations(folder, turn, line)
 
-  move = choose(turn, edit line)
+  move = choose(edit line)
+  shared_folder.check_run_from_outside(folder, layout.image_folder(move.from))
+  prepare(turn, move)
   turn.change(() => {
     clear_way(folder, move.to)
     move_image(folder, move)

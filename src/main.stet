@@ -11,7 +11,7 @@ import ./layout { Name }
 import ./line { Image, Line, NotReady }
 import ./office
 import ./second_files { Extension }
-import ./shared_folder { LimitsTooLow, NotALine, Turn, WouldBeLost }
+import ./shared_folder { LimitsTooLow, NotALine, RunFromInside, Turn, WouldBeLost }
 import ./stages { Limits, Stage }
 import ./survey { Damage }
 import ./times { Time }
@@ -83,7 +83,11 @@ Extras is cli.Cli { also as "--also EXT" }
 // lock for as long as it exists. A command gets only one, so what it read after taking that still
 // stands.
 claim before shared_folder.take_turn(_) { not shared_folder.take_turn called }
-claim before io.Folder.rename_new(_, _, _, _, _) inside Turn.change { true }
+
+claim before io.Folder.rename_new(_, _, _, _, _) inside Turn.change,
+    shared_folder.check_run_from_outside {
+  true
+}
 
 claim before io.Folder.remove(_, _, _) inside Turn.change,
     copies.discard_if_spare,
@@ -121,6 +125,7 @@ claim never uses io.Folder.rename_new except [
   floor.set_aside,
   office.add_order,
   office.close_order,
+  shared_folder.check_run_from_outside,
 ]
 
 claim never uses floor.set_aside except [
@@ -341,6 +346,8 @@ fn main() -> u8 {
     return match e {
       LimitsTooLow(_) => report(refused, "the work in progress doesn't fit those limits")
       WouldBeLost(stray) => report(refused, describe_risk(stray.path))
+      RunFromInside(moved) =>
+        report(refused, "leave the folder {moved.path} first: it can't be moved while you're in it")
       office.Refusal(refusal) => report(refused, describe_office_refusal(refusal))
       office.EmptyPhoto(photo) => report(refused, "{photo.path} is empty")
       office.Undeliverable(order) => report_undeliverable(order)

@@ -185,6 +185,7 @@ pub fn release(folder: io.Folder, order: Str, also: Extension?) {
     files.read,
     shared_folder.lock_office,
     shared_folder.look,
+    shared_folder.check_run_from_outside,
     carry_out,
   ]
 
@@ -192,6 +193,8 @@ pub fn release(folder: io.Folder, order: Str, also: Extension?) {
   check_unreleased(folder, order)
 
   images = shared_folder.look(folder).images_to_release(order)
+  shared_folder.check_run_from_outside(folder, layout.order_folder(order))
+
   needs_checksums = survey.read_manifest(folder, order).needs_checksums
   plan = Plan { order, images, also, needs_checksums }
   carry_out(folder, plan) catch io.Error(error) {

@@ -2,6 +2,7 @@
 // releases if its holder dies.
 import io
 import json
+import unix { FileInfo }
 import ./layout
 import ./line { Line }
 import ./stages { Limits, Stage }
@@ -12,6 +13,9 @@ pub data LimitsTooLow {}
 
 // The command would overwrite or remove something that the program didn't put there.
 pub data WouldBeLost { path: Text }
+
+// The command would have to move the folder that it was run from, or one above that.
+pub data RunFromInside { path: Text }
 
 // Creates a line, or changes the limits of one that exists.
 pub fn set_up(path: Path, limits: Limits) {
@@ -51,6 +55,18 @@ pub fn open(path: Path) -> io.Folder {
   folder = io.Folder.open_to_edit(path) catch io.Error { reason: :missing, .. } { fail NotALine {} }
   if not folder.exists(layout.limits_file) { fail NotALine {} }
   folder
+}
+
+// The runtime won't move the working folder, and the limits don't let the program read where that
+// is. So this asks to move the folder into itself. Linux never does that, but the runtime answers
+// first. Any other failure is left for the real move to report.
+pub fn check_run_from_outside(folder: io.Folder, path: Str) {
+  claim before io.Folder.rename_new(_, from, to, _, into) { to == "{from}/itself" and into is none }
+
+  FileInfo.forget_causes()
+  folder.rename_new(path, "{path}/itself", durable: false) catch e {
+    if e.reason is :denied and FileInfo.take_cause(:denied) is none { fail RunFromInside { path } }
+  }
 }
 
 // One command's turn to change the line. The others wait until it's dropped.
