@@ -40,7 +40,13 @@ for photo in changed/orders/big/passed/*/*.jpg; do echo blurred >> "$photo"; don
 if "$PROGRAM" changed release big 2> err; then exit 1; fi
 [ "$(grep -c '^retouch: big\.[0-9]* has changed' err)" = 10000 ]
 
-# So it does every image that has no second file. Then each gets one.
+# It also names every copy in the delivery that's now the last one, and keeps them all.
+cp -R in changed/orders/big/delivery
+if "$PROGRAM" changed release big 2> err; then exit 1; fi
+[ "$(grep -c '^retouch: orders/big/delivery/.* would be lost' err)" = 10000 ]
+diff -r in changed/orders/big/delivery
+
+# A refusal names every image that has no second file, too. Then each gets one.
 cp -R line layered
 if "$PROGRAM" layered release big --also psd 2> err; then exit 1; fi
 [ "$(grep -c '^retouch: big\.[0-9]* has no second file' err)" = 10000 ]
@@ -53,4 +59,6 @@ for photo in layered/orders/big/passed/*/*.jpg; do
 done
 diff -r both "$("$PROGRAM" layered release big --also psd)"
 
+# This one starts from what an interrupted release left.
+cp -R in line/orders/big/delivery
 diff -r in "$(retouch release big)"
