@@ -256,6 +256,7 @@ them and still has its spare room for rework.
   first. The limits and the queues depend on this.
 - The names of the files, numbering the orders, and clearing stale reservations or restoring lost ones.
 - Telling strays from the line's own files, and that none is lost.
+- Which files in a delivery `release` names when it can't discard them, and which images it names.
 - That a copy has the same bytes as its original, and that a checksum covers all of them and reads
   back as it was saved.
 - That a delivery keeps nothing from an interrupted `release`, and that `release` notices a file in
@@ -271,10 +272,12 @@ them and still has its spare room for rework.
 In a simulation, the tests race every pair of thirteen commands, and interrupt each with kills, power
 cuts and a failing disk. They then compare the board and the files, with their photos, notes,
 deliveries and reservations. `release --also` is interrupted in the same ways, and raced with other
-releases and `due`. A test of three workers at once tries only a sample of its faults. The scripts
-run nine real workers at once, and an order of 10,000 photos. Network disks and separate accounts
-haven't been tried.
+releases and `due`. Before each of a release's file operations, tests change its delivery, or take a
+photo out of passed/. A test of three workers at once tries only a sample of its faults. The scripts
+run nine real workers at once, an order of 10,000 photos, and the workers' commands and `release` from
+every folder of a line. Network disks and separate accounts haven't been tried.
 
 Each command reads all the open orders. A move took 0.05 s with 10,000 photos in them, and 0.3 s
 with 100,000. The checksum adds about 0.1 s to `pass` and `release` for each 100 MB of photos. So it
-does for second files, all of which `pass` reads while it holds the line's lock.
+does for second files, all of which `pass` reads while it holds the line's lock. `release` takes two or
+three times as long if it has copies to discard, or for files that are let off the comparison.
