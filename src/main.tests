@@ -496,6 +496,36 @@ test "a rejected image gets back into a stage that's full, and is taken first" w
   })
 }
 
+test "rework in a spare place is on the board, and keeps that place from being given up"
+    with scenarios {
+  with_line(() => {
+    write_file("in/e.jpg", "photo e")
+    _ = ok("add acme in/a.jpg in/b.jpg in/c.jpg in/d.jpg in/e.jpg")
+    work_at([:outlining, :outlining, :retouching, :retouching, :outlining, :outlining])
+    expect retouch("claim outlining asha") == failure(4, "there's no place free at retouching")
+
+    expect ok("claim inspection mita") == "line/inspection/workers/mita/acme.1/a.jpg\n"
+    expect ok("reject mita --note 'halo on the sleeve'") == "acme.1 is waiting for retouching\n"
+    expect read_file("line/retouching/waiting/acme.1.rework/sent-back.txt")
+      == "halo on the sleeve\n"
+
+    expect retouch("setup --outlining 3 --retouching 2 --inspection 2 --spare 1")
+      == failure(1, "the work in progress doesn't fit those limits")
+    expect ok("board") == """
+      STAGE       LOAD  WAITING  CLAIMED  RESERVED  REWORK  SPARE
+      outlining   0/3   0        0        0         0       1
+      retouching  3/3   3        0        0         1       1
+      inspection  1/2   1        0        0         0       0
+
+      Bottleneck: retouching, with 3 waiting and 0 claimed
+
+      ORDER  PASSED  STATUS
+      acme   0/5     in progress
+
+      """
+  })
+}
+
 test "an image can go back to outlining, and stays rework if it's put back" with scenarios {
   with_line(() => {
     _ = ok("add acme in/a.jpg in/b.jpg")
@@ -1333,6 +1363,41 @@ test "a damaged checksum isn't taken for a pass that recorded none" with scenari
 
     befall(:first, :passed_again, :a)
     _ = ok("release acme")
+  })
+}
+
+test "a damaged checksum is reported before a changed photo, but after a missing checksum"
+    with scenarios {
+  with_line(() => {
+    pass_layered_order()
+    write_file("line/orders/acme/checksums/acme.1", "scribble\n")
+    write_file("line/orders/acme/passed/acme.2/b.jpg", "blurred")
+    var before = contents()
+
+    ran = retouch("release acme")
+    expect (ran.exit_code, ran.stdout) == (3, "")
+    expect ran.stderr.starts_with("retouch: orders/acme/checksums/acme.1 is damaged")
+    expect contents() == before
+
+    write_file("line/orders/acme/passed/acme.2/b.jpg", "b.jpg")
+    remove_file("line/orders/acme/checksums/acme.2")
+    before = contents()
+
+    expect retouch("release acme") == no_checksum(2)
+    expect contents() == before
+  })
+}
+
+test "a photo that's gone is reported before its own second file is compared" with scenarios {
+  with_line(() => {
+    pass_with([("a.jpg", "a.psd")])
+    remove_file("line/orders/acme/passed/acme.1/a.jpg")
+    write_file("line/orders/acme/passed/acme.1/a.psd", "later layers")
+    before = contents()
+
+    expect retouch("release acme --also psd")
+      == failure(3, "line/orders/acme/passed/acme.1/a.jpg: no such file or folder")
+    expect contents() == before
   })
 }
 
@@ -2263,6 +2328,29 @@ test "a new pass of a second file doesn't upset a release that leaves it out" wi
     }) else return
 
     expect ran == CommandResult { stdout: "line/released/acme/delivery\n" }
+  })
+}
+
+test "with --also, a new pass of any second file is noticed, even one that isn't delivered"
+    with scenarios {
+  with_line(() => {
+    pass_with([("a.jpg", "a.psd")])
+    write_file("line/orders/acme/passed/acme.1/a.png", "a.png")
+    passed_again = checksums.Checksum {
+      sha256: digest("a.jpg"),
+      second_files: Map.of_pairs([("a.png", digest("a.png")), ("a.psd", digest("a.psd"))]),
+    }
+
+    (_, ran) = tasks.all(
+      () => by_hand(() => {
+        _lock = io.lock("line/lock", shared: true)
+        _ = tasks.sleep(1s)
+        io.save("line/orders/acme/checksums/acme.1", json.encode(passed_again))
+      }),
+      () => retouch("release acme --also psd"),
+    )
+
+    expect ran == changed_by_hand()
   })
 }
 
