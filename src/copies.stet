@@ -6,13 +6,9 @@ import system { FileTime }
 import ./checksums
 import ./layout
 import ./line { Image }
-import ./second_files { Extension }
+import ./plan { Plan }
+import ./second_files
 import ./survey { Damage }
-
-// What a release is to deliver.
-pub data Plan { order: Text, images: List<Image>, also: Extension?, needs_checksums: Bool }
-
-pub fn Plan.delivery(self) -> Text { layout.delivery_in(layout.order_folder(@order)) }
 
 // Returns the path of all that's in the delivery and that this release couldn't make again.
 pub fn irreplaceable(folder: io.Folder, plan: Plan) -> List<Text> {

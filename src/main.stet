@@ -4,14 +4,16 @@ must only panic explicitly
 import cli
 import io
 import system
+import ./audit
 import ./board
 import ./copies
 import ./floor { PhotoProblem }
 import ./layout { Name }
 import ./line { Image, Line, NotReady }
 import ./office
+import ./release
 import ./second_files { Extension }
-import ./shared_folder { LimitsTooLow, NotALine, RunFromInside, Turn, WouldBeLost }
+import ./shared_folder { EmptyPhoto, LimitsTooLow, NotALine, RunFromInside, Turn, WouldBeLost }
 import ./stages { Limits, Stage }
 import ./survey { Damage }
 import ./times { Time }
@@ -91,7 +93,7 @@ claim before io.Folder.rename_new(_, _, _, _, _) inside Turn.change,
 
 claim before io.Folder.remove(_, _, _) inside Turn.change,
     copies.discard_if_spare,
-    office.copy_out {
+    release.copy_out {
   true
 }
 
@@ -117,14 +119,14 @@ claim never uses files except [
   io.Folder.remove_folder_if_empty,
   io.Folder.sync_tree,
   office.write_draft,
-  office.copy_file,
+  shared_folder.copy_file,
 ]
 
 claim never uses io.Folder.rename_new except [
   floor.move_image,
   floor.set_aside,
   office.add_order,
-  office.close_order,
+  release.close_order,
   shared_folder.check_run_from_outside,
 ]
 
@@ -137,7 +139,7 @@ claim never uses floor.set_aside except [
 claim never uses io.Folder.remove except [
   floor.record_reservations,
   copies.discard_if_spare,
-  office.copy_out,
+  release.copy_out,
 ]
 
 claim never uses io.Folder.remove_folder_if_empty except [copies.discard]
@@ -233,7 +235,7 @@ fn run(line_folder: cli.File, command: Command) -> Text {
     :board(BoardOptions { now }) =>
       board.render(shared_folder.look(shared_folder.open(path)), now?.instant else Clock.now())
     :release(order, Extras { also }) => {
-      office.release(shared_folder.open(path), order, also)
+      release.release_order(shared_folder.open(path), order, also)
       "{line_folder.text()}/{layout.delivery_in(layout.released_folder(order))}\n"
     }
   }
@@ -299,7 +301,7 @@ fn describe_office_refusal(refusal: office.Refusal) -> Text {
   }
 }
 
-fn report_undeliverable(order: office.Undeliverable) -> u8 {
+fn report_undeliverable(order: audit.Undeliverable) -> u8 {
   for flaw in order.flaws { _ = report(refused, describe_flaw(flaw)) }
   for path in order.at_risk { _ = report(refused, describe_risk(path)) }
   refused
@@ -307,7 +309,7 @@ fn report_undeliverable(order: office.Undeliverable) -> u8 {
 
 fn describe_risk(path: Str) -> Text { "{path} would be lost: move it first" }
 
-fn describe_flaw(flaw: office.Flaw) -> Text {
+fn describe_flaw(flaw: audit.Flaw) -> Text {
   match flaw {
     :empty(image) => "{layout.photo_file(image)} is empty: restore the photo of {layout.id(image)}"
     :not_as_passed(image) => "{layout.id(image)} has changed since it passed: restore {layout.photo_file(image)}, or move its folder to {layout.shelf(image.order, :incoming)}"
@@ -349,8 +351,8 @@ fn main() -> u8 {
       RunFromInside(moved) =>
         report(refused, "leave the folder {moved.path} first: it can't be moved while you're in it")
       office.Refusal(refusal) => report(refused, describe_office_refusal(refusal))
-      office.EmptyPhoto(photo) => report(refused, "{photo.path} is empty")
-      office.Undeliverable(order) => report_undeliverable(order)
+      EmptyPhoto(photo) => report(refused, "{photo.path} is empty")
+      audit.Undeliverable(order) => report_undeliverable(order)
       line.Refusal(refusal) => report_refusal(refusal)
       NotReady(reason) => report_not_ready(reason)
       PhotoProblem(problem) => report(refused, describe_photo_problem(problem))

@@ -10,6 +10,7 @@ import ./survey
 
 pub data NotALine {}
 pub data LimitsTooLow {}
+pub data EmptyPhoto { path: Text }
 
 // The command would overwrite or remove something that the program didn't put there.
 pub data WouldBeLost { path: Text }
@@ -150,4 +151,23 @@ pub fn look(folder: io.Folder) -> Line {
   lock_file.lock(shared: true)
   if lock_file.size() > 0 { sync_state(folder) }
   survey.read_line(folder)
+}
+
+// The copy gets the permissions of any new file, and not the original's, so that every worker can
+// edit it even if the original was read-only.
+pub fn copy_file(original: io.File, folder: io.Folder, path: Str) {
+  // Every file comes onto the line and leaves it by this function, so none does so empty.
+  claim if succeeds {
+    any io.File.add(_, chunk) returned _ { chunk.size > 0 }
+  }
+
+  duplicate = folder.create_new(path, replacing: none)
+  var has_bytes = false
+  original.fail_if_changed(() => original.read_with(chunk => {
+    duplicate.add(chunk)
+    if not chunk.is_empty() { has_bytes = true }
+  }))
+
+  duplicate.close()
+  if not has_bytes { fail EmptyPhoto { path: original.name } }
 }

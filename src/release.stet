@@ -1,0 +1,362 @@
+// Releases an order. Copying photos is slow, so that's done under the office's own lock, and the
+// workers only wait for the turn that closes the order.
+import io
+import system { Stat }
+import ./audit { Undeliverable, is_seen_fit, refuse_if_any, second_file_flaws }
+import ./checksums { Checksum, Standard }
+import ./copies { Stamp, Stamps }
+import ./layout
+import ./line { Image }
+import ./office { Refusal, check_unreleased, has_seen_released }
+import ./plan { Plan }
+import ./second_files { Extension }
+import ./shared_folder { copy_file }
+import ./survey { Manifest }
+
+// Gathers a finished order's photos in one folder for the customer, with their second files if
+// `also` is given, and takes the order off the line.
+pub fn release_order(folder: io.Folder, order: Str, also: Extension?) {
+  claim if fails Refusal.already_released(_) { has_seen_released(order) }
+
+  // It does what it was asked to. An image is only let off having a checksum if its order's own
+  // file says so.
+  claim before carry_out(_, plan) {
+    plan.order == order
+      and plan.also == also
+      and (every image in plan.images { image.order == order })
+      and last survey.read_json<Manifest>(
+        _,
+        layout.manifest_in(layout.order_folder(order)),
+      ) returned saved
+      and plan.needs_checksums == saved.needs_checksums
+  }
+
+  claim if succeeds { carry_out returned _ }
+  claim never uses files except [
+    files.read,
+    shared_folder.lock_office,
+    shared_folder.look,
+    shared_folder.check_run_from_outside,
+    carry_out,
+  ]
+
+  _office = shared_folder.lock_office(folder)
+  check_unreleased(folder, order)
+
+  images = shared_folder.look(folder).images_to_release(order)
+  shared_folder.check_run_from_outside(folder, layout.order_folder(order))
+
+  needs_checksums = survey.read_manifest(folder, order).needs_checksums
+  plan = Plan { order, images, also, needs_checksums }
+  carry_out(folder, plan) catch io.Error(error) {
+    if copies.is_interference(folder, plan, error) { fail Refusal.changed(order) }
+    fail error
+  }
+}
+
+// Writes the delivery, and closes the order.
+fn carry_out(folder: io.Folder, plan: Plan) {
+  // By the time that the order is closed, the delivery has a copy of each image's photo, and of any
+  // second file that was asked for. The copies are on the disk, and haven't been discarded.
+  claim before close_order(_, closed, _, _, _) { closed == plan and has_filled(plan) }
+  claim if succeeds { close_order returned _ }
+  claim never uses copy_file except [write_delivery]
+
+  // Nothing is discarded but files in the delivery, and those one at a time.
+  claim never uses io.Folder.remove except [write_delivery]
+  claim never uses io.Folder.remove_tree
+  claim before write_delivery(_, written, _) { written == plan }
+
+  copied = (photo_stats(folder, plan.images), second_stats(folder, plan.images, plan.also))
+  flaws = second_file_flaws(folder, plan, copied.1)
+  refuse_if_any(folder, plan, flaws, copies.irreplaceable(folder, plan))
+
+  var stamps: Stamps = Map()
+  approved = write_delivery(folder, plan, edit stamps)
+  close_order(folder, plan, copied, approved, stamps)
+}
+
+spec fn has_filled(plan: Plan) -> Bool {
+  (every image in plan.images { deliver(image: image, also: plan.also) returned _ })
+    and after copy_file returned _ {
+      io.Folder.sync_tree(path: plan.delivery()) returned _ and io.Folder.remove never called
+    }
+}
+
+// Takes the order off the line, if it and its delivery are still as they were when it was copied.
+fn close_order(
+  folder: io.Folder,
+  plan: Plan,
+  copied: (List<Stat?>, List<Stat?>),
+  approved: [Checksum?],
+  stamps: Stamps,
+) {
+  require copied.1.size == plan.images.size
+
+  // The only thing that's renamed is this order's folder.
+  claim before io.Folder.rename_new(_, from, to, durable, into) {
+    from == layout.order_folder(plan.order)
+      and to == layout.released_folder(plan.order)
+      and durable
+      and into is none
+  }
+
+  claim if succeeds { io.Folder.rename_new returned _ }
+
+  // In the turn that renames it, each of its images has been found to have passed, and to be in the
+  // plan. Each second file has been found fit for a customer, whatever its checksum says.
+  claim before io.Folder.rename_new(_, _, _, _, _) {
+    shared_folder.take_turn returned _ and after shared_folder.take_turn returned _ {
+      last survey.read_line returned line
+        and line.images.any(image => image.order == plan.order)
+        and every image in line.images {
+          if image.order == plan.order {
+            image.place is :passed
+              and plan.images.has(image)
+              and if second_files.name_for(image.photo, plan.also) is some(name) {
+                is_seen_fit(image, name)
+              }
+          }
+        }
+    }
+  }
+
+  // The delivery has been looked at again since the wait for that turn.
+  claim before io.Folder.rename_new(_, _, _, _, _) {
+    after shared_folder.take_turn returned _ { last copies.are_unchanged returned true }
+  }
+
+  Plan { order, images, also, .. } = plan
+
+  // No command moves an image that has passed, but a person may have while the photos were copied.
+  // It may even have been reworked, and have passed again.
+  turn = shared_folder.take_turn(folder)
+  if survey.read_line(folder).images_to_release(order) != images { fail Refusal.changed(order) }
+  if (photo_stats(folder, images), second_stats(folder, images, also)) != copied {
+    fail Refusal.changed(order)
+  }
+
+  if images.map(image => narrowed(checksums.recorded(folder, image), also)) != approved {
+    fail Refusal.changed(order)
+  }
+
+  // An editor may have opened a second file, and not yet written to it.
+  flaws = second_file_flaws(folder, plan, copied.1)
+  if not flaws.is_empty() { fail Undeliverable { flaws, at_risk: [] } }
+
+  // This comes last, since any later change to the delivery goes out with it.
+  if not copies.are_unchanged(folder, plan, stamps) { fail Refusal.changed(order) }
+  turn.change(() => folder.rename_new(layout.order_folder(order), layout.released_folder(order)))
+}
+
+// A photo's Stat changes when it's edited or replaced.
+fn photo_stats(folder: io.Folder, images: [Image]) -> List<Stat?> {
+  images.map(image => folder.stat(layout.photo_file(image)))
+}
+
+// The Stat of each image's second file, if it needs one and has it.
+fn second_stats(folder: io.Folder, images: [Image], also: Extension?) -> List<Stat?> {
+  images.map(image => {
+    name = try second_files.name_for(image.photo, also)
+
+    // A longer extension can make a name that's too long for any file to have.
+    folder.stat(layout.beside_photo(image, name)) catch io.Error { reason: :invalid, .. } { none }
+  })
+}
+
+// Leaves out the second files' checksums if the release has nothing to do with those.
+fn narrowed(checksum: Checksum?, also: Extension?) -> Checksum? {
+  if also is none { Checksum { sha256: try checksum?.sha256 } } else { checksum }
+}
+
+// Writes the delivery anew, and makes it durable. Returns the checksums that each image was held
+// to. If it fails, its copies are discarded, since they may be what has filled the disk.
+fn write_delivery(folder: io.Folder, plan: Plan, edit stamps: Stamps) -> List<Checksum?> {
+  claim if succeeds { has_filled(plan) }
+
+  // No other order's files are copied or discarded, and no second file is copied unless it's asked
+  // for.
+  claim before deliver(_, image, needs_checksum, also, _) {
+    plan.images.has(image) and needs_checksum == plan.needs_checksums and also == plan.also
+  }
+
+  claim before copies.discard_if_spare(_, given, image, _) {
+    given == plan and plan.images.has(image)
+  }
+
+  claim if plan.also is none { deliver_second_file never called }
+  claim never uses copy_file except [deliver]
+
+  refuse_if_any(folder, plan, [], copies.discard(folder, plan))
+  fill_delivery(folder, plan, edit stamps) catch e {
+    at_risk = copies.discard(folder, plan) catch cleanup {
+      Log.line("retouch: a draft is left behind: {cleanup}")
+      []
+    }
+
+    seconds = second_stats(folder, plan.images, plan.also)
+    refuse_if_any(folder, plan, second_file_flaws(folder, plan, seconds), at_risk)
+    (flaws, damage) = audit.compare_with_checksums(folder, plan)
+    if damage is some(found) and not flaws.any(flaw => flaw is :no_checksum(_)) { fail found }
+    if not flaws.is_empty() { fail Undeliverable { flaws, at_risk: [] } }
+    fail e
+  }
+}
+
+fn fill_delivery(folder: io.Folder, plan: Plan, edit stamps: Stamps) -> List<Checksum?> {
+  folder.make_folders(plan.delivery())
+  var approved = List<Checksum?>()
+  for at, image in plan.images {
+    invariant every done in plan.images[..at] { deliver(image: done, also: plan.also) returned _ }
+    invariant io.Folder.remove never called
+
+    checksum = deliver(folder, image, plan.needs_checksums, plan.also, edit stamps)
+    approved.push(narrowed(checksum, plan.also))
+  }
+
+  folder.sync_tree(plan.delivery())
+  approved
+}
+
+// Copies the image's photo to its order's delivery, and any second file that's asked for. Returns
+// the recorded checksum, if any.
+fn deliver(
+  folder: io.Folder,
+  image: Image,
+  needs_checksum: Bool,
+  also: Extension?,
+  edit stamps: Stamps,
+) -> Checksum? {
+  claim if succeeds {
+    deliver_photo(image: image, needs_checksum: needs_checksum) returned (result)
+  }
+
+  claim if succeeds and second_files.name_for(image.photo, also) is some(name) {
+    deliver_second_file(_, image, name, result, _) returned _
+  }
+
+  // Nothing else is put in the delivery.
+  claim before copy_file(_, _, path) {
+    path == layout.delivered_photo(image)
+      or (second_files.name_for(image.photo, also) is some(name)
+        and path == layout.delivered_file(image, name))
+  }
+
+  approved = deliver_photo(folder, image, needs_checksum, edit stamps)
+  if second_files.name_for(image.photo, also) is some(name) {
+    deliver_second_file(folder, image, name, approved, edit stamps)
+  }
+
+  approved
+}
+
+// Copies the photo under the name that it came with. Returns the recorded checksum, if any. It's
+// the copy that's compared with that, since the photo could change between a comparison and the
+// copying.
+fn deliver_photo(
+  folder: io.Folder,
+  image: Image,
+  needs_checksum: Bool,
+  edit stamps: Stamps,
+) -> Checksum? {
+  claim before copy_file(original, _, path) {
+    path == layout.delivered_photo(image) and any io.Folder.open(_, opened) returned file {
+      opened == layout.photo_file(image) and file.name == original.name
+    }
+  }
+
+  claim if succeeds { copy_file returned _ }
+  claim if succeeds and needs_checksum { result is not none }
+
+  claim if succeeds {
+    any checksums.recorded(_, asked) returned found { asked == image and found == result }
+  }
+
+  claim if succeeds and result is some(approved) {
+    after copy_file returned _ {
+      any checksums.of_file(_, path) returned found {
+        path == layout.delivered_photo(image) and found == approved.sha256
+      }
+    }
+  }
+
+  approved = checksums.recorded(folder, image)
+  standard = checksums.standard_for(image, image.photo, approved, needs_checksum)
+  stamps[image.photo] = copy_out(folder, image, image.photo, standard)
+  approved
+}
+
+fn deliver_second_file(
+  folder: io.Folder,
+  image: Image,
+  name: Str,
+  approved: Checksum?,
+  edit stamps: Stamps,
+) {
+  require name != image.photo
+
+  claim before copy_file(original, _, path) {
+    path == layout.delivered_file(image, name) and any io.Folder.open(_, opened) returned file {
+      opened == layout.beside_photo(image, name) and file.name == original.name
+    }
+  }
+
+  claim if succeeds { copy_file returned _ }
+
+  // The customer gets no file that the inspector didn't pass, nor other bytes in one that they did.
+  claim if succeeds and approved is some(checksum) and checksum.second_files is some(passed) {
+    after copy_file returned _ {
+      any checksums.of_file(_, path) returned found {
+        path == layout.delivered_file(image, name) and passed.get(name) == found
+      }
+    }
+  }
+
+  standard = checksums.standard_for(image, name, approved, is_needed: false)
+  stamps[name] = copy_out(folder, image, name, standard)
+}
+
+// Copies the image's file of this name to the delivery, and fails unless the copy meets the
+// standard. An audit then says why, unless something was changed meanwhile.
+fn copy_out(folder: io.Folder, image: Image, name: Str, standard: Standard) -> Stamp? {
+  // The copy is stamped before it's read back, so no change can come between the two unnoticed.
+  claim if succeeds {
+    copies.stamp(path: layout.delivered_file(image, name)) returned (result)
+      and after copies.stamp returned _ {
+        checksums.of_file(path: layout.delivered_file(image, name)) returned _
+      }
+  }
+
+  // It only removes the copy that it set out to make, and only if that isn't what passed.
+  claim before io.Folder.remove(_, path, _) {
+    path == layout.delivered_file(image, name)
+      and copy_file(path: path) called
+      and last checksums.meets(_, path, standard) returned false
+  }
+
+  if standard is :never_passed { fail Refusal.changed(image.order) }
+
+  original = folder.open(layout.beside_photo(image, name))
+  path = layout.delivered_file(image, name)
+  {
+    copy_file(original, folder, path)
+
+    // With no checksum to go by, the copy has to match its original.
+    expected: Standard = if standard is :let_off {
+      :sha256(checksums.of_file(folder, layout.beside_photo(image, name)))
+    } else {
+      standard
+    }
+
+    stamp = copies.stamp(folder, path)
+    if not checksums.meets(folder, path, expected) { fail Refusal.changed(image.order) }
+    stamp
+  } catch e {
+    // A bad copy that was made here is of no use. But a good one may have outlived its original.
+    if e is not io.Error { reason: :exists, .. } and not checksums.meets(folder, path, standard) {
+      folder.remove(path, durable: false)
+    }
+
+    fail e
+  }
+}
