@@ -4,21 +4,19 @@ import system { Stat }
 import ./checksums
 import ./layout
 import ./line { Image }
-import ./plan { Plan }
+import ./plan { DeliveredFile, Originals, Plan }
 import ./second_files
 import ./survey { Damage }
 
 // Why an image in passed/ can't be delivered.
 pub type Flaw =
-  | empty(Image)
-  | not_as_passed(Image)
   | no_checksum(Image)
-  | no_second_file(Image, name: Text)
-  | empty_second_file(Image, name: Text)
-  | second_is_note(Image)
-  | second_being_written(Image, name: Text)
-  | name_clash(Image, name: Text)
-  | second_not_as_passed(Image, name: Text)
+  | empty(DeliveredFile)
+  | not_as_passed(DeliveredFile)
+  | name_clash(DeliveredFile)
+  | no_second_file(DeliveredFile)
+  | second_is_note(DeliveredFile)
+  | second_being_written(DeliveredFile)
 
 // `at_risk` has the paths in the delivery that the release would have had to destroy.
 pub data Undeliverable { flaws: List<Flaw>, at_risk: List<Text> }
@@ -26,14 +24,12 @@ pub data Undeliverable { flaws: List<Flaw>, at_risk: List<Text> }
 // The second file isn't an inspector's note, and Linux hasn't said that it's still being saved.
 pub spec fn is_seen_fit(image: Image, name: Str) -> Bool {
   name != layout.note_name and any io.Folder.is_open_for_writing(_, path) returned is_open {
-    path == layout.beside_photo(image, name) and is_open != true
+    path == layout.image_file(image, name) and is_open != true
   }
 }
 
-// Returns the flaws that show before anything is copied. `stats` are from `second_stats`.
-pub fn second_file_flaws(folder: io.Folder, plan: Plan, stats: [Stat?]) -> List<Flaw> {
-  require stats.size == plan.images.size
-
+// Returns the flaws that show before anything is copied.
+pub fn second_file_flaws(folder: io.Folder, plan: Plan, originals: Originals) -> List<Flaw> {
   claim if succeeds and result.is_empty() {
     every image in plan.images {
       if second_files.name_for(image.photo, plan.also) is some(name) { is_seen_fit(image, name) }
@@ -51,27 +47,24 @@ pub fn second_file_flaws(folder: io.Folder, plan: Plan, stats: [Stat?]) -> List<
       }
     }
 
-    if second_files.name_for(image.photo, plan.also) is some(name)
-        and second_file_flaw(folder, image, name, stats[at]) is some(flaw) {
+    if plan.second_file_of(image) is some(second)
+        and second_file_flaw(folder, second, originals.get(second)) is some(flaw) {
       flaws.push(flaw)
     }
 
-    for name in second_files.delivered_names(image, plan.also) {
-      if clashing.has(name) { flaws.push(:name_clash(image, name)) }
+    for file in plan.files_of(image) {
+      if clashing.has(file.name) { flaws.push(:name_clash(file)) }
     }
   }
 
   flaws
 }
 
-fn second_file_flaw(folder: io.Folder, image: Image, name: Str, found: Stat?) -> Flaw? {
-  if found?.kind != :file { return :no_second_file(image, name) }
-  if name == layout.note_name { return :second_is_note(image) }
-  if folder.is_open_for_writing(layout.beside_photo(image, name)) == true {
-    return :second_being_written(image, name)
-  }
-
-  if found?.size == 0 { :empty_second_file(image, name) } else { none }
+fn second_file_flaw(folder: io.Folder, file: DeliveredFile, found: Stat?) -> Flaw? {
+  if found?.kind != :file { return :no_second_file(file) }
+  if file.name == layout.note_name { return :second_is_note(file) }
+  if folder.is_open_for_writing(file.original_path()) == true { return :second_being_written(file) }
+  if found?.size == 0 { :empty(file) } else { none }
 }
 
 // If anything has been found to be wrong, this refuses the order, and names all else that is.
@@ -97,21 +90,22 @@ pub fn compare_with_checksums(folder: io.Folder, plan: Plan) -> (List<Flaw>, Dam
   (flaws, damage)
 }
 
+// Fails at the image's first file that's at fault, or that can't be read. So a second file isn't
+// compared if its photo is gone.
 fn audit_image(folder: io.Folder, plan: Plan, image: Image) {
   approved = checksums.recorded(folder, image)
   if approved is none and plan.needs_checksums { fail Flaw.no_checksum(image) }
 
-  if folder.open(layout.photo_file(image)).size() == 0 { fail Flaw.empty(image) }
-  checksum = approved else return
-  if checksums.of_file(folder, layout.photo_file(image)) != checksum.sha256 {
-    fail Flaw.not_as_passed(image)
-  }
+  for file in plan.files_of(image) {
+    // `second_file_flaws` names an empty second file, and one that's let off has no other test.
+    standard = checksums.standard_for(file, approved, plan.needs_checksums)
+    if standard is :let_off and not file.is_photo() { return }
 
-  // One that's missing or empty is left to `second_file_flaws`.
-  if second_files.name_for(image.photo, plan.also) is some(name)
-      and checksum.second_files is some(passed)
-      and folder.open(layout.beside_photo(image, name)).size() > 0
-      and passed.get(name) != checksums.of_file(folder, layout.beside_photo(image, name)) {
-    fail Flaw.second_not_as_passed(image, name)
+    size = folder.open(file.original_path()).size()
+    if size == 0 {
+      if file.is_photo() { fail Flaw.empty(file) }
+    } else if not standard.accepts(folder, file.original_path(), size) {
+      fail Flaw.not_as_passed(file)
+    }
   }
 }

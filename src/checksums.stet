@@ -7,6 +7,7 @@ import json { Json }
 import sha256 { Sha256 }
 import ./layout
 import ./line { Image }
+import ./plan { DeliveredFile }
 import ./second_files
 import ./survey
 
@@ -29,7 +30,7 @@ pub fn of_image(folder: io.Folder, image: Image) -> Checksum {
   for name in folder.list_names(layout.image_folder(image)) {
     if not second_files.could_go_with(image.photo, name) { continue }
 
-    path = layout.beside_photo(image, name)
+    path = layout.image_file(image, name)
     {
       if folder.stat(path)?.kind == :file { by_name[name] = of_file(folder, path) }
     } catch io.Error { reason: :denied | :changed | :busy | :missing, .. } {}
@@ -61,30 +62,35 @@ pub type Standard =
   | let_off  // It passed before its checksum was kept, so any file that isn't empty will do.
   | never_passed
 
-// The standard for the image's photo, or for its second file of this name.
-pub fn standard_for(image: Image, name: Str, approved: Checksum?, is_needed: Bool) -> Standard {
+// `approved` is the checksum of the file's image, and `is_needed` is whether it has to have one.
+pub fn standard_for(file: DeliveredFile, approved: Checksum?, is_needed: Bool) -> Standard {
   checksum = approved else return if is_needed { :never_passed } else { :let_off }
-  if name == image.photo { return :sha256(checksum.sha256) }
+  if file.is_photo() { return :sha256(checksum.sha256) }
 
   passed = checksum.second_files else return :let_off
-  :sha256(passed.get(name) else return :never_passed)
+  :sha256(passed.get(file.name) else return :never_passed)
 }
 
-// Whether there's a regular file at `path` that meets the standard. One that's private, or that
-// changes or moves while it's read, doesn't.
+// Whether the regular file at `path`, which has this size, is as it passed. Fails if that takes
+// reading it, and it can't be read.
+pub fn Standard.accepts(self, folder: io.Folder, path: Str, size: Int) -> Bool {
+  match self {
+    :sha256(passed) => of_file(folder, path) == passed
+    :let_off => size > 0
+    :never_passed => false
+  }
+}
+
+// Whether there's a regular file at `path` that the standard accepts. One that's private, or that
+// changes or moves while it's read, doesn't count.
 pub fn meets(folder: io.Folder, path: Str, standard: Standard) -> Bool {
   found = folder.stat(path) else return false
   if found.kind is not :file { return false }
 
-  match standard {
-    :sha256(passed) => (of_file(folder, path) == passed
-        and folder.stat(path) == found) catch io.Error {
-          reason: :denied | :changed | :busy | :missing,
-          ..,
-        } {
-      false
-    }
-    :let_off => found.size > 0
-    :never_passed => false
+  {
+    was_read = standard is :sha256(_)
+    standard.accepts(folder, path, found.size) and (not was_read or folder.stat(path) == found)
+  } catch io.Error { reason: :denied | :changed | :busy | :missing, .. } {
+    false
   }
 }

@@ -5,9 +5,7 @@ import io
 import system { FileTime }
 import ./checksums
 import ./layout
-import ./line { Image }
-import ./plan { Plan }
-import ./second_files
+import ./plan { DeliveredFile, Plan }
 import ./survey { Damage }
 
 // Returns the path of all that's in the delivery and that this release couldn't make again.
@@ -18,13 +16,11 @@ pub fn irreplaceable(folder: io.Folder, plan: Plan) -> List<Text> {
   entries = folder.list(plan.delivery())
   files = file_names(entries)
   var wanted = Set<Text>(), lacking = Set<Text>()
-  for image in plan.images {
-    for name in second_files.delivered_names(image, plan.also) {
-      if not files.has(name) { continue }
+  for file in plan.files() {
+    if not files.has(file.name) { continue }
 
-      wanted.add(name)
-      if not has_original(folder, plan, image, name) { lacking.add(name) }
-    }
+    wanted.add(file.name)
+    if not has_original(folder, plan, file) { lacking.add(file.name) }
   }
 
   entries
@@ -39,10 +35,8 @@ pub fn discard(folder: io.Folder, plan: Plan) -> List<Text> {
   if found.kind is not :folder { return [plan.delivery()] }
 
   files = file_names(folder.list(plan.delivery()))
-  for image in plan.images {
-    for name in second_files.delivered_names(image, plan.also) {
-      if files.has(name) { discard_if_spare(folder, plan, image, name) }
-    }
+  for file in plan.files() {
+    if files.has(file.name) { discard_if_spare(folder, plan, file) }
   }
 
   if folder.remove_folder_if_empty(plan.delivery()) { return [] }
@@ -59,44 +53,42 @@ spec fn has_seen_sum(path: Str, sha256: Text?) -> Bool {
   any checksums.of_file(_, seen) returned found { seen == path and sha256 == found }
 }
 
-fn discard_if_spare(folder: io.Folder, plan: Plan, image: Image, name: Str) {
+fn discard_if_spare(folder: io.Folder, plan: Plan, file: DeliveredFile) {
   // A file is only removed from the delivery once passed/ has been found to have it as it passed,
   // and on the disk.
   claim before io.Folder.remove(_, path, _) {
-    path == layout.delivered_file(image, name)
-      and io.Folder.sync(path: layout.beside_photo(image, name)) returned _
-      and last checksums.recorded(_, image) returned approved
+    path == file.copy_path()
+      and io.Folder.sync(path: file.original_path()) returned _
+      and last checksums.recorded(_, file.image) returned approved
       and match approved {
-        none => not plan.needs_checksums and has_seen_bytes(layout.beside_photo(image, name))
-        some(checksum) if name == image.photo =>
-          has_seen_sum(layout.photo_file(image), checksum.sha256)
+        none => not plan.needs_checksums and has_seen_bytes(file.original_path())
+        some(checksum) if file.name == file.image.photo =>
+          has_seen_sum(layout.photo_file(file.image), checksum.sha256)
         some(checksum) => match checksum.second_files {
-          none => has_seen_bytes(layout.beside_photo(image, name))
-          some(passed) => has_seen_sum(layout.beside_photo(image, name), passed.get(name))
+          none => has_seen_bytes(file.original_path())
+          some(passed) => has_seen_sum(file.original_path(), passed.get(file.name))
         }
       }
   }
 
   // The original may have just been restored, and a power cut could then take both.
-  original = layout.beside_photo(image, name)
+  original = file.original_path()
   if folder.stat(original)?.kind != :file { return }
   folder.sync(original)
-  folder.sync(layout.image_folder(image))
+  folder.sync(layout.image_folder(file.image))
 
-  if has_original(folder, plan, image, name) {
-    folder.remove(layout.delivered_file(image, name), durable: false)
-  }
+  if has_original(folder, plan, file) { folder.remove(file.copy_path(), durable: false) }
 }
 
 fn file_names(entries: [io.Entry]) -> Set<Text> {
   Set.of(entries.filter(entry => entry.stat.kind is :file).map(entry => entry.name))
 }
 
-// Whether passed/ has the image's file of this name, as it passed.
-fn has_original(folder: io.Folder, plan: Plan, image: Image, name: Str) -> Bool {
-  approved = checksums.recorded(folder, image) catch Damage(_) { return false }
-  standard = checksums.standard_for(image, name, approved, plan.needs_checksums)
-  checksums.meets(folder, layout.beside_photo(image, name), standard)
+// Whether passed/ has the file as it passed.
+fn has_original(folder: io.Folder, plan: Plan, file: DeliveredFile) -> Bool {
+  approved = checksums.recorded(folder, file.image) catch Damage(_) { return false }
+  standard = checksums.standard_for(file, approved, plan.needs_checksums)
+  checksums.meets(folder, file.original_path(), standard)
 }
 
 // This differs once a file has been written or replaced, even if its size and time were put back,

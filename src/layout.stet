@@ -100,11 +100,9 @@ pub fn image_folder(image: Image) -> Text {
   "{shelf(image.order, image.place)}/{Label.of(image).folder_name()}"
 }
 
-pub fn note_file(image: Image) -> Text { "{image_folder(image)}/{note_name}" }
-pub fn photo_file(image: Image) -> Text { "{image_folder(image)}/{image.photo}" }
-pub fn beside_photo(image: Image, name: Str) -> Text { "{image_folder(image)}/{name}" }
-
-pub fn delivered_photo(image: Image) -> Text { delivered_file(image, image.photo) }
+pub fn image_file(image: Image, name: Str) -> Text { "{image_folder(image)}/{name}" }
+pub fn note_file(image: Image) -> Text { image_file(image, note_name) }
+pub fn photo_file(image: Image) -> Text { image_file(image, image.photo) }
 
 pub fn delivered_file(image: Image, name: Str) -> Text {
   "{delivery_in(order_folder(image.order))}/{name}"

@@ -311,16 +311,17 @@ fn describe_risk(path: Str) -> Text { "{path} would be lost: move it first" }
 
 fn describe_flaw(flaw: audit.Flaw) -> Text {
   match flaw {
-    :empty(image) => "{layout.photo_file(image)} is empty: restore the photo of {layout.id(image)}"
-    :not_as_passed(image) => "{layout.id(image)} has changed since it passed: restore {layout.photo_file(image)}, or move its folder to {layout.shelf(image.order, :incoming)}"
     :no_checksum(image) => "{layout.id(image)} has no checksum, so it may not have been inspected: move its folder to {layout.shelf(image.order, :incoming)}"
-    :no_second_file(image, name) => "{layout.id(image)} has no second file: {layout.beside_photo(image, name)} is missing, or isn't a regular file"
-    :empty_second_file(image, name) => "{layout.id(image)} has an empty second file: restore {layout.beside_photo(image, name)}, or move its folder to {layout.shelf(image.order, :incoming)}"
-    :second_is_note(image) => "{layout.id(image)} can't have {layout.note_name} as its second file, since that name is for the inspector's note"
-    :second_being_written(image, name) => "{layout.id(image)} has a second file that's still being saved: close {layout.beside_photo(image, name)}"
-    :name_clash(image, name) =>
-      "{layout.id(image)} isn't the only image that would deliver a file called {name}"
-    :second_not_as_passed(image, name) => "{layout.id(image)} didn't pass with this {name}: restore {layout.beside_photo(image, name)}, or move its folder to {layout.shelf(image.order, :incoming)}"
+    :empty(file) if file.is_photo() =>
+      "{file.original_path()} is empty: restore the photo of {layout.id(file.image)}"
+    :empty(file) => "{layout.id(file.image)} has an empty second file: restore {file.original_path()}, or move its folder to {layout.shelf(file.image.order, :incoming)}"
+    :not_as_passed(file) if file.is_photo() => "{layout.id(file.image)} has changed since it passed: restore {file.original_path()}, or move its folder to {layout.shelf(file.image.order, :incoming)}"
+    :not_as_passed(file) => "{layout.id(file.image)} didn't pass with this {file.name}: restore {file.original_path()}, or move its folder to {layout.shelf(file.image.order, :incoming)}"
+    :name_clash(file) =>
+      "{layout.id(file.image)} isn't the only image that would deliver a file called {file.name}"
+    :no_second_file(file) => "{layout.id(file.image)} has no second file: {file.original_path()} is missing, or isn't a regular file"
+    :second_is_note(file) => "{layout.id(file.image)} can't have {layout.note_name} as its second file, since that name is for the inspector's note"
+    :second_being_written(file) => "{layout.id(file.image)} has a second file that's still being saved: close {file.original_path()}"
   }
 }
 

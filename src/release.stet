@@ -1,14 +1,13 @@
 // Releases an order. Copying photos is slow, so that's done under the office's own lock, and the
 // workers only wait for the turn that closes the order.
 import io
-import system { Stat }
 import ./audit { Undeliverable, is_seen_fit, refuse_if_any, second_file_flaws }
 import ./checksums { Checksum, Standard }
 import ./copies { Stamp, Stamps }
 import ./layout
 import ./line { Image }
 import ./office { Refusal, check_unreleased, has_seen_released }
-import ./plan { Plan }
+import ./plan { DeliveredFile, Originals, Plan, stat_originals }
 import ./second_files { Extension }
 import ./shared_folder { copy_file }
 import ./survey { Manifest }
@@ -67,17 +66,17 @@ fn carry_out(folder: io.Folder, plan: Plan) {
   claim never uses io.Folder.remove_tree
   claim before write_delivery(_, written, _) { written == plan }
 
-  copied = (photo_stats(folder, plan.images), second_stats(folder, plan.images, plan.also))
-  flaws = second_file_flaws(folder, plan, copied.1)
+  originals = stat_originals(folder, plan.files())
+  flaws = second_file_flaws(folder, plan, originals)
   refuse_if_any(folder, plan, flaws, copies.irreplaceable(folder, plan))
 
   var stamps: Stamps = Map()
   approved = write_delivery(folder, plan, edit stamps)
-  close_order(folder, plan, copied, approved, stamps)
+  close_order(folder, plan, originals, approved, stamps)
 }
 
 spec fn has_filled(plan: Plan) -> Bool {
-  (every image in plan.images { deliver(image: image, also: plan.also) returned _ })
+  (every image in plan.images { deliver(plan: plan, image: image) returned _ })
     and after copy_file returned _ {
       io.Folder.sync_tree(path: plan.delivery()) returned _ and io.Folder.remove never called
     }
@@ -87,12 +86,10 @@ spec fn has_filled(plan: Plan) -> Bool {
 fn close_order(
   folder: io.Folder,
   plan: Plan,
-  copied: (List<Stat?>, List<Stat?>),
+  originals: Originals,
   approved: [Checksum?],
   stamps: Stamps,
 ) {
-  require copied.1.size == plan.images.size
-
   // The only thing that's renamed is this order's folder.
   claim before io.Folder.rename_new(_, from, to, durable, into) {
     from == layout.order_folder(plan.order)
@@ -132,36 +129,19 @@ fn close_order(
   // It may even have been reworked, and have passed again.
   turn = shared_folder.take_turn(folder)
   if survey.read_line(folder).images_to_release(order) != images { fail Refusal.changed(order) }
-  if (photo_stats(folder, images), second_stats(folder, images, also)) != copied {
-    fail Refusal.changed(order)
-  }
+  if stat_originals(folder, plan.files()) != originals { fail Refusal.changed(order) }
 
   if images.map(image => narrowed(checksums.recorded(folder, image), also)) != approved {
     fail Refusal.changed(order)
   }
 
   // An editor may have opened a second file, and not yet written to it.
-  flaws = second_file_flaws(folder, plan, copied.1)
+  flaws = second_file_flaws(folder, plan, originals)
   if not flaws.is_empty() { fail Undeliverable { flaws, at_risk: [] } }
 
   // This comes last, since any later change to the delivery goes out with it.
   if not copies.are_unchanged(folder, plan, stamps) { fail Refusal.changed(order) }
   turn.change(() => folder.rename_new(layout.order_folder(order), layout.released_folder(order)))
-}
-
-// A photo's Stat changes when it's edited or replaced.
-fn photo_stats(folder: io.Folder, images: [Image]) -> List<Stat?> {
-  images.map(image => folder.stat(layout.photo_file(image)))
-}
-
-// The Stat of each image's second file, if it needs one and has it.
-fn second_stats(folder: io.Folder, images: [Image], also: Extension?) -> List<Stat?> {
-  images.map(image => {
-    name = try second_files.name_for(image.photo, also)
-
-    // A longer extension can make a name that's too long for any file to have.
-    folder.stat(layout.beside_photo(image, name)) catch io.Error { reason: :invalid, .. } { none }
-  })
 }
 
 // Leaves out the second files' checksums if the release has nothing to do with those.
@@ -176,15 +156,15 @@ fn write_delivery(folder: io.Folder, plan: Plan, edit stamps: Stamps) -> List<Ch
 
   // No other order's files are copied or discarded, and no second file is copied unless it's asked
   // for.
-  claim before deliver(_, image, needs_checksum, also, _) {
-    plan.images.has(image) and needs_checksum == plan.needs_checksums and also == plan.also
+  claim before deliver(_, given, image, _) { given == plan and plan.images.has(image) }
+  claim before copies.discard_if_spare(_, given, file) {
+    given == plan and plan.images.has(file.image)
   }
 
-  claim before copies.discard_if_spare(_, given, image, _) {
-    given == plan and plan.images.has(image)
+  claim before deliver_file(_, file, _, _) {
+    if plan.also is none { file.name == file.image.photo }
   }
 
-  claim if plan.also is none { deliver_second_file never called }
   claim never uses copy_file except [deliver]
 
   refuse_if_any(folder, plan, [], copies.discard(folder, plan))
@@ -194,7 +174,7 @@ fn write_delivery(folder: io.Folder, plan: Plan, edit stamps: Stamps) -> List<Ch
       []
     }
 
-    seconds = second_stats(folder, plan.images, plan.also)
+    seconds = stat_originals(folder, plan.images.filter_map(image => plan.second_file_of(image)))
     refuse_if_any(folder, plan, second_file_flaws(folder, plan, seconds), at_risk)
     (flaws, damage) = audit.compare_with_checksums(folder, plan)
     if damage is some(found) and not flaws.any(flaw => flaw is :no_checksum(_)) { fail found }
@@ -207,10 +187,10 @@ fn fill_delivery(folder: io.Folder, plan: Plan, edit stamps: Stamps) -> List<Che
   folder.make_folders(plan.delivery())
   var approved = List<Checksum?>()
   for at, image in plan.images {
-    invariant every done in plan.images[..at] { deliver(image: done, also: plan.also) returned _ }
+    invariant every done in plan.images[..at] { deliver(plan: plan, image: done) returned _ }
     invariant io.Folder.remove never called
 
-    checksum = deliver(folder, image, plan.needs_checksums, plan.also, edit stamps)
+    checksum = deliver(folder, plan, image, edit stamps)
     approved.push(narrowed(checksum, plan.also))
   }
 
@@ -218,138 +198,107 @@ fn fill_delivery(folder: io.Folder, plan: Plan, edit stamps: Stamps) -> List<Che
   approved
 }
 
+// The image's file of this name has been delivered, and held to this checksum.
+spec fn has_delivered(plan: Plan, image: Image, name: Text, approved: Checksum?) -> Bool {
+  deliver_file(_, DeliveredFile { image, name }, approved, plan.needs_checksums) returned _
+}
+
 // Copies the image's photo to its order's delivery, and any second file that's asked for. Returns
 // the recorded checksum, if any.
-fn deliver(
-  folder: io.Folder,
-  image: Image,
-  needs_checksum: Bool,
-  also: Extension?,
-  edit stamps: Stamps,
-) -> Checksum? {
+fn deliver(folder: io.Folder, plan: Plan, image: Image, edit stamps: Stamps) -> Checksum? {
   claim if succeeds {
-    deliver_photo(image: image, needs_checksum: needs_checksum) returned (result)
+    checksums.recorded(_, image) returned (result)
+      and has_delivered(plan, image, image.photo, result)
   }
 
-  claim if succeeds and second_files.name_for(image.photo, also) is some(name) {
-    deliver_second_file(_, image, name, result, _) returned _
+  claim if succeeds and second_files.name_for(image.photo, plan.also) is some(name) {
+    has_delivered(plan, image, name, result)
   }
 
   // Nothing else is put in the delivery.
   claim before copy_file(_, _, path) {
-    path == layout.delivered_photo(image)
-      or (second_files.name_for(image.photo, also) is some(name)
+    path == layout.delivered_file(image, image.photo)
+      or (second_files.name_for(image.photo, plan.also) is some(name)
         and path == layout.delivered_file(image, name))
   }
 
-  approved = deliver_photo(folder, image, needs_checksum, edit stamps)
-  if second_files.name_for(image.photo, also) is some(name) {
-    deliver_second_file(folder, image, name, approved, edit stamps)
-  }
-
-  approved
-}
-
-// Copies the photo under the name that it came with. Returns the recorded checksum, if any. It's
-// the copy that's compared with that, since the photo could change between a comparison and the
-// copying.
-fn deliver_photo(
-  folder: io.Folder,
-  image: Image,
-  needs_checksum: Bool,
-  edit stamps: Stamps,
-) -> Checksum? {
-  claim before copy_file(original, _, path) {
-    path == layout.delivered_photo(image) and any io.Folder.open(_, opened) returned file {
-      opened == layout.photo_file(image) and file.name == original.name
-    }
-  }
-
-  claim if succeeds { copy_file returned _ }
-  claim if succeeds and needs_checksum { result is not none }
-
-  claim if succeeds {
-    any checksums.recorded(_, asked) returned found { asked == image and found == result }
-  }
-
-  claim if succeeds and result is some(approved) {
-    after copy_file returned _ {
-      any checksums.of_file(_, path) returned found {
-        path == layout.delivered_photo(image) and found == approved.sha256
-      }
-    }
-  }
-
   approved = checksums.recorded(folder, image)
-  standard = checksums.standard_for(image, image.photo, approved, needs_checksum)
-  stamps[image.photo] = copy_out(folder, image, image.photo, standard)
+  for file in plan.files_of(image) {
+    stamps[file.name] = deliver_file(folder, file, approved, plan.needs_checksums)
+  }
+
   approved
 }
 
-fn deliver_second_file(
-  folder: io.Folder,
-  image: Image,
-  name: Str,
-  approved: Checksum?,
-  edit stamps: Stamps,
-) {
-  require name != image.photo
+// Since the file was copied, its copy has been found to have this checksum.
+spec fn has_verified(file: DeliveredFile, sha256: Text?) -> Bool {
+  after copy_file returned _ {
+    any checksums.of_file(_, path) returned found { path == file.copy_path() and sha256 == found }
+  }
+}
 
+// It's the copy that's compared with the checksum, since the original could change between a
+// comparison and the copying.
+fn deliver_file(
+  folder: io.Folder,
+  file: DeliveredFile,
+  approved: Checksum?,
+  needs_checksum: Bool,
+) -> Stamp? {
   claim before copy_file(original, _, path) {
-    path == layout.delivered_file(image, name) and any io.Folder.open(_, opened) returned file {
-      opened == layout.beside_photo(image, name) and file.name == original.name
+    path == file.copy_path() and any io.Folder.open(_, from) returned opened {
+      from == file.original_path() and opened.name == original.name
     }
   }
 
   claim if succeeds { copy_file returned _ }
 
   // The customer gets no file that the inspector didn't pass, nor other bytes in one that they did.
-  claim if succeeds and approved is some(checksum) and checksum.second_files is some(passed) {
-    after copy_file returned _ {
-      any checksums.of_file(_, path) returned found {
-        path == layout.delivered_file(image, name) and passed.get(name) == found
+  claim if succeeds {
+    match approved {
+      none => not needs_checksum
+      some(checksum) if file.name == file.image.photo => has_verified(file, checksum.sha256)
+      some(checksum) => if checksum.second_files is some(passed) {
+        has_verified(file, passed.get(file.name))
       }
     }
   }
 
-  standard = checksums.standard_for(image, name, approved, is_needed: false)
-  stamps[name] = copy_out(folder, image, name, standard)
+  copy_out(folder, file, checksums.standard_for(file, approved, needs_checksum))
 }
 
-// Copies the image's file of this name to the delivery, and fails unless the copy meets the
-// standard. An audit then says why, unless something was changed meanwhile.
-fn copy_out(folder: io.Folder, image: Image, name: Str, standard: Standard) -> Stamp? {
+// Copies the file to the delivery, and fails unless the copy meets the standard. An audit then says
+// why, unless something was changed meanwhile.
+fn copy_out(folder: io.Folder, file: DeliveredFile, standard: Standard) -> Stamp? {
   // The copy is stamped before it's read back, so no change can come between the two unnoticed.
   claim if succeeds {
-    copies.stamp(path: layout.delivered_file(image, name)) returned (result)
-      and after copies.stamp returned _ {
-        checksums.of_file(path: layout.delivered_file(image, name)) returned _
-      }
+    copies.stamp(path: file.copy_path()) returned (result)
+      and after copies.stamp returned _ { checksums.of_file(path: file.copy_path()) returned _ }
   }
 
   // It only removes the copy that it set out to make, and only if that isn't what passed.
   claim before io.Folder.remove(_, path, _) {
-    path == layout.delivered_file(image, name)
+    path == file.copy_path()
       and copy_file(path: path) called
       and last checksums.meets(_, path, standard) returned false
   }
 
-  if standard is :never_passed { fail Refusal.changed(image.order) }
+  if standard is :never_passed { fail Refusal.changed(file.image.order) }
 
-  original = folder.open(layout.beside_photo(image, name))
-  path = layout.delivered_file(image, name)
+  original = folder.open(file.original_path())
+  path = file.copy_path()
   {
     copy_file(original, folder, path)
 
     // With no checksum to go by, the copy has to match its original.
     expected: Standard = if standard is :let_off {
-      :sha256(checksums.of_file(folder, layout.beside_photo(image, name)))
+      :sha256(checksums.of_file(folder, file.original_path()))
     } else {
       standard
     }
 
     stamp = copies.stamp(folder, path)
-    if not checksums.meets(folder, path, expected) { fail Refusal.changed(image.order) }
+    if not checksums.meets(folder, path, expected) { fail Refusal.changed(file.image.order) }
     stamp
   } catch e {
     // A bad copy that was made here is of no use. But a good one may have outlived its original.

@@ -26,7 +26,7 @@ pub fn could_go_with(photo: Str, name: Str) -> Bool {
 }
 
 // The names that an image's files get in the delivery.
-pub fn delivered_names(image: Image, also: Extension?) -> List<Text> {
+fn delivered_names(image: Image, also: Extension?) -> List<Text> {
   if name_for(image.photo, also) is some(second) { [image.photo, second] } else { [image.photo] }
 }
 
