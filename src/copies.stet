@@ -1,8 +1,6 @@
 // The files in an open order's delivery/. They should be copies of those in passed/, but people
 // can change either folder at any time, so one of them may be all that's left of a photo.
-import file_details
 import io
-import system { FileTime }
 import ./checksums
 import ./layout
 import ./plan { DeliveredFile, Plan }
@@ -89,24 +87,6 @@ fn has_original(folder: io.Folder, plan: Plan, file: DeliveredFile) -> Bool {
   approved = checksums.recorded(folder, file.image) catch Damage(_) { return false }
   standard = checksums.standard_for(file, approved, plan.needs_checksums)
   checksums.meets(folder, file.original_path(), standard)
-}
-
-// This differs once a file has been written or replaced, even if its size and time were put back,
-// since nobody can set `changed`. It needn't for a write in the same tick of the disk's clock.
-pub data Stamp { inode: Int, size: Int, changed: FileTime }
-
-// By the name of each file in a delivery.
-pub type Stamps = Map<Text, Stamp?>
-
-pub fn stamp(folder: io.Folder, path: Str) -> Stamp? {
-  found = try file_details.metadata_in(folder, path)
-  Stamp { inode: found.inode, size: found.size, changed: found.changed }
-}
-
-// Whether the delivery holds just these files, as they were when they were stamped.
-pub fn are_unchanged(folder: io.Folder, plan: Plan, stamps: Stamps) -> Bool {
-  names = folder.list_names(plan.delivery())
-  Map.of(names, name => (name, stamp(folder, "{plan.delivery()}/{name}"))) == stamps
 }
 
 // Whether the error shows that someone else has changed the delivery, and not that the disk is at

@@ -3,11 +3,14 @@
 import io
 import ./audit { Undeliverable, is_seen_fit, refuse_if_any, second_file_flaws }
 import ./checksums { Checksum, Standard }
-import ./copies { Stamp, Stamps }
+import ./copies
 import ./layout
 import ./line { Image }
 import ./office { Refusal, check_unreleased, has_seen_released }
 import ./plan { DeliveredFile, Originals, Plan, stat_originals }
+import ./receipts {
+  Receipt, Stamp, are_copies_unchanged, are_originals_unchanged, are_passes_unchanged, stamp_of,
+}
 import ./second_files { Extension }
 import ./shared_folder { copy_file }
 import ./survey { Manifest }
@@ -57,7 +60,7 @@ pub fn release_order(folder: io.Folder, order: Str, also: Extension?) {
 fn carry_out(folder: io.Folder, plan: Plan) {
   // By the time that the order is closed, the delivery has a copy of each image's photo, and of any
   // second file that was asked for. The copies are on the disk, and haven't been discarded.
-  claim before close_order(_, closed, _, _, _) { closed == plan and has_filled(plan) }
+  claim before close_order(_, closed, _) { closed == plan and has_filled(plan) }
   claim if succeeds { close_order returned _ }
   claim never uses copy_file except [write_delivery]
 
@@ -70,9 +73,8 @@ fn carry_out(folder: io.Folder, plan: Plan) {
   flaws = second_file_flaws(folder, plan, originals)
   refuse_if_any(folder, plan, flaws, copies.irreplaceable(folder, plan))
 
-  var stamps: Stamps = Map()
-  approved = write_delivery(folder, plan, edit stamps)
-  close_order(folder, plan, originals, approved, stamps)
+  receipts = write_delivery(folder, plan, originals)
+  close_order(folder, plan, receipts)
 }
 
 spec fn has_filled(plan: Plan) -> Bool {
@@ -83,13 +85,7 @@ spec fn has_filled(plan: Plan) -> Bool {
 }
 
 // Takes the order off the line, if it and its delivery are still as they were when it was copied.
-fn close_order(
-  folder: io.Folder,
-  plan: Plan,
-  originals: Originals,
-  approved: [Checksum?],
-  stamps: Stamps,
-) {
+fn close_order(folder: io.Folder, plan: Plan, receipts: [Receipt]) {
   // The only thing that's renamed is this order's folder.
   claim before io.Folder.rename_new(_, from, to, durable, into) {
     from == layout.order_folder(plan.order)
@@ -120,38 +116,32 @@ fn close_order(
 
   // The delivery has been looked at again since the wait for that turn.
   claim before io.Folder.rename_new(_, _, _, _, _) {
-    after shared_folder.take_turn returned _ { last copies.are_unchanged returned true }
+    after shared_folder.take_turn returned _ { last are_copies_unchanged returned true }
   }
 
-  Plan { order, images, also, .. } = plan
+  Plan { order, images, .. } = plan
 
   // No command moves an image that has passed, but a person may have while the photos were copied.
   // It may even have been reworked, and have passed again.
   turn = shared_folder.take_turn(folder)
   if survey.read_line(folder).images_to_release(order) != images { fail Refusal.changed(order) }
-  if stat_originals(folder, plan.files()) != originals { fail Refusal.changed(order) }
 
-  if images.map(image => narrowed(checksums.recorded(folder, image), also)) != approved {
-    fail Refusal.changed(order)
-  }
+  originals = stat_originals(folder, plan.files())
+  if not are_originals_unchanged(receipts, originals) { fail Refusal.changed(order) }
+  if not are_passes_unchanged(folder, plan, receipts) { fail Refusal.changed(order) }
 
   // An editor may have opened a second file, and not yet written to it.
   flaws = second_file_flaws(folder, plan, originals)
   if not flaws.is_empty() { fail Undeliverable { flaws, at_risk: [] } }
 
   // This comes last, since any later change to the delivery goes out with it.
-  if not copies.are_unchanged(folder, plan, stamps) { fail Refusal.changed(order) }
+  if not are_copies_unchanged(folder, plan, receipts) { fail Refusal.changed(order) }
   turn.change(() => folder.rename_new(layout.order_folder(order), layout.released_folder(order)))
 }
 
-// Leaves out the second files' checksums if the release has nothing to do with those.
-fn narrowed(checksum: Checksum?, also: Extension?) -> Checksum? {
-  if also is none { Checksum { sha256: try checksum?.sha256 } } else { checksum }
-}
-
-// Writes the delivery anew, and makes it durable. Returns the checksums that each image was held
-// to. If it fails, its copies are discarded, since they may be what has filled the disk.
-fn write_delivery(folder: io.Folder, plan: Plan, edit stamps: Stamps) -> List<Checksum?> {
+// Writes the delivery anew, and makes it durable. If it fails, its copies are discarded, since they
+// may be what has filled the disk.
+fn write_delivery(folder: io.Folder, plan: Plan, originals: Originals) -> List<Receipt> {
   claim if succeeds { has_filled(plan) }
 
   // No other order's files are copied or discarded, and no second file is copied unless it's asked
@@ -168,7 +158,7 @@ fn write_delivery(folder: io.Folder, plan: Plan, edit stamps: Stamps) -> List<Ch
   claim never uses copy_file except [deliver]
 
   refuse_if_any(folder, plan, [], copies.discard(folder, plan))
-  fill_delivery(folder, plan, edit stamps) catch e {
+  fill_delivery(folder, plan, originals) catch e {
     at_risk = copies.discard(folder, plan) catch cleanup {
       Log.line("retouch: a draft is left behind: {cleanup}")
       []
@@ -183,37 +173,41 @@ fn write_delivery(folder: io.Folder, plan: Plan, edit stamps: Stamps) -> List<Ch
   }
 }
 
-fn fill_delivery(folder: io.Folder, plan: Plan, edit stamps: Stamps) -> List<Checksum?> {
+fn fill_delivery(folder: io.Folder, plan: Plan, originals: Originals) -> List<Receipt> {
   folder.make_folders(plan.delivery())
-  var approved = List<Checksum?>()
+  var receipts = List<Receipt>()
   for at, image in plan.images {
     invariant every done in plan.images[..at] { deliver(plan: plan, image: done) returned _ }
     invariant io.Folder.remove never called
 
-    checksum = deliver(folder, plan, image, edit stamps)
-    approved.push(narrowed(checksum, plan.also))
+    receipts.append(deliver(folder, plan, image, originals))
   }
 
   folder.sync_tree(plan.delivery())
-  approved
+  receipts
 }
 
-// The image's file of this name has been delivered, and held to this checksum.
-spec fn has_delivered(plan: Plan, image: Image, name: Text, approved: Checksum?) -> Bool {
-  deliver_file(_, DeliveredFile { image, name }, approved, plan.needs_checksums) returned _
-}
-
-// Copies the image's photo to its order's delivery, and any second file that's asked for. Returns
-// the recorded checksum, if any.
-fn deliver(folder: io.Folder, plan: Plan, image: Image, edit stamps: Stamps) -> Checksum? {
-  claim if succeeds {
-    checksums.recorded(_, image) returned (result)
-      and has_delivered(plan, image, image.photo, result)
+// The image's file of this name has been held to the image's checksum, and has a receipt that says
+// so.
+spec fn has_delivered(plan: Plan, image: Image, name: Text, receipts: [Receipt]) -> Bool {
+  any receipt in receipts {
+    receipt.file == DeliveredFile { image, name }
+      and checksums.recorded(_, image) returned (receipt.approved)
+      and deliver_file(
+        _, receipt.file, receipt.approved, plan.needs_checksums,
+      ) returned (receipt.stamp)
   }
+}
 
+// Copies the image's photo to its order's delivery, and any second file that's asked for.
+fn deliver(folder: io.Folder, plan: Plan, image: Image, originals: Originals) -> List<Receipt> {
+  claim if succeeds { has_delivered(plan, image, image.photo, result) }
   claim if succeeds and second_files.name_for(image.photo, plan.also) is some(name) {
     has_delivered(plan, image, name, result)
   }
+
+  // Both files are held to the same pass.
+  claim checksums.recorded.calls.size <= 1
 
   // Nothing else is put in the delivery.
   claim before copy_file(_, _, path) {
@@ -223,11 +217,10 @@ fn deliver(folder: io.Folder, plan: Plan, image: Image, edit stamps: Stamps) -> 
   }
 
   approved = checksums.recorded(folder, image)
-  for file in plan.files_of(image) {
-    stamps[file.name] = deliver_file(folder, file, approved, plan.needs_checksums)
-  }
-
-  approved
+  plan.files_of(image).map(file => {
+    stamp = deliver_file(folder, file, approved, plan.needs_checksums)
+    Receipt { file, original: originals.get(file), approved, stamp }
+  })
 }
 
 // Since the file was copied, its copy has been found to have this checksum.
@@ -272,8 +265,8 @@ fn deliver_file(
 fn copy_out(folder: io.Folder, file: DeliveredFile, standard: Standard) -> Stamp? {
   // The copy is stamped before it's read back, so no change can come between the two unnoticed.
   claim if succeeds {
-    copies.stamp(path: file.copy_path()) returned (result)
-      and after copies.stamp returned _ { checksums.of_file(path: file.copy_path()) returned _ }
+    stamp_of(path: file.copy_path()) returned (result)
+      and after stamp_of returned _ { checksums.of_file(path: file.copy_path()) returned _ }
   }
 
   // It only removes the copy that it set out to make, and only if that isn't what passed.
@@ -297,7 +290,7 @@ fn copy_out(folder: io.Folder, file: DeliveredFile, standard: Standard) -> Stamp
       standard
     }
 
-    stamp = copies.stamp(folder, path)
+    stamp = stamp_of(folder, path)
     if not checksums.meets(folder, path, expected) { fail Refusal.changed(file.image.order) }
     stamp
   } catch e {
