@@ -6,9 +6,10 @@ import ./layout
 import ./line { Image }
 import ./plan { DeliveredFile, Originals, Plan }
 import ./second_files
+import ./shared_folder { WouldBeLost }
 import ./survey { Damage }
 
-// Why an image in passed/ can't be delivered.
+// Why an order can't be delivered.
 pub type Flaw =
   | no_checksum(Image)
   | empty(DeliveredFile)
@@ -17,9 +18,9 @@ pub type Flaw =
   | no_second_file(DeliveredFile)
   | second_is_note(DeliveredFile)
   | second_being_written(DeliveredFile)
+  | in_delivery(WouldBeLost)
 
-// `at_risk` has the paths in the delivery that the release would have had to destroy.
-pub data Undeliverable { flaws: List<Flaw>, at_risk: List<Text> }
+pub data Undeliverable { flaws: List<Flaw> }
 
 // The second file isn't an inspector's note, and Linux hasn't said that it's still being saved.
 pub spec fn is_seen_fit(image: Image, name: Str) -> Bool {
@@ -67,15 +68,33 @@ fn second_file_flaw(folder: io.Folder, file: DeliveredFile, found: Stat?) -> Fla
   if found?.size == 0 { :empty(file) } else { none }
 }
 
-// If anything has been found to be wrong, this refuses the order, and names all else that is.
-pub fn refuse_if_any(folder: io.Folder, plan: Plan, flaws: [Flaw], at_risk: [Text]) {
-  if flaws.is_empty() and at_risk.is_empty() { return }
-  fail Undeliverable { flaws: flaws + compare_with_checksums(folder, plan).0, at_risk }
+// Like `refuse_if_at_fault`, but it only reads passed/ if something is known to be wrong already.
+pub fn refuse_if_any(folder: io.Folder, plan: Plan, unfit: [Flaw], losses: [WouldBeLost]) {
+  if not (unfit.is_empty() and losses.is_empty()) {
+    refuse_if_at_fault(folder, plan, unfit, losses)
+  }
+}
+
+// Audits passed/, and fails if there's anything wrong with the order. `unfit` is from
+// `second_file_flaws`, and `losses` are the files in the delivery that can't be discarded.
+pub fn refuse_if_at_fault(folder: io.Folder, plan: Plan, unfit: [Flaw], losses: [WouldBeLost]) {
+  (mismatches, damage) = compare_with_checksums(folder, plan)
+  flaws = unfit + mismatches + losses.map(loss => Flaw.in_delivery(loss))
+
+  // An image with a damaged checksum can't be compared, so a list of the files that have changed
+  // might leave it out. The damage is reported in place of that list. But it doesn't hide the other
+  // kinds of flaw, whose lists are whole in any case, and may name a photo's last copy.
+  is_named_anyway =
+    not unfit.is_empty() or not losses.is_empty() or mismatches.any(flaw => flaw is :no_checksum(_))
+  if damage is some(found) and not is_named_anyway { fail found }
+
+  if not flaws.is_empty() { fail Undeliverable { flaws } }
 }
 
 // Compares passed/ with the checksums. Returns the flaws, and the first checksum that's damaged. It
-// goes on past any file that it can't read, so that a refusal names every image at fault.
-pub fn compare_with_checksums(folder: io.Folder, plan: Plan) -> (List<Flaw>, Damage?) {
+// goes on past any file that it can't read, so that a refusal names every image at fault. Such a
+// file is only reported if nothing else is wrong, by the failure to copy it.
+fn compare_with_checksums(folder: io.Folder, plan: Plan) -> (List<Flaw>, Damage?) {
   var flaws = List<Flaw>(), damage: Damage? = none
   for image in plan.images {
     audit_image(folder, plan, image) catch e {

@@ -4,12 +4,13 @@ import io
 import ./checksums
 import ./layout
 import ./plan { DeliveredFile, Plan }
+import ./shared_folder { WouldBeLost }
 import ./survey { Damage }
 
-// Returns the path of all that's in the delivery and that this release couldn't make again.
-pub fn irreplaceable(folder: io.Folder, plan: Plan) -> List<Text> {
+// Returns all that's in the delivery and that this release couldn't make again.
+pub fn irreplaceable(folder: io.Folder, plan: Plan) -> List<WouldBeLost> {
   found = folder.stat(plan.delivery()) else return []
-  if found.kind is not :folder { return [plan.delivery()] }
+  if found.kind is not :folder { return [WouldBeLost { path: plan.delivery() }] }
 
   entries = folder.list(plan.delivery())
   files = file_names(entries)
@@ -23,14 +24,14 @@ pub fn irreplaceable(folder: io.Folder, plan: Plan) -> List<Text> {
 
   entries
     .filter(entry => not wanted.has(entry.name) or lacking.has(entry.name))
-    .map(entry => "{plan.delivery()}/{entry.name}")
+    .map(entry => WouldBeLost { path: "{plan.delivery()}/{entry.name}" })
 }
 
 // Removes each file that passed/ still has, and then the delivery's folder if that's all of them.
-// Returns the path of all that's left.
-pub fn discard(folder: io.Folder, plan: Plan) -> List<Text> {
+// Returns all that's left.
+pub fn discard(folder: io.Folder, plan: Plan) -> List<WouldBeLost> {
   found = folder.stat(plan.delivery()) else return []
-  if found.kind is not :folder { return [plan.delivery()] }
+  if found.kind is not :folder { return [WouldBeLost { path: plan.delivery() }] }
 
   files = file_names(folder.list(plan.delivery()))
   for file in plan.files() {
@@ -38,7 +39,7 @@ pub fn discard(folder: io.Folder, plan: Plan) -> List<Text> {
   }
 
   if folder.remove_folder_if_empty(plan.delivery()) { return [] }
-  folder.list_names(plan.delivery()).map(name => "{plan.delivery()}/{name}")
+  folder.list_names(plan.delivery()).map(name => WouldBeLost { path: "{plan.delivery()}/{name}" })
 }
 
 spec fn has_seen_bytes(path: Str) -> Bool {

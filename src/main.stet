@@ -303,11 +303,10 @@ fn describe_office_refusal(refusal: office.Refusal) -> Text {
 
 fn report_undeliverable(order: audit.Undeliverable) -> u8 {
   for flaw in order.flaws { _ = report(refused, describe_flaw(flaw)) }
-  for path in order.at_risk { _ = report(refused, describe_risk(path)) }
   refused
 }
 
-fn describe_risk(path: Str) -> Text { "{path} would be lost: move it first" }
+fn describe_loss(loss: WouldBeLost) -> Text { "{loss.path} would be lost: move it first" }
 
 fn describe_flaw(flaw: audit.Flaw) -> Text {
   match flaw {
@@ -322,6 +321,7 @@ fn describe_flaw(flaw: audit.Flaw) -> Text {
     :no_second_file(file) => "{layout.id(file.image)} has no second file: {file.original_path()} is missing, or isn't a regular file"
     :second_is_note(file) => "{layout.id(file.image)} can't have {layout.note_name} as its second file, since that name is for the inspector's note"
     :second_being_written(file) => "{layout.id(file.image)} has a second file that's still being saved: close {file.original_path()}"
+    :in_delivery(loss) => describe_loss(loss)
   }
 }
 
@@ -348,7 +348,7 @@ fn main() -> u8 {
   output = run(options.line, options.command) catch e {
     return match e {
       LimitsTooLow(_) => report(refused, "the work in progress doesn't fit those limits")
-      WouldBeLost(stray) => report(refused, describe_risk(stray.path))
+      WouldBeLost(loss) => report(refused, describe_loss(loss))
       RunFromInside(moved) =>
         report(refused, "leave the folder {moved.path} first: it can't be moved while you're in it")
       office.Refusal(refusal) => report(refused, describe_office_refusal(refusal))

@@ -1,7 +1,7 @@
 // Releases an order. Copying photos is slow, so that's done under the office's own lock, and the
 // workers only wait for the turn that closes the order.
 import io
-import ./audit { Undeliverable, is_seen_fit, refuse_if_any, second_file_flaws }
+import ./audit { Undeliverable, is_seen_fit, refuse_if_any, refuse_if_at_fault, second_file_flaws }
 import ./checksums { Checksum, Standard }
 import ./copies
 import ./layout
@@ -132,7 +132,7 @@ fn close_order(folder: io.Folder, plan: Plan, receipts: [Receipt]) {
 
   // An editor may have opened a second file, and not yet written to it.
   flaws = second_file_flaws(folder, plan, originals)
-  if not flaws.is_empty() { fail Undeliverable { flaws, at_risk: [] } }
+  if not flaws.is_empty() { fail Undeliverable { flaws } }
 
   // This comes last, since any later change to the delivery goes out with it.
   if not are_copies_unchanged(folder, plan, receipts) { fail Refusal.changed(order) }
@@ -159,17 +159,20 @@ fn write_delivery(folder: io.Folder, plan: Plan, originals: Originals) -> List<R
 
   refuse_if_any(folder, plan, [], copies.discard(folder, plan))
   fill_delivery(folder, plan, originals) catch e {
-    at_risk = copies.discard(folder, plan) catch cleanup {
+    losses = copies.discard(folder, plan) catch cleanup {
       Log.line("retouch: a draft is left behind: {cleanup}")
       []
     }
 
+    // The copying stopped at one file, but a refusal has to name all that are at fault.
     seconds = stat_originals(folder, plan.images.filter_map(image => plan.second_file_of(image)))
-    refuse_if_any(folder, plan, second_file_flaws(folder, plan, seconds), at_risk)
-    (flaws, damage) = audit.compare_with_checksums(folder, plan)
-    if damage is some(found) and not flaws.any(flaw => flaw is :no_checksum(_)) { fail found }
-    if not flaws.is_empty() { fail Undeliverable { flaws, at_risk: [] } }
-    fail e
+    refuse_if_at_fault(folder, plan, second_file_flaws(folder, plan, seconds), losses)
+
+    // Nothing was found in passed/ to explain a bad copy, so someone changed a file meanwhile.
+    match e {
+      NotAsPassed(_) => fail Refusal.changed(plan.order)
+      else => fail e
+    }
   }
 }
 
@@ -260,8 +263,10 @@ fn deliver_file(
   copy_out(folder, file, checksums.standard_for(file, approved, needs_checksum))
 }
 
-// Copies the file to the delivery, and fails unless the copy meets the standard. An audit then says
-// why, unless something was changed meanwhile.
+// A file's copy isn't what the inspector passed, or they never passed that file.
+data NotAsPassed {}
+
+// Copies the file to the delivery, and fails unless the copy meets the standard.
 fn copy_out(folder: io.Folder, file: DeliveredFile, standard: Standard) -> Stamp? {
   // The copy is stamped before it's read back, so no change can come between the two unnoticed.
   claim if succeeds {
@@ -276,7 +281,7 @@ fn copy_out(folder: io.Folder, file: DeliveredFile, standard: Standard) -> Stamp
       and last checksums.meets(_, path, standard) returned false
   }
 
-  if standard is :never_passed { fail Refusal.changed(file.image.order) }
+  if standard is :never_passed { fail NotAsPassed {} }
 
   original = folder.open(file.original_path())
   path = file.copy_path()
@@ -291,7 +296,7 @@ fn copy_out(folder: io.Folder, file: DeliveredFile, standard: Standard) -> Stamp
     }
 
     stamp = stamp_of(folder, path)
-    if not checksums.meets(folder, path, expected) { fail Refusal.changed(file.image.order) }
+    if not checksums.meets(folder, path, expected) { fail NotAsPassed {} }
     stamp
   } catch e {
     // A bad copy that was made here is of no use. But a good one may have outlived its original.
