@@ -9,38 +9,41 @@ import ./survey { Damage }
 
 // Returns all that's in the delivery and that this release couldn't make again.
 pub fn irreplaceable(folder: io.Folder, plan: Plan) -> List<WouldBeLost> {
-  found = folder.stat(plan.delivery()) else return []
-  if found.kind is not :folder { return [WouldBeLost { path: plan.delivery() }] }
-
-  entries = folder.list(plan.delivery())
-  files = file_names(entries)
-  var wanted = Set<Text>(), lacking = Set<Text>()
-  for file in plan.files() {
-    if not files.has(file.name) { continue }
-
-    wanted.add(file.name)
-    if not has_original(folder, plan, file) { lacking.add(file.name) }
-  }
-
-  entries
-    .filter(entry => not wanted.has(entry.name) or lacking.has(entry.name))
-    .map(entry => WouldBeLost { path: "{plan.delivery()}/{entry.name}" })
+  walk(folder, plan, (names, copied) => {
+    wanted = names_of(copied)
+    lacking = names_of(copied.filter(file => not has_original(folder, plan, file)))
+    names.filter(name => not wanted.has(name) or lacking.has(name))
+  })
 }
 
 // Removes each file that passed/ still has, and then the delivery's folder if that's all of them.
 // Returns all that's left.
 pub fn discard(folder: io.Folder, plan: Plan) -> List<WouldBeLost> {
+  walk(folder, plan, (_, copied) => {
+    for file in copied { discard_if_spare(folder, plan, file) }
+    if folder.remove_folder_if_empty(plan.delivery()) { return [] }
+    folder.list_names(plan.delivery())
+  })
+}
+
+// Gives `sift` all the names in the delivery, and the plan's files that have a copy there. Returns
+// what it says has to be kept, or else anything that's in the place of the delivery's folder.
+fn walk(
+  folder: io.Folder,
+  plan: Plan,
+  sift: fn([Text], [DeliveredFile]) -> List<Text> fails io.Error,
+) -> List<WouldBeLost> {
   found = folder.stat(plan.delivery()) else return []
   if found.kind is not :folder { return [WouldBeLost { path: plan.delivery() }] }
 
-  files = file_names(folder.list(plan.delivery()))
-  for file in plan.files() {
-    if files.has(file.name) { discard_if_spare(folder, plan, file) }
-  }
-
-  if folder.remove_folder_if_empty(plan.delivery()) { return [] }
-  folder.list_names(plan.delivery()).map(name => WouldBeLost { path: "{plan.delivery()}/{name}" })
+  entries = folder.list(plan.delivery())
+  regular = Set.of(entries.filter(entry => entry.stat.kind is :file).map(entry => entry.name))
+  copied = plan.files().filter(file => regular.has(file.name))
+  kept = sift(entries.map(entry => entry.name), copied)
+  kept.map(name => WouldBeLost { path: "{plan.delivery()}/{name}" })
 }
+
+fn names_of(files: [DeliveredFile]) -> Set<Text> { Set.of(files.map(file => file.name)) }
 
 spec fn has_seen_bytes(path: Str) -> Bool {
   any io.Folder.stat(_, seen) returned some(found) {
@@ -77,10 +80,6 @@ fn discard_if_spare(folder: io.Folder, plan: Plan, file: DeliveredFile) {
   folder.sync(layout.image_folder(file.image))
 
   if has_original(folder, plan, file) { folder.remove(file.copy_path(), durable: false) }
-}
-
-fn file_names(entries: [io.Entry]) -> Set<Text> {
-  Set.of(entries.filter(entry => entry.stat.kind is :file).map(entry => entry.name))
 }
 
 // Whether passed/ has the file as it passed.
