@@ -11,6 +11,9 @@ import server/scenarios {
   read_file, remove_file, run_command, write_file,
 }
 import ./checksums
+import ./commands { ReworkStage }
+import ./stages { Stage }
+import ./times { Time }
 
 fn retouch(arguments: Str) -> CommandResult { run_command("line {arguments}") }
 
