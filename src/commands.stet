@@ -100,10 +100,8 @@ fn run(line_folder: cli.File, command: Command) -> Text {
       messages.print_advice(shown, image, due)
       "{shown}/{layout.photo_file(image)}\n"
     }
-    :finish(worker) =>
-      messages.moved(shown, floor.hand_over(shared_folder.open(path), worker, :finished))
-    :pass(worker) =>
-      messages.moved(shown, floor.hand_over(shared_folder.open(path), worker, :passed))
+    :finish(worker) => messages.moved(shown, floor.finish(shared_folder.open(path), worker))
+    :pass(worker) => messages.moved(shown, floor.pass(shared_folder.open(path), worker))
     :reject(worker, Rejection { to, note }) =>
       messages.moved(shown, floor.reject(shared_folder.open(path), worker, to.stage, note))
     :put_back(worker) => messages.moved(shown, floor.put_back(shared_folder.open(path), worker))

@@ -9,7 +9,7 @@ import json
 import system { FileKind }
 import ./checksums
 import ./layout
-import ./line { Image, Line, Move, Outcome }
+import ./line { Image, Line, Move }
 import ./shared_folder { Turn }
 import ./stages { Stage }
 import ./survey { Damage }
@@ -33,41 +33,54 @@ pub fn claim_next(folder: io.Folder, stage: Stage, worker: Str) -> (Image, Time?
   (image, due)
 }
 
-pub fn hand_over(folder: io.Folder, worker: Str, outcome: Outcome) -> Image {
-  // No image goes forward until its photo has been found, and synced.
-  claim before move_image(_, move) {
-    if outcome is :finished | :passed {
-      (any io.Folder.stat(_, path) returned some(found) {
-        path == layout.photo_file(move.from) and found.kind is :file
-      }) and io.Folder.sync(path: layout.photo_file(move.from)) returned _
-    }
+// The photo has been found to be a regular file that isn't empty.
+pub spec fn has_seen_photo(image: Image) -> Bool {
+  any io.Folder.stat(_, path) returned some(found) {
+    path == layout.photo_file(image) and found.kind is :file and found.size > 0
   }
+}
+
+// No image goes forward until its photo has been found, and synced.
+spec fn may_go_forward(image: Image) -> Bool {
+  has_seen_photo(image) and io.Folder.sync(path: layout.photo_file(image)) returned _
+}
+
+pub fn finish(folder: io.Folder, worker: Str) -> Image {
+  claim before move_image(_, move) { may_go_forward(move.from) and move.to.place is not :passed }
+
+  make_move(
+    folder,
+    (edit line) => line.hand_over(worker, :finished),
+    (_, move) => {
+      check_photo(folder, move.from)
+      sync_photo(folder, move.from)
+    },
+  )
+}
+
+pub fn pass(folder: io.Folder, worker: Str) -> Image {
+  claim before move_image(_, move) { may_go_forward(move.from) }
 
   // No image passes until its photo's checksum is on the disk.
   claim before move_image(_, move) {
-    if move.to.place is :passed {
-      any checksums.of_image(_, image) returned checksum {
-        image == move.from
-          and checksums.of_file(path: layout.photo_file(move.from)) returned (checksum.sha256)
-          and any io.Folder.save(_, path, saved, _, durable) returned _ {
-            path == layout.checksum_file(move.from)
-              and saved == "{json.encode(checksum)}\n"
-              and durable
-          }
-      }
+    any checksums.of_image(_, image) returned checksum {
+      image == move.from
+        and checksums.of_file(path: layout.photo_file(move.from)) returned (checksum.sha256)
+        and any io.Folder.save(_, path, saved, _, durable) returned _ {
+          path == layout.checksum_file(move.from)
+            and saved == "{json.encode(checksum)}\n"
+            and durable
+        }
     }
   }
 
   make_move(
     folder,
-    (edit line) => line.hand_over(worker, outcome),
+    (edit line) => line.hand_over(worker, :passed),
     (turn, move) => {
-      if outcome is :finished | :passed {
-        check_photo(folder, move.from)
-        sync_photo(folder, move.from)
-      }
-
-      if outcome is :passed { record_checksum(folder, turn, move.from) }
+      check_photo(folder, move.from)
+      sync_photo(folder, move.from)
+      record_checksum(folder, turn, move.from)
     },
   )
 }

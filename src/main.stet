@@ -97,14 +97,8 @@ claim before floor.move_image(_, move) {
 claim before floor.move_image(_, move) {
   match (move.from.place, move.to.place) {
     (:claimed(:inspection, _), :waiting(:outlining | :retouching)) => true
-    (_, :incoming | :waiting(_) | :passed) => has_seen_photo(move.from)
+    (_, :incoming | :waiting(_) | :passed) => floor.has_seen_photo(move.from)
     else => true
-  }
-}
-
-spec fn has_seen_photo(image: Image) -> Bool {
-  any io.Folder.stat(_, path) returned some(found) {
-    path == layout.photo_file(image) and found.kind is :file and found.size > 0
   }
 }
 

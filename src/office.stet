@@ -48,7 +48,7 @@ pub fn add_order(folder: io.Folder, order: Name, sources: [Source], due: Time?) 
   check_unreleased(folder, order)
 
   manifest = Manifest { sequence: next_sequence(folder), photos, needs_checksums: true, due }
-  write_draft(folder, () => fill_order(folder, order, manifest, sources))
+  write_draft(folder, order, manifest, sources)
 
   turn = shared_folder.take_turn(folder)
   if survey.find_at_stages(folder, order) is some(path) { fail Refusal.left_over(path) }
@@ -88,7 +88,24 @@ fn photo_names(sources: [Source]) -> Photos {
   })
 }
 
-fn fill_order(folder: io.Folder, order: Str, manifest: Manifest, sources: [Source]) {
+// Writes a new order's draft, and makes that durable. One that an interrupted command left is
+// discarded. So is this one if it fails, since it may be what has filled the disk.
+fn write_draft(folder: io.Folder, order: Str, manifest: Manifest, sources: [Source]) {
+  folder.remove_tree(layout.draft)
+  {
+    folder.make_folders(layout.draft)
+    fill_draft(folder, order, manifest, sources)
+    folder.sync_tree(layout.draft)
+  } catch e {
+    folder.remove_tree(layout.draft) catch cleanup {
+      Log.line("retouch: a draft is left behind: {cleanup}")
+    }
+
+    fail e
+  }
+}
+
+fn fill_draft(folder: io.Folder, order: Str, manifest: Manifest, sources: [Source]) {
   for index, source in sources {
     label = Label { order, number: index + 1 }
     image_folder = "{layout.incoming_in(layout.draft)}/{label.folder_name()}"
@@ -132,21 +149,4 @@ pub fn set_due(folder: io.Folder, order: Str, due: Time?) {
   manifest = Manifest { ..survey.read_manifest(folder, order), due }
   path = layout.manifest_in(layout.order_folder(order))
   turn.change(() => folder.save(path, "{json.encode(manifest)}\n"))
-}
-
-// Has `fill` write a new order's draft, and makes that durable. One that an interrupted command
-// left is discarded. So is this one if it fails, since it may be what has filled the disk.
-fn write_draft<E>(folder: io.Folder, fill: fn() fails E) {
-  folder.remove_tree(layout.draft)
-  {
-    folder.make_folders(layout.draft)
-    fill()
-    folder.sync_tree(layout.draft)
-  } catch e {
-    folder.remove_tree(layout.draft) catch cleanup {
-      Log.line("retouch: a draft is left behind: {cleanup}")
-    }
-
-    fail e
-  }
 }
