@@ -1,0 +1,415 @@
+// Changes that come while `release` is running.
+import file_details
+import io
+import json
+import sim
+import tasks
+import server/scenarios {
+  CommandResult, check_concurrent, main_host, read_file, remove_file, write_file,
+}
+import /src/checksums
+import /src/main { by_hand, failure, ok, refusal, retouch, with_line, work_at }
+import /src/scenarios/helpers/acme {
+  AcmeFile, Record, befall, move_to_delivery, pass_layered_order, pass_with, write_passed_order,
+}
+import /src/scenarios/helpers/changes { Tampering, lose, tamper_with }
+import /src/scenarios/helpers/files { delivered, digest, files_in, holding_own_names }
+import /src/scenarios/helpers/refusals {
+  changed_by_hand, empty_second_file, no_second_file, not_as_passed, second_not_as_passed,
+  still_being_saved, would_be_lost,
+}
+import /src/stages { Stage }
+
+// The command has to make fewer file operations than `operations`.
+fn pause_release(command: Str, operations: Int, interfere: concurrent fn()) -> CommandResult? {
+  operation = each(1..=operations)
+  (ran, has_interfered) = sim.pause_at_file_operation(
+    operation,
+    1m,
+    () => retouch(command),
+    _ => {
+      delivery = "line/orders/acme/delivery"
+      is_copying =
+        read_file("{delivery}/a.jpg") == "photo a" and read_file("{delivery}/b.jpg") is none
+      if is_copying { interfere() }
+      is_copying
+    },
+  )
+
+  if operation == operations { expect has_interfered is none }  // So no operation was left out.
+  if has_interfered == true { return ran }
+
+  expect ran.exit_code == 0
+  none
+}
+
+// Releases an order of two photos, and pauses that at each file operation in turn. If it's between
+// the two copies, this calls `interfere`, and returns how the release then ended.
+fn release_while(interfere: concurrent fn()) -> CommandResult? {
+  _ = ok("add acme in/a.jpg in/b.jpg")
+  for _ in 0..2 { work_at(Stage.all) }
+  pause_release("release acme", 240, interfere)
+}
+
+// Runs a release once for each of its file operations, each time on the order that `arrange`
+// writes. `interfere` is called just before that operation, and returns whether it did anything. If
+// so, `inspect` is given the operation's number, and how the release ended.
+fn at_each_step_of_release(
+  command: Str,
+  arrange: fn(),
+  interfere: concurrent fn() -> Bool,
+  inspect: fn(Int, CommandResult),
+) {
+  var operation = 1
+  loop {
+    arrange()
+    (ran, has_interfered) =
+      sim.pause_at_file_operation(operation, 1m, () => retouch(command), _ => interfere())
+    if has_interfered is none { return }
+    if has_interfered == true { inspect(operation, ran) }
+    operation += 1
+  }
+}
+
+// Copying a large order takes a while, and a move by hand doesn't wait for any lock.
+test "an order isn't released if an image is moved while the photos are copied" with scenarios {
+  set_time_limit(120s)
+  with_line(() => {
+    is_taken_back = each(true, false)
+    to: Path = if is_taken_back {
+      "line/retouching/waiting/acme.1"
+    } else {
+      "line/orders/acme/passed/acme.1.rework"
+    }
+
+    ran = release_while(() => by_hand(() => io.rename("line/orders/acme/passed/acme.1", to)))
+      else return
+    expect ran
+      == if is_taken_back {
+        failure(4, "that order isn't ready: 1 of 2 passed")
+      } else {
+        changed_by_hand()
+      }
+
+    expect files_in("line/released") == []
+  })
+}
+
+test "an image that's reworked while the photos are copied isn't delivered as it was"
+    with scenarios {
+  set_time_limit(120s)
+  with_line(() => {
+    ran = release_while(() => {
+      by_hand(() => io.rename("line/orders/acme/passed/acme.1", "line/retouching/waiting/acme.1"))
+      write_file(ok("claim retouching rafi").trim(), "logo removed")
+      _ = ok("finish rafi")
+      work_at([:inspection])
+    }) else return
+
+    if ran.exit_code != 0 { _ = ok("release acme") }
+    expect read_file("line/released/acme/delivery/a.jpg") == "logo removed"
+
+    // The first is for a change that comes just before that photo's own copy has ended.
+    expect [
+      failure(3, "line/orders/acme/passed/acme.1/a.jpg: it has changed since it was read"),
+      changed_by_hand(),
+    ].has(ran)
+  })
+}
+
+test "however a photo changes during the copying, the order isn't released" with scenarios {
+  set_time_limit(120s)
+  tampering = each(Tampering.all)
+  photo: Path = "line/orders/acme/passed/acme.1/a.jpg"
+  with_line(() => {
+    ran = release_while(() => tamper_with(photo, tampering))
+
+    if ran is some(ended) {
+      expect files_in("line/released") == []
+      expect read_file("line/orders/acme/delivery/a.jpg") == "photo a"
+
+      // The first is for a photo that's emptied just before its own copy has ended.
+      empty = failure(1, "orders/acme/passed/acme.1/a.jpg is empty: restore the photo of acme.1")
+      expect (tampering is :emptied and ended == refusal([empty, would_be_lost("a.jpg")]))
+        or ended.stderr.contains("changed")
+    }
+  })
+}
+
+test "a new pass during the copying is noticed, even if the photo keeps its size and time"
+    with scenarios {
+  set_time_limit(120s)
+  with_line(() => {
+    ran = release_while(() => {
+      befall(:first, :written_over_in_secret, :b)
+      by_hand(() => io.rename("line/orders/acme/passed/acme.1", "line/inspection/waiting/acme.1"))
+      work_at([:inspection])
+    }) else return
+
+    expect ran == changed_by_hand()
+  })
+}
+
+test "a photo that changes just before its copy isn't delivered, even with its size and time"
+    with scenarios {
+  set_time_limit(120s)
+  with_line(() => {
+    ran = release_while(() => befall(:second, :written_over_in_secret, :a)) else return
+    expect ran == not_as_passed(2, "b.jpg")
+  })
+}
+
+test "however a second file changes during the copying, the order isn't released" with scenarios {
+  set_time_limit(120s)
+  tampering = each(Tampering.all)
+  second: Path = "line/orders/acme/passed/acme.1/a.psd"
+  with_line(() => {
+    _ = ok("add acme in/a.jpg in/b.jpg")
+    write_file("line/orders/acme/incoming/acme.1/a.psd", "layers a")
+    write_file("line/orders/acme/incoming/acme.2/b.psd", "layers b")
+    for _ in 0..2 { work_at(Stage.all) }
+
+    ran = pause_release("release acme --also psd", 320, () => tamper_with(second, tampering))
+      else return
+
+    before_copy = match tampering {
+      :removed => no_second_file("acme.1", "acme.1/a.psd")
+      :emptied => empty_second_file(1, "a.psd")
+      :written_over | :replaced => second_not_as_passed(1, "a.psd")
+    }
+
+    // The copy was whole by then, and is now the only one.
+    at_end_of_copy = refusal([before_copy, would_be_lost("a.psd")])
+    after_copy = changed_by_hand()
+    expect [before_copy, at_end_of_copy, after_copy].has(ran)
+    if ran != before_copy {
+      expect read_file("line/orders/acme/delivery/a.psd") == "layers a"
+    }
+
+    expect files_in("line/released") == []
+  })
+}
+
+test "a new pass of a second file doesn't upset a release that leaves it out" with scenarios {
+  set_time_limit(120s)
+  with_line(() => {
+    ran = release_while(() => {
+      write_file("line/orders/acme/passed/acme.1/a.psd", "layers")
+      by_hand(() => io.rename("line/orders/acme/passed/acme.1", "line/inspection/waiting/acme.1"))
+      work_at([:inspection])
+    }) else return
+
+    expect ran == CommandResult { stdout: "line/released/acme/delivery\n" }
+  })
+}
+
+test "with --also, a new pass of any second file is noticed, even one that isn't delivered"
+    with scenarios {
+  with_line(() => {
+    pass_with([("a.jpg", "a.psd")])
+    write_file("line/orders/acme/passed/acme.1/a.png", "a.png")
+    passed_again = checksums.Checksum {
+      sha256: digest("a.jpg"),
+      second_files: Map.of_pairs([("a.png", digest("a.png")), ("a.psd", digest("a.psd"))]),
+    }
+
+    (_, ran) = tasks.all(
+      () => by_hand(() => {
+        _lock = io.lock("line/lock", shared: true)
+        _ = tasks.sleep(1s)
+        io.save("line/orders/acme/checksums/acme.1", json.encode(passed_again))
+      }),
+      () => retouch("release acme --also psd"),
+    )
+
+    expect ran == changed_by_hand()
+  })
+}
+
+test "a second file that's opened while release waits for a busy line isn't delivered"
+    with scenarios {
+  with_line(() => {
+    pass_with([("a.jpg", "a.psd")])
+    (_, ran) = tasks.all(
+      () => by_hand(() => {
+        lock = io.lock("line/lock", shared: true)
+        _ = tasks.sleep(1s)
+        _editor = io.open_to_write("line/orders/acme/passed/acme.1/a.psd")
+        _ = take lock
+        _ = tasks.sleep(1s)
+      }),
+      () => retouch("release acme --also psd"),
+    )
+
+    expect ran == still_being_saved(1, "a.psd")
+  })
+}
+
+test "a due time that's given while the photos are copied doesn't upset the release"
+    with scenarios {
+  set_time_limit(120s)
+  with_line(() => {
+    ran = release_while(() => _ = ok("due acme 2027-01-09T12:00Z")) else return
+    expect ran == CommandResult { stdout: "line/released/acme/delivery\n" }
+  })
+}
+
+test "release --also acts as if it ran before or after another command on its order"
+    with scenarios {
+  set_time_limit(120s)
+  other = each(
+    "release acme",
+    "release acme --also psd",
+    "release acme --also png",
+    "due acme 2027-01-09T12:00Z",
+  )
+  with_line(() => {
+    pass_layered_order()
+    check_concurrent("line release acme --also psd", "line {other}")
+  })
+}
+
+// The release has to discard a draft first, and its own copies later, since b.jpg is refused.
+test "a photo's last copy is kept if the photo leaves passed/ during a release" with scenarios {
+  set_time_limit(120s)
+  (record, is_moved) = (each(Record.whole, Record.from_before_checksums), each(false, true))
+  photo = AcmeFile.a_jpg
+  with_line(() => {
+    var losses = List<Int>()
+    at_each_step_of_release(
+      "release acme",
+      () => {
+        write_passed_order(record)
+        write_file(photo.draft(), "a.jpg")
+        write_file(AcmeFile.b_jpg.original(), "blurred")
+      },
+      () => {
+        if is_moved { move_to_delivery("acme.1", "a.jpg") } else { remove_file(photo.original()) }
+        read_file(photo.draft()) == "a.jpg"
+      },
+      (operation, ran) => if read_file(photo.draft()) == "a.jpg" {
+        expect ran.exit_code == 1
+      } else {
+        losses.push(operation)
+      },
+    )
+
+    // No program can check one file and remove another in a single step. So each of the two
+    // removals misses a change that comes during its own two operations, an open and an unlink.
+    expect losses is [first, _, second, _] and losses == [first, first + 1, second, second + 1]
+  })
+}
+
+test "a delivery that's changed while release waits for a busy line doesn't go out" with scenarios {
+  with_line(() => {
+    pass_with([("a.jpg", "a.psd")])
+    (_, ran) = tasks.all(
+      () => by_hand(() => {
+        _lock = io.lock("line/lock", shared: true)
+        _ = tasks.sleep(1s)
+        io.save("line/orders/acme/delivery/a.jpg", "blur")
+        io.remove("line/orders/acme/delivery/a.psd")
+        io.save("line/orders/acme/delivery/Thumbs.db", "")
+      }),
+      () => retouch("release acme --also psd"),
+    )
+
+    expect ran == changed_by_hand()
+    expect files_in("line/released") == []
+
+    expect retouch("release acme --also psd") == would_be_lost("Thumbs.db")
+    remove_file("line/orders/acme/delivery/Thumbs.db")
+    _ = ok("release acme --also psd")
+    expect delivered("acme") == holding_own_names(["a.jpg", "a.psd"])
+  })
+}
+
+// What may happen to one file in a delivery, or to its folder.
+type Meddling =
+  | saved_over
+  | written_over_in_secret
+  | appended_to
+  | removed
+  | now_a_folder
+  | now_a_link
+  | stray_file
+  | stray_folder
+  | all_removed
+  | all_now_a_file
+
+// Returns false if there was nothing to meddle with yet.
+fn meddle(file: AcmeFile, meddling: Meddling) -> Bool {
+  delivery: Path = "line/orders/acme/delivery"
+  path: Path = "{delivery}/{file.file_name}"
+  if not main_host().edit_disk(disk => disk.is_folder("line/orders/acme/delivery")) { return false }
+  if meddling is :written_over_in_secret and read_file(file.draft()) is none { return false }
+
+  _ = tasks.sleep(10ms)  // A change within a tick of the disk's clock needn't show.
+  match meddling {
+    :saved_over => by_hand(() => io.save(path, "blurred"))
+    :written_over_in_secret => by_hand(() => {
+      before = io.open(path).stat()
+      io.open_to_write(path).write_at(0, file.file_name.upper_ascii())
+      file_details.set_times(path, before.modified, before.modified)
+    })
+    :appended_to => by_hand(() => io.open_to_write(path).write_at(5, "more"))
+    :removed => lose(file.draft(), :removed)
+    :now_a_folder => lose(file.draft(), :now_a_folder)
+    :now_a_link => lose(file.draft(), :now_a_link)
+    :stray_file => by_hand(() => io.save("{delivery}/Thumbs.db", ""))
+    :stray_folder => by_hand(() => io.make_folders("{delivery}/.thumbnails"))
+    :all_removed | :all_now_a_file => by_hand(() => {
+      io.remove_tree(delivery)
+      if meddling is :all_now_a_file { io.save(delivery, "a stray") }
+    })
+  }
+
+  true
+}
+
+fn is_turn_taken() -> Bool {
+  main_host().run_function(() => {
+    _ = io.lock("line/lock", wait: 0s, shared: true) catch e {
+      if e.reason is :busy { return true } else { panic("{e}") }
+    }
+
+    false
+  })
+}
+
+// Its last check of the delivery is in its turn, so a change during that may come too late.
+test "however the delivery changes before release's turn, it's right or the order stays open"
+    with scenarios {
+  set_time_limit(120s)
+  meddling = each(Meddling.all)
+  (option, file, record, has_draft) = each(
+    ("", AcmeFile.a_jpg, Record.from_before_checksums, false),
+    ("--also psd", AcmeFile.b_psd, Record.whole, true),
+  )
+  names = AcmeFile.all
+    .filter(other => option != "" or not other.is_second)
+    .map(other => Text(other.file_name))
+  with_line(() => {
+    var refusals = 0
+    at_each_step_of_release(
+      "release acme {option}",
+      () => {
+        write_passed_order(record)
+        if has_draft { write_file(file.draft(), "b.") }
+      },
+      () => not is_turn_taken() and meddle(file, meddling),
+      (_, ran) => if ran.exit_code == 0 {
+        expect delivered("acme") == holding_own_names(names)
+        expect main_host().run_function(() => io.list_names("line/released/acme/delivery") catch e {
+          panic("{e}")
+        }) == names
+      } else {
+        expect ran.exit_code == 1 and files_in("line/released") == []
+        expect not ran.stderr.contains("passed")  // Nothing is wrong with the images.
+        refusals += 1
+      },
+    )
+
+    expect refusals > 0
+  })
+}
