@@ -9,6 +9,13 @@ pub fn not_as_passed(number: Int, photo: Str) -> CommandResult {
   )
 }
 
+pub fn empty_photo(number: Int, photo: Str) -> CommandResult {
+  failure(
+    1,
+    "orders/acme/passed/acme.{number}/{photo} is empty: restore the photo of acme.{number}",
+  )
+}
+
 pub fn no_checksum(number: Int) -> CommandResult {
   failure(
     1,

@@ -1,7 +1,7 @@
 // What `release` may discard from a delivery that it finds, and what an interrupted one leaves.
 import io
 import server/scenarios { CommandResult, power_loss, read_file, remove_file, write_file }
-import /src/main { by_hand, failure, ok, refusal, retouch, with_line, work_at }
+import /src/main { by_hand, ok, refusal, retouch, with_line, work_at }
 import /src/scenarios/helpers/acme {
   AcmeFile, Record, move_to_delivery, pass_layered_order, pass_with, write_passed_order,
 }
@@ -20,7 +20,7 @@ test "a delivery that someone has begun by hand isn't discarded as a draft" with
 
     ran = retouch("release acme")
     expect read_file("line/orders/acme/delivery/invoice.pdf") == "keep this"
-    expect ran == failure(1, "orders/acme/delivery/invoice.pdf would be lost: move it first")
+    expect ran == would_be_lost("invoice.pdf")
 
     remove_file("line/orders/acme/delivery/invoice.pdf")
     _ = ok("release acme")
@@ -46,16 +46,11 @@ test "a photo that was moved to the delivery by hand isn't deleted" with scenari
 test "a second file in the delivery is only replaced by a release that delivers it" with scenarios {
   with_line(() => {
     pass_layered_order()
-    by_hand(() => {
-      io.make_folders("line/orders/acme/delivery")
-      io.rename("line/orders/acme/passed/acme.1/a.psd", "line/orders/acme/delivery/a.psd")
-    })
-
+    move_to_delivery("acme.1", "a.psd")
     before = contents()
     expect retouch("release acme --also psd")
       == refusal([no_second_file("acme.1", "acme.1/a.psd"), would_be_lost("a.psd")])
-    expect retouch("release acme {each("", "--also jpg")}")
-      == failure(1, "orders/acme/delivery/a.psd would be lost: move it first")
+    expect retouch("release acme {each("", "--also jpg")}") == would_be_lost("a.psd")
     expect contents() == before
 
     write_file("line/orders/acme/passed/acme.1/a.psd", "a.psd")
@@ -88,7 +83,8 @@ test "an interrupted release's copy is kept while its original is overwritten" w
 type Mishap = overwritten | lost(Loss)
 type Mishaps = List<(AcmeFile, Mishap)> where it.size <= 3
 
-// Whether passed/ still has the file as it passed, in the ticket's words.
+// Whether passed/ still has the file as it passed. This is a model, so it shares nothing with
+// the code.
 fn is_still_in_passed(file: AcmeFile, mishap: Mishap?, record: Record) -> Bool {
   match if file.number == 1 { record } else { Record.whole } {
     :deleted | :damaged => false
@@ -194,8 +190,7 @@ test "an interrupted release --also leaves nothing in a delivery that's made wit
     if read_file("line/released/acme/order.json") is not none { return }
 
     if read_file("line/orders/acme/delivery/a.psd") is not none {
-      expect retouch("release acme")
-        == failure(1, "orders/acme/delivery/a.psd would be lost: move it first")
+      expect retouch("release acme") == would_be_lost("a.psd")
       remove_file("line/orders/acme/delivery/a.psd")
     }
 

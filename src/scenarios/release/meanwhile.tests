@@ -2,7 +2,6 @@
 import file_details
 import io
 import json
-import sim
 import tasks
 import server/scenarios {
   CommandResult, check_concurrent, main_host, read_file, remove_file, write_file,
@@ -14,193 +13,166 @@ import /src/scenarios/helpers/acme {
 }
 import /src/scenarios/helpers/changes { Tampering, lose, tamper_with }
 import /src/scenarios/helpers/files { delivered, digest, files_in, holding_own_names }
+import /src/scenarios/helpers/pauses { at_each_file_operation }
 import /src/scenarios/helpers/refusals {
-  changed_by_hand, empty_second_file, no_second_file, not_as_passed, second_not_as_passed,
-  still_being_saved, would_be_lost,
+  changed_by_hand, empty_photo, empty_second_file, no_second_file, not_as_passed,
+  second_not_as_passed, still_being_saved, would_be_lost,
 }
 import /src/stages { Stage }
 
-// The command has to make fewer file operations than `operations`.
-fn pause_release(command: Str, operations: Int, interfere: concurrent fn()) -> CommandResult? {
-  operation = each(1..=operations)
-  (ran, has_interfered) = sim.pause_at_file_operation(
-    operation,
-    1m,
-    () => retouch(command),
-    _ => {
+// Releases an order of two photos, and calls `interfere` at each moment between their two copies in
+// turn. `inspect` is given how each of those releases ended.
+fn while_copying(interfere: concurrent fn(), inspect: fn(CommandResult), with_also: Bool = false) {
+  at_each_file_operation(
+    if with_also { "release acme --also psd" } else { "release acme" },
+    arrange: () => {
+      _ = ok("add acme in/a.jpg in/b.jpg")
+      if with_also {
+        write_file("line/orders/acme/incoming/acme.1/a.psd", "layers a")
+        write_file("line/orders/acme/incoming/acme.2/b.psd", "layers b")
+      }
+
+      for _ in 0..2 { work_at(Stage.all) }
+    },
+    interfere: () => {
       delivery = "line/orders/acme/delivery"
       is_copying =
         read_file("{delivery}/a.jpg") == "photo a" and read_file("{delivery}/b.jpg") is none
       if is_copying { interfere() }
       is_copying
     },
+    inspect: run => if run.has_interfered {
+      inspect(run.ran)
+    } else {
+      expect run.ran.exit_code == 0
+    },
   )
-
-  if operation == operations { expect has_interfered is none }  // So no operation was left out.
-  if has_interfered == true { return ran }
-
-  expect ran.exit_code == 0
-  none
-}
-
-// Releases an order of two photos, and pauses that at each file operation in turn. If it's between
-// the two copies, this calls `interfere`, and returns how the release then ended.
-fn release_while(interfere: concurrent fn()) -> CommandResult? {
-  _ = ok("add acme in/a.jpg in/b.jpg")
-  for _ in 0..2 { work_at(Stage.all) }
-  pause_release("release acme", 240, interfere)
-}
-
-// Runs a release once for each of its file operations, each time on the order that `arrange`
-// writes. `interfere` is called just before that operation, and returns whether it did anything. If
-// so, `inspect` is given the operation's number, and how the release ended.
-fn at_each_step_of_release(
-  command: Str,
-  arrange: fn(),
-  interfere: concurrent fn() -> Bool,
-  inspect: fn(Int, CommandResult),
-) {
-  var operation = 1
-  loop {
-    arrange()
-    (ran, has_interfered) =
-      sim.pause_at_file_operation(operation, 1m, () => retouch(command), _ => interfere())
-    if has_interfered is none { return }
-    if has_interfered == true { inspect(operation, ran) }
-    operation += 1
-  }
 }
 
 // Copying a large order takes a while, and a move by hand doesn't wait for any lock.
 test "an order isn't released if an image is moved while the photos are copied" with scenarios {
   set_time_limit(120s)
-  with_line(() => {
-    is_taken_back = each(true, false)
-    to: Path = if is_taken_back {
-      "line/retouching/waiting/acme.1"
-    } else {
-      "line/orders/acme/passed/acme.1.rework"
-    }
+  is_taken_back = each(true, false)
+  to: Path = if is_taken_back {
+    "line/retouching/waiting/acme.1"
+  } else {
+    "line/orders/acme/passed/acme.1.rework"
+  }
 
-    ran = release_while(() => by_hand(() => io.rename("line/orders/acme/passed/acme.1", to)))
-      else return
-    expect ran
-      == if is_taken_back {
-        failure(4, "that order isn't ready: 1 of 2 passed")
-      } else {
-        changed_by_hand()
-      }
+  while_copying(
+    () => by_hand(() => io.rename("line/orders/acme/passed/acme.1", to)),
+    ran => {
+      expect ran
+        == if is_taken_back {
+          failure(4, "that order isn't ready: 1 of 2 passed")
+        } else {
+          changed_by_hand()
+        }
 
-    expect files_in("line/released") == []
-  })
+      expect files_in("line/released") == []
+    },
+  )
 }
 
 test "an image that's reworked while the photos are copied isn't delivered as it was"
     with scenarios {
   set_time_limit(120s)
-  with_line(() => {
-    ran = release_while(() => {
+  while_copying(
+    () => {
       by_hand(() => io.rename("line/orders/acme/passed/acme.1", "line/retouching/waiting/acme.1"))
       write_file(ok("claim retouching rafi").trim(), "logo removed")
       _ = ok("finish rafi")
       work_at([:inspection])
-    }) else return
+    },
+    ran => {
+      if ran.exit_code != 0 { _ = ok("release acme") }
+      expect read_file("line/released/acme/delivery/a.jpg") == "logo removed"
 
-    if ran.exit_code != 0 { _ = ok("release acme") }
-    expect read_file("line/released/acme/delivery/a.jpg") == "logo removed"
-
-    // The first is for a change that comes just before that photo's own copy has ended.
-    expect [
-      failure(3, "line/orders/acme/passed/acme.1/a.jpg: it has changed since it was read"),
-      changed_by_hand(),
-    ].has(ran)
-  })
+      // The first is for a change that comes just before that photo's own copy has ended.
+      expect [
+        failure(3, "line/orders/acme/passed/acme.1/a.jpg: it has changed since it was read"),
+        changed_by_hand(),
+      ].has(ran)
+    },
+  )
 }
 
 test "however a photo changes during the copying, the order isn't released" with scenarios {
   set_time_limit(120s)
   tampering = each(Tampering.all)
-  photo: Path = "line/orders/acme/passed/acme.1/a.jpg"
-  with_line(() => {
-    ran = release_while(() => tamper_with(photo, tampering))
-
-    if ran is some(ended) {
+  while_copying(
+    () => tamper_with("line/orders/acme/passed/acme.1/a.jpg", tampering),
+    ran => {
       expect files_in("line/released") == []
       expect read_file("line/orders/acme/delivery/a.jpg") == "photo a"
 
-      // The first is for a photo that's emptied just before its own copy has ended.
-      empty = failure(1, "orders/acme/passed/acme.1/a.jpg is empty: restore the photo of acme.1")
-      expect (tampering is :emptied and ended == refusal([empty, would_be_lost("a.jpg")]))
-        or ended.stderr.contains("changed")
-    }
-  })
+      // This is for a photo that's emptied just before its own copy has ended.
+      at_end_of_copy = refusal([empty_photo(1, "a.jpg"), would_be_lost("a.jpg")])
+      expect (tampering is :emptied and ran == at_end_of_copy) or ran.stderr.contains("changed")
+    },
+  )
 }
 
 test "a new pass during the copying is noticed, even if the photo keeps its size and time"
     with scenarios {
   set_time_limit(120s)
-  with_line(() => {
-    ran = release_while(() => {
+  while_copying(
+    () => {
       befall(:first, :written_over_in_secret, :b)
       by_hand(() => io.rename("line/orders/acme/passed/acme.1", "line/inspection/waiting/acme.1"))
       work_at([:inspection])
-    }) else return
-
-    expect ran == changed_by_hand()
-  })
+    },
+    ran => { expect ran == changed_by_hand() },
+  )
 }
 
 test "a photo that changes just before its copy isn't delivered, even with its size and time"
     with scenarios {
   set_time_limit(120s)
-  with_line(() => {
-    ran = release_while(() => befall(:second, :written_over_in_secret, :a)) else return
-    expect ran == not_as_passed(2, "b.jpg")
-  })
+  while_copying(
+    () => befall(:second, :written_over_in_secret, :a),
+    ran => { expect ran == not_as_passed(2, "b.jpg") },
+  )
 }
 
 test "however a second file changes during the copying, the order isn't released" with scenarios {
   set_time_limit(120s)
   tampering = each(Tampering.all)
-  second: Path = "line/orders/acme/passed/acme.1/a.psd"
-  with_line(() => {
-    _ = ok("add acme in/a.jpg in/b.jpg")
-    write_file("line/orders/acme/incoming/acme.1/a.psd", "layers a")
-    write_file("line/orders/acme/incoming/acme.2/b.psd", "layers b")
-    for _ in 0..2 { work_at(Stage.all) }
+  before_copy = match tampering {
+    :removed => no_second_file("acme.1", "acme.1/a.psd")
+    :emptied => empty_second_file(1, "a.psd")
+    :written_over | :replaced => second_not_as_passed(1, "a.psd")
+  }
 
-    ran = pause_release("release acme --also psd", 320, () => tamper_with(second, tampering))
-      else return
+  // The copy was whole by then, and is now the only one.
+  at_end_of_copy = refusal([before_copy, would_be_lost("a.psd")])
+  after_copy = changed_by_hand()
+  while_copying(
+    () => tamper_with("line/orders/acme/passed/acme.1/a.psd", tampering),
+    ran => {
+      expect [before_copy, at_end_of_copy, after_copy].has(ran)
+      if ran != before_copy {
+        expect read_file("line/orders/acme/delivery/a.psd") == "layers a"
+      }
 
-    before_copy = match tampering {
-      :removed => no_second_file("acme.1", "acme.1/a.psd")
-      :emptied => empty_second_file(1, "a.psd")
-      :written_over | :replaced => second_not_as_passed(1, "a.psd")
-    }
-
-    // The copy was whole by then, and is now the only one.
-    at_end_of_copy = refusal([before_copy, would_be_lost("a.psd")])
-    after_copy = changed_by_hand()
-    expect [before_copy, at_end_of_copy, after_copy].has(ran)
-    if ran != before_copy {
-      expect read_file("line/orders/acme/delivery/a.psd") == "layers a"
-    }
-
-    expect files_in("line/released") == []
-  })
+      expect files_in("line/released") == []
+    },
+    with_also: true,
+  )
 }
 
 test "a new pass of a second file doesn't upset a release that leaves it out" with scenarios {
   set_time_limit(120s)
-  with_line(() => {
-    ran = release_while(() => {
+  while_copying(
+    () => {
       write_file("line/orders/acme/passed/acme.1/a.psd", "layers")
       by_hand(() => io.rename("line/orders/acme/passed/acme.1", "line/inspection/waiting/acme.1"))
       work_at([:inspection])
-    }) else return
-
-    expect ran == CommandResult { stdout: "line/released/acme/delivery\n" }
-  })
+    },
+    ran => {
+      expect ran == CommandResult { stdout: "line/released/acme/delivery\n" }
+    },
+  )
 }
 
 test "with --also, a new pass of any second file is noticed, even one that isn't delivered"
@@ -248,10 +220,12 @@ test "a second file that's opened while release waits for a busy line isn't deli
 test "a due time that's given while the photos are copied doesn't upset the release"
     with scenarios {
   set_time_limit(120s)
-  with_line(() => {
-    ran = release_while(() => _ = ok("due acme 2027-01-09T12:00Z")) else return
-    expect ran == CommandResult { stdout: "line/released/acme/delivery\n" }
-  })
+  while_copying(
+    () => _ = ok("due acme 2027-01-09T12:00Z"),
+    ran => {
+      expect ran == CommandResult { stdout: "line/released/acme/delivery\n" }
+    },
+  )
 }
 
 test "release --also acts as if it ran before or after another command on its order"
@@ -274,30 +248,30 @@ test "a photo's last copy is kept if the photo leaves passed/ during a release" 
   set_time_limit(120s)
   (record, is_moved) = (each(Record.whole, Record.from_before_checksums), each(false, true))
   photo = AcmeFile.a_jpg
-  with_line(() => {
-    var losses = List<Int>()
-    at_each_step_of_release(
-      "release acme",
-      () => {
-        write_passed_order(record)
-        write_file(photo.draft(), "a.jpg")
-        write_file(AcmeFile.b_jpg.original(), "blurred")
-      },
-      () => {
-        if is_moved { move_to_delivery("acme.1", "a.jpg") } else { remove_file(photo.original()) }
-        read_file(photo.draft()) == "a.jpg"
-      },
-      (operation, ran) => if read_file(photo.draft()) == "a.jpg" {
-        expect ran.exit_code == 1
+  var losses = List<Int>()
+  at_each_file_operation(
+    "release acme",
+    arrange: () => {
+      write_passed_order(record)
+      write_file(photo.draft(), "a.jpg")
+      write_file(AcmeFile.b_jpg.original(), "blurred")
+    },
+    interfere: () => {
+      if is_moved { move_to_delivery("acme.1", "a.jpg") } else { remove_file(photo.original()) }
+      read_file(photo.draft()) == "a.jpg"
+    },
+    inspect: run => if run.has_interfered {
+      if read_file(photo.draft()) == "a.jpg" {
+        expect run.ran.exit_code == 1
       } else {
-        losses.push(operation)
-      },
-    )
+        losses.push(run.operation)
+      }
+    },
+  )
 
-    // No program can check one file and remove another in a single step. So each of the two
-    // removals misses a change that comes during its own two operations, an open and an unlink.
-    expect losses is [first, _, second, _] and losses == [first, first + 1, second, second + 1]
-  })
+  // No program can check one file and remove another in a single step. So each of the two
+  // removals misses a change that comes during its own two operations, an open and an unlink.
+  expect losses is [first, _, second, _] and losses == [first, first + 1, second, second + 1]
 }
 
 test "a delivery that's changed while release waits for a busy line doesn't go out" with scenarios {
@@ -389,27 +363,25 @@ test "however the delivery changes before release's turn, it's right or the orde
   names = AcmeFile.all
     .filter(other => option != "" or not other.is_second)
     .map(other => Text(other.file_name))
-  with_line(() => {
-    var refusals = 0
-    at_each_step_of_release(
-      "release acme {option}",
-      () => {
-        write_passed_order(record)
-        if has_draft { write_file(file.draft(), "b.") }
-      },
-      () => not is_turn_taken() and meddle(file, meddling),
-      (_, ran) => if ran.exit_code == 0 {
-        expect delivered("acme") == holding_own_names(names)
-        expect main_host().run_function(() => io.list_names("line/released/acme/delivery") catch e {
-          panic("{e}")
-        }) == names
-      } else {
-        expect ran.exit_code == 1 and files_in("line/released") == []
-        expect not ran.stderr.contains("passed")  // Nothing is wrong with the images.
-        refusals += 1
-      },
-    )
+  var refusals = 0
+  at_each_file_operation(
+    "release acme {option}",
+    arrange: () => {
+      write_passed_order(record)
+      if has_draft { write_file(file.draft(), "b.") }
+    },
+    interfere: () => not is_turn_taken() and meddle(file, meddling),
+    inspect: run => if run.ran.exit_code == 0 {
+      expect delivered("acme") == holding_own_names(names)
+      expect main_host()
+          .run_function(() => io.list_names("line/released/acme/delivery") catch e { panic("{e}") })
+        == names
+    } else {
+      expect run.has_interfered and run.ran.exit_code == 1 and files_in("line/released") == []
+      expect not run.ran.stderr.contains("passed")  // Nothing is wrong with the images.
+      refusals += 1
+    },
+  )
 
-    expect refusals > 0
-  })
+  expect refusals > 0
 }

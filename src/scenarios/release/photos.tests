@@ -1,12 +1,12 @@
 // Which orders `release` delivers, going by their photos and checksums.
 import io
 import server/scenarios { CommandResult, read_file, remove_file, write_file }
-import /src/main { by_hand, failure, ok, retouch, with_line, work_at }
+import /src/main { by_hand, failure, ok, refusal, retouch, with_line, work_at }
 import /src/scenarios/helpers/acme {
   AcmeImage, Afterward, Picture, add_older_order, befall, pass_layered_order,
 }
 import /src/scenarios/helpers/files { contents, files_in }
-import /src/scenarios/helpers/refusals { no_checksum, not_as_passed }
+import /src/scenarios/helpers/refusals { empty_photo, no_checksum, not_as_passed }
 import /src/stages { Stage }
 
 test "an order is released once every image has passed, with just its photos" with scenarios {
@@ -92,8 +92,7 @@ test "an order is released just when each photo has the bytes of its latest pass
         expect read_file("line/released/acme/delivery/{image.photo}") == passed[Int(image)].bytes
       }
     } else {
-      stderr = changed.map(image => not_as_passed(image.number, image.photo).stderr).join("")
-      expect ran == CommandResult { exit_code: 1, stderr }
+      expect ran == refusal(changed.map(image => not_as_passed(image.number, image.photo)))
       expect contents() == before
     }
   })
@@ -136,12 +135,10 @@ test "release names an empty photo that has no checksum, along with one that has
     by_hand(() => io.rename("line/orders/acme/incoming/acme.1", "line/orders/acme/passed/acme.1"))
     work_at(Stage.all)
     write_file("line/orders/acme/passed/acme.1/a.jpg", "")
-    empty = failure(1, "orders/acme/passed/acme.1/a.jpg is empty: restore the photo of acme.1")
-    expect retouch("release acme") == empty
+    expect retouch("release acme") == empty_photo(1, "a.jpg")
 
     write_file("line/orders/acme/passed/acme.2/b.jpg", "blurred")
-    expect retouch("release acme")
-      == CommandResult { exit_code: 1, stderr: empty.stderr + not_as_passed(2, "b.jpg").stderr }
+    expect retouch("release acme") == refusal([empty_photo(1, "a.jpg"), not_as_passed(2, "b.jpg")])
   })
 }
 
@@ -181,8 +178,8 @@ test "release names each image that has no checksum, whatever else is wrong" wit
     if each(false, true) { write_file("line/orders/acme/checksums/acme.1", "damaged") }
     if each(false, true) { remove_file("line/orders/acme/passed/acme.2/b.jpg") }
 
-    stderr = no_checksum(2).stderr + not_as_passed(3, "c.jpg").stderr + no_checksum(4).stderr
-    expect retouch("release acme") == CommandResult { exit_code: 1, stderr }
+    expect retouch("release acme")
+      == refusal([no_checksum(2), not_as_passed(3, "c.jpg"), no_checksum(4)])
   })
 }
 

@@ -1,7 +1,6 @@
 // `release --also`, and the checksums that `pass` records for it.
 import io
 import json
-import sim
 import server/scenarios { CommandResult, main_host, power_loss, read_file, remove_file, write_file }
 import /src/checksums
 import /src/main { by_hand, failure, ok, refusal, retouch, with_line, work_at }
@@ -11,6 +10,7 @@ import /src/scenarios/helpers/files {
   Contents, contents, delivered, digest, files_in, holding_own_names,
 }
 import /src/scenarios/helpers/lines { holds_at }
+import /src/scenarios/helpers/pauses { at_each_file_operation }
 import /src/scenarios/helpers/refusals {
   empty_second_file, no_second_file, not_as_passed, second_not_as_passed, still_being_saved,
 }
@@ -39,29 +39,27 @@ test "a pass records each second file that it can read, and no other file" with 
 
 test "a second file that changes during a pass doesn't stop it" with scenarios {
   set_time_limit(120s)
-  (tampering, operation) = (each(Tampering.all), each(1..=160))
-  with_line(() => {
-    _ = ok("add acme in/a.jpg")
-    write_file("line/orders/acme/incoming/acme.1/a.psd", "layers")
-    work_at([:outlining, :retouching])
-    _ = ok("claim inspection mita")
+  tampering = each(Tampering.all)
+  at_each_file_operation(
+    "pass mita",
+    arrange: () => {
+      _ = ok("add acme in/a.jpg")
+      write_file("line/orders/acme/incoming/acme.1/a.psd", "layers")
+      work_at([:outlining, :retouching])
+      _ = ok("claim inspection mita")
+    },
+    interfere: () => {
+      is_held = holds_at(:inspection, :mita)
+      if is_held {
+        tamper_with("line/inspection/workers/mita/acme.1/a.psd", tampering)
+      }
 
-    (ran, was_paused) = sim.pause_at_file_operation(
-      operation,
-      1m,
-      () => retouch("pass mita"),
-      _ => {
-        if holds_at(:inspection, :mita) {
-          tamper_with("line/inspection/workers/mita/acme.1/a.psd", tampering)
-        }
-
-        true
-      },
-    )
-
-    if operation == 160 { expect was_paused is none }  // So no operation was left out.
-    expect ran == CommandResult { stdout: "acme.1 has passed\n" }
-  })
+      is_held
+    },
+    inspect: run => {
+      expect run.ran == CommandResult { stdout: "acme.1 has passed\n" }
+    },
+  )
 }
 
 test "whatever fails, no image passes without its second file's checksum" with scenarios {
@@ -170,9 +168,10 @@ test "release --also names each image whose second file isn't a regular file" wi
     write_file("line/orders/acme/passed/acme.1/layers.psd", "a.psd")
     before = contents()
 
-    stderr = no_second_file("acme.1", "acme.1/a.psd").stderr
-      + no_second_file("acme.3", "acme.3/c.psd").stderr
-    expect retouch("release acme --also psd") == CommandResult { exit_code: 1, stderr }
+    expect retouch("release acme --also psd") == refusal([
+      no_second_file("acme.1", "acme.1/a.psd"),
+      no_second_file("acme.3", "acme.3/c.psd"),
+    ])
     expect contents() == before
   })
 }
@@ -184,10 +183,8 @@ test "release --also is refused if two files would have one name" with scenarios
     before = contents()
 
     clash = "isn't the only image that would deliver a file called a.psd"
-    expect retouch("release acme --also psd") == CommandResult {
-      exit_code: 1,
-      stderr: "retouch: acme.1 {clash}\nretouch: acme.3 {clash}\n",
-    }
+    expect retouch("release acme --also psd")
+      == refusal([failure(1, "acme.1 {clash}"), failure(1, "acme.3 {clash}")])
 
     expect contents() == before
 
@@ -204,8 +201,8 @@ test "a missing second file is named along with the other flaws, whatever else i
     if each(false, true) { write_file("line/orders/acme/checksums/acme.1", "damaged") }
     if each(false, true) { remove_file("line/orders/acme/passed/acme.1/a.jpg") }
 
-    stderr = no_second_file("acme.3", "acme.3/c.psd").stderr + not_as_passed(2, "b.jpg").stderr
-    expect retouch("release acme --also psd") == CommandResult { exit_code: 1, stderr }
+    expect retouch("release acme --also psd")
+      == refusal([no_second_file("acme.3", "acme.3/c.psd"), not_as_passed(2, "b.jpg")])
   })
 }
 
