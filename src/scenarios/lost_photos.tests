@@ -5,7 +5,7 @@ import server/scenarios {
 }
 import /src/main { by_hand, failure, ok, retouch, with_line, work_at }
 import /src/stages { Stage }
-import ./helpers/changes { Loss, lose }
+import ./helpers/changes { change, losses }
 import ./helpers/files { contents, files_in, move_folder }
 import ./helpers/lines { Busy, drain, holds_at, with_busy_line }
 
@@ -90,7 +90,7 @@ test "an image that's put back with no photo doesn't block the one behind it" wi
 test "wherever and however a photo is lost, put-back takes just that image off the stages"
     with scenarios {
   set_time_limit(120s)
-  (stage, loss, is_rework) = (each(Stage.all), each(Loss.all), each(false, true))
+  (stage, loss, is_rework) = (each(Stage.all), each(losses), each(false, true))
   with_line(() => {
     _ = ok("setup --outlining 2 --retouching 2 --inspection 1 --spare 1")
     _ = ok("add acme in/a.jpg")
@@ -106,7 +106,7 @@ test "wherever and however a photo is lost, put-back takes just that image off t
     name = if is_rework { "acme.1.rework" } else { "acme.1" }
     held = "{stage.name}/workers/asha/{name}"
     write_file("line/{held}/layers.psd", "layers")
-    lose("line/{held}/a.jpg", loss)
+    change("line/{held}/a.jpg", loss)
 
     var expected = contents()
     move_folder(edit expected, held, "orders/acme/lost/{name}")
@@ -134,7 +134,7 @@ test "an image with no photo can be claimed and rejected" with scenarios {
   with_line(() => {
     _ = ok("add acme in/a.jpg")
     work_at([:outlining, :retouching])
-    lose("line/inspection/waiting/acme.1/a.jpg", each(Loss.all))
+    change("line/inspection/waiting/acme.1/a.jpg", each(losses))
 
     expect ok("claim inspection mita") == "line/inspection/workers/mita/acme.1/a.jpg\n"
     expect ok("reject mita --note gone") == "acme.1 is waiting for retouching\n"
@@ -156,7 +156,7 @@ test "whatever fails, a lost photo's folder is put back whole, and overwrites no
   set_time_limit(120s)
   stray = each(LostStray.all)
   with_busy_line(() => {
-    lose("line/{rafis_image}/c.jpg", :removed)
+    change("line/{rafis_image}/c.jpg", :removed)
     var after = contents()
     move_folder(edit after, rafis_image, "orders/acme/lost/acme.3")
     _ = after.swap_remove("reserved/inspection/acme.3")
@@ -180,7 +180,7 @@ test "whatever fails, a lost photo's folder is put back whole, and overwrites no
 test "a power cut doesn't lose a layered copy that has gone to lost/" with scenarios {
   set_time_limit(120s)
   with_busy_line(() => {
-    lose("line/{rafis_image}/c.jpg", :removed)
+    change("line/{rafis_image}/c.jpg", :removed)
     by_hand(
       () => io.Folder.open_to_edit("line")
         .save("{rafis_image}/latest.psd", "unsynced", durable: false)
@@ -196,7 +196,7 @@ test "a power cut doesn't lose a layered copy that has gone to lost/" with scena
 
 test "a file that can't be read doesn't keep a lost photo's image at its stage" with scenarios {
   with_busy_line(() => {
-    lose("line/{rafis_image}/c.jpg", :removed)
+    change("line/{rafis_image}/c.jpg", :removed)
     main_host().edit_disk((edit disk) => disk.denied = ["line/{rafis_image}/layers.psd"])
     expect ok("put-back rafi") == "acme.3 has lost its photo: see line/orders/acme/lost/acme.3\n"
   })
@@ -207,7 +207,7 @@ test "putting back a lost photo acts as if it ran before or after any other comm
   set_time_limit(120s)
   other = each(Busy.all)
   with_busy_line(() => {
-    lose("line/{rafis_image}/c.jpg", :emptied)
+    change("line/{rafis_image}/c.jpg", :now_empty)
     check_concurrent("line put-back rafi", "line {other.arguments}")
   })
 }

@@ -1,5 +1,4 @@
 // The order that the tests of release use, and what may become of it.
-import file_details
 import io
 import json
 import server/scenarios { remove_file, write_file }
@@ -7,6 +6,7 @@ import /src/checksums
 import /src/main { by_hand, ok, work_at }
 import /src/stages { Stage }
 import /src/survey
+import ./changes { Change, change }
 import ./files { digest }
 
 // Adds acme as the program did before it marked orders as needing checksums.
@@ -45,6 +45,8 @@ pub table AcmeFile | number: Int | file_name: Str | is_second: Bool {
 pub fn AcmeFile.original(self) -> Text { "line/orders/acme/passed/acme.{@number}/{@file_name}" }
 pub fn AcmeFile.draft(self) -> Text { "line/orders/acme/delivery/{@file_name}" }
 
+pub type AcmePhoto = AcmeFile where not it.is_second
+
 // What the line has on record of acme.1's pass.
 pub type Record = whole | from_before_also | from_before_checksums | deleted | damaged
 
@@ -82,11 +84,6 @@ pub fn write_passed_order(record: Record) {
   }
 }
 
-pub table AcmeImage | number: Int | photo: Str {
-  first             | 1           | "a.jpg"
-  second            | 2           | "b.jpg"
-}
-
 // Two of these are the originals, and have the same size.
 pub table Picture | bytes: Str {
   a               | "photo a"
@@ -95,17 +92,13 @@ pub table Picture | bytes: Str {
 }
 
 // What may become of an image that has passed, which leaves it in passed/ with a given picture.
-pub type Afterward =
-  | passed_again
-  | rejected_and_moved_back
-  | written_over_in_secret
-  | saved_anew
-  | folder_replaced
+pub type Event = passed_again | rejected_and_moved_back | folder_replaced | edited(Edit)
 
-pub fn befall(image: AcmeImage, event: Afterward, picture: Picture) {
-  id = "acme.{image.number}"
+pub type Edit = Change where it is :written_over_in_secret | :saved_anew
+
+pub fn befall(photo: AcmePhoto, event: Event, picture: Picture) {
+  id = "acme.{photo.number}"
   passed: Path = "line/orders/acme/passed/{id}"
-  photo: Path = "{passed}/{image.photo}"
   match event {
     :passed_again | :rejected_and_moved_back => {
       by_hand(() => io.rename(passed, "line/orders/acme/incoming/{id}"))
@@ -118,21 +111,15 @@ pub fn befall(image: AcmeImage, event: Afterward, picture: Picture) {
         by_hand(() => io.rename("line/retouching/waiting/{id}.rework", passed))
       }
     }
-    :written_over_in_secret => by_hand(() => {
-      before = io.open(photo).stat()
-      file = io.open_to_write(photo)
-      file.resize(0)
-      file.write_at(0, picture.bytes)
-      file_details.set_times(photo, before.modified, before.modified)
-    })
-    :saved_anew => by_hand(() => {
-      io.save(photo, picture.bytes)
-      io.save("{passed}/layers.psd", picture.bytes)
-    })
-    :folder_replaced => by_hand(() => {
-      io.remove_tree(passed)
-      io.make_folders(passed)
-      io.save(photo, picture.bytes)
-    })
+    :folder_replaced => {
+      change("line/orders/acme/passed/{id}", :now_a_folder)
+      change(photo.original(), :saved_anew, picture.bytes)
+    }
+    :edited(how) => {
+      change(photo.original(), how, picture.bytes)
+      if how is :saved_anew {
+        change("line/orders/acme/passed/{id}/layers.psd", how, picture.bytes)
+      }
+    }
   }
 }

@@ -5,7 +5,7 @@ import /src/main { by_hand, ok, refusal, retouch, with_line, work_at }
 import /src/scenarios/helpers/acme {
   AcmeFile, Record, move_to_delivery, pass_layered_order, pass_with, write_passed_order,
 }
-import /src/scenarios/helpers/changes { Loss, lose }
+import /src/scenarios/helpers/changes { Change, change, losses }
 import /src/scenarios/helpers/files { contents, delivered, holding_own_names }
 import /src/scenarios/helpers/refusals {
   no_second_file, not_as_passed, second_not_as_passed, would_be_lost,
@@ -80,6 +80,7 @@ test "an interrupted release's copy is kept while its original is overwritten" w
   })
 }
 
+type Loss = Change where losses.has(it)
 type Mishap = overwritten | lost(Loss)
 type Mishaps = List<(AcmeFile, Mishap)> where it.size <= 3
 
@@ -111,7 +112,7 @@ test "a file in the delivery is discarded only if passed/ has it, and any other 
       for file, mishap in by_file {
         match mishap {
           :overwritten => write_file(file.original(), "overwritten")
-          :lost(loss) => lose(file.original(), loss)
+          :lost(loss) => change(file.original(), loss)
         }
       }
 

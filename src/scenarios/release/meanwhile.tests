@@ -1,5 +1,4 @@
 // Changes that come while `release` is running.
-import file_details
 import io
 import json
 import tasks
@@ -11,7 +10,7 @@ import /src/main { by_hand, failure, ok, refusal, retouch, with_line, work_at }
 import /src/scenarios/helpers/acme {
   AcmeFile, Record, befall, move_to_delivery, pass_layered_order, pass_with, write_passed_order,
 }
-import /src/scenarios/helpers/changes { Tampering, lose, tamper_with }
+import /src/scenarios/helpers/changes { Change, change, tamperings }
 import /src/scenarios/helpers/files { delivered, digest, files_in, holding_own_names }
 import /src/scenarios/helpers/pauses { at_each_file_operation }
 import /src/scenarios/helpers/refusals {
@@ -99,16 +98,16 @@ test "an image that's reworked while the photos are copied isn't delivered as it
 
 test "however a photo changes during the copying, the order isn't released" with scenarios {
   set_time_limit(120s)
-  tampering = each(Tampering.all)
+  tampering = each(tamperings)
   while_copying(
-    () => tamper_with("line/orders/acme/passed/acme.1/a.jpg", tampering),
+    () => change("line/orders/acme/passed/acme.1/a.jpg", tampering),
     ran => {
       expect files_in("line/released") == []
       expect read_file("line/orders/acme/delivery/a.jpg") == "photo a"
 
       // This is for a photo that's emptied just before its own copy has ended.
       at_end_of_copy = refusal([empty_photo(1, "a.jpg"), would_be_lost("a.jpg")])
-      expect (tampering is :emptied and ran == at_end_of_copy) or ran.stderr.contains("changed")
+      expect (tampering is :truncated and ran == at_end_of_copy) or ran.stderr.contains("changed")
     },
   )
 }
@@ -118,7 +117,7 @@ test "a new pass during the copying is noticed, even if the photo keeps its size
   set_time_limit(120s)
   while_copying(
     () => {
-      befall(:first, :written_over_in_secret, :b)
+      befall(:a_jpg, :edited(:written_over_in_secret), :b)
       by_hand(() => io.rename("line/orders/acme/passed/acme.1", "line/inspection/waiting/acme.1"))
       work_at([:inspection])
     },
@@ -130,25 +129,25 @@ test "a photo that changes just before its copy isn't delivered, even with its s
     with scenarios {
   set_time_limit(120s)
   while_copying(
-    () => befall(:second, :written_over_in_secret, :a),
+    () => befall(:b_jpg, :edited(:written_over_in_secret), :a),
     ran => { expect ran == not_as_passed(2, "b.jpg") },
   )
 }
 
 test "however a second file changes during the copying, the order isn't released" with scenarios {
   set_time_limit(120s)
-  tampering = each(Tampering.all)
+  tampering = each(tamperings)
   before_copy = match tampering {
     :removed => no_second_file("acme.1", "acme.1/a.psd")
-    :emptied => empty_second_file(1, "a.psd")
-    :written_over | :replaced => second_not_as_passed(1, "a.psd")
+    :truncated => empty_second_file(1, "a.psd")
+    else => second_not_as_passed(1, "a.psd")
   }
 
   // The copy was whole by then, and is now the only one.
   at_end_of_copy = refusal([before_copy, would_be_lost("a.psd")])
   after_copy = changed_by_hand()
   while_copying(
-    () => tamper_with("line/orders/acme/passed/acme.1/a.psd", tampering),
+    () => change("line/orders/acme/passed/acme.1/a.psd", tampering),
     ran => {
       expect [before_copy, at_end_of_copy, after_copy].has(ran)
       if ran != before_copy {
@@ -248,7 +247,7 @@ test "a photo's last copy is kept if the photo leaves passed/ during a release" 
   set_time_limit(120s)
   (record, is_moved) = (each(Record.whole, Record.from_before_checksums), each(false, true))
   photo = AcmeFile.a_jpg
-  var losses = List<Int>()
+  var lost_at = List<Int>()
   at_each_file_operation(
     "release acme",
     arrange: () => {
@@ -264,14 +263,14 @@ test "a photo's last copy is kept if the photo leaves passed/ during a release" 
       if read_file(photo.draft()) == "a.jpg" {
         expect run.ran.exit_code == 1
       } else {
-        losses.push(run.operation)
+        lost_at.push(run.operation)
       }
     },
   )
 
   // No program can check one file and remove another in a single step. So each of the two
   // removals misses a change that comes during its own two operations, an open and an unlink.
-  expect losses is [first, _, second, _] and losses == [first, first + 1, second, second + 1]
+  expect lost_at is [first, _, second, _] and lost_at == [first, first + 1, second, second + 1]
 }
 
 test "a delivery that's changed while release waits for a busy line doesn't go out" with scenarios {
@@ -298,46 +297,13 @@ test "a delivery that's changed while release waits for a busy line doesn't go o
   })
 }
 
-// What may happen to one file in a delivery, or to its folder.
-type Meddling =
-  | saved_over
-  | written_over_in_secret
-  | appended_to
-  | removed
-  | now_a_folder
-  | now_a_link
-  | stray_file
-  | stray_folder
-  | all_removed
-  | all_now_a_file
-
 // Returns false if there was nothing to meddle with yet.
-fn meddle(file: AcmeFile, meddling: Meddling) -> Bool {
-  delivery: Path = "line/orders/acme/delivery"
-  path: Path = "{delivery}/{file.file_name}"
+fn meddle(path: Str, how: Change, bytes: Str) -> Bool {
   if not main_host().edit_disk(disk => disk.is_folder("line/orders/acme/delivery")) { return false }
-  if meddling is :written_over_in_secret and read_file(file.draft()) is none { return false }
+  if how is :written_over_in_secret and read_file(path) is none { return false }
 
   _ = tasks.sleep(10ms)  // A change within a tick of the disk's clock needn't show.
-  match meddling {
-    :saved_over => by_hand(() => io.save(path, "blurred"))
-    :written_over_in_secret => by_hand(() => {
-      before = io.open(path).stat()
-      io.open_to_write(path).write_at(0, file.file_name.upper_ascii())
-      file_details.set_times(path, before.modified, before.modified)
-    })
-    :appended_to => by_hand(() => io.open_to_write(path).write_at(5, "more"))
-    :removed => lose(file.draft(), :removed)
-    :now_a_folder => lose(file.draft(), :now_a_folder)
-    :now_a_link => lose(file.draft(), :now_a_link)
-    :stray_file => by_hand(() => io.save("{delivery}/Thumbs.db", ""))
-    :stray_folder => by_hand(() => io.make_folders("{delivery}/.thumbnails"))
-    :all_removed | :all_now_a_file => by_hand(() => {
-      io.remove_tree(delivery)
-      if meddling is :all_now_a_file { io.save(delivery, "a stray") }
-    })
-  }
-
+  change(path, how, bytes)
   true
 }
 
@@ -355,10 +321,22 @@ fn is_turn_taken() -> Bool {
 test "however the delivery changes before release's turn, it's right or the order stays open"
     with scenarios {
   set_time_limit(120s)
-  meddling = each(Meddling.all)
   (option, file, record, has_draft) = each(
     ("", AcmeFile.a_jpg, Record.from_before_checksums, false),
     ("--also psd", AcmeFile.b_psd, Record.whole, true),
+  )
+  delivery = "line/orders/acme/delivery"
+  (path, how, bytes): (Text, Change, Text) = each(
+    (file.draft(), :saved_anew, "blurred"),
+    (file.draft(), :written_over_in_secret, file.file_name.upper_ascii()),
+    (file.draft(), :appended_to, file.file_name),
+    (file.draft(), :removed, ""),
+    (file.draft(), :now_a_folder, ""),
+    (file.draft(), :now_a_link, ""),
+    ("{delivery}/Thumbs.db", :saved_anew, ""),
+    ("{delivery}/.thumbnails", :now_a_folder, ""),
+    (delivery, :removed, ""),
+    (delivery, :now_a_file, "a stray"),
   )
   names = AcmeFile.all
     .filter(other => option != "" or not other.is_second)
@@ -370,7 +348,7 @@ test "however the delivery changes before release's turn, it's right or the orde
       write_passed_order(record)
       if has_draft { write_file(file.draft(), "b.") }
     },
-    interfere: () => not is_turn_taken() and meddle(file, meddling),
+    interfere: () => not is_turn_taken() and meddle(path, how, bytes),
     inspect: run => if run.ran.exit_code == 0 {
       expect delivered("acme") == holding_own_names(names)
       expect main_host()

@@ -3,7 +3,7 @@ import io
 import server/scenarios { CommandResult, read_file, remove_file, write_file }
 import /src/main { by_hand, failure, ok, refusal, retouch, with_line, work_at }
 import /src/scenarios/helpers/acme {
-  AcmeImage, Afterward, Picture, add_older_order, befall, pass_layered_order,
+  AcmeFile, AcmePhoto, Event, Picture, add_older_order, befall, pass_layered_order,
 }
 import /src/scenarios/helpers/files { contents, files_in }
 import /src/scenarios/helpers/refusals { empty_photo, no_checksum, not_as_passed }
@@ -66,7 +66,7 @@ test "a photo that's overwritten after it has passed isn't delivered" with scena
   })
 }
 
-type History = List<(AcmeImage, Afterward, Picture)> where it.size <= 6
+type History = List<(AcmePhoto, Event, Picture)> where it.size <= 6
 
 test "an order is released just when each photo has the bytes of its latest pass" (history: History)
     with scenarios {
@@ -75,24 +75,25 @@ test "an order is released just when each photo has the bytes of its latest pass
     _ = ok("add acme in/a.jpg in/b.jpg")
     for _ in 0..2 { work_at(Stage.all) }
 
-    var passed = [Picture.a, Picture.b], present = [Picture.a, Picture.b]
-    for (image, event, picture) in history {
-      befall(image, event, picture)
-      present[Int(image)] = picture
-      if event is :passed_again { passed[Int(image)] = picture }
+    var passed = Map.of_pairs([(AcmeFile.a_jpg, Picture.a), (AcmeFile.b_jpg, Picture.b)])
+    var present = copy passed
+    for (photo, event, picture) in history {
+      befall(photo, event, picture)
+      present[photo] = picture
+      if event is :passed_again { passed[photo] = picture }
     }
 
-    changed = AcmeImage.all.filter(image => present[Int(image)] != passed[Int(image)])
+    changed = passed.keys().filter(photo => present.get(photo) != passed.get(photo))
     before = contents()
     ran = retouch("release acme")
     if changed.is_empty() {
       expect ran == CommandResult { stdout: "line/released/acme/delivery\n" }
       expect files_in("line/released/acme/delivery") == ["a.jpg", "b.jpg"]
-      for image in AcmeImage.all {
-        expect read_file("line/released/acme/delivery/{image.photo}") == passed[Int(image)].bytes
+      for photo, picture in passed {
+        expect read_file("line/released/acme/delivery/{photo.file_name}") == picture.bytes
       }
     } else {
-      expect ran == refusal(changed.map(image => not_as_passed(image.number, image.photo)))
+      expect ran == refusal(changed.map(photo => not_as_passed(photo.number, photo.file_name)))
       expect contents() == before
     }
   })
@@ -154,7 +155,7 @@ test "a new order's image that's moved to passed/ by hand isn't delivered until 
     expect retouch("release acme") == no_checksum(1)
     expect contents() == before
 
-    befall(:first, :passed_again, :a)
+    befall(:a_jpg, :passed_again, :a)
     expect ok("release acme") == "line/released/acme/delivery\n"
   })
 }
@@ -193,7 +194,7 @@ test "a damaged checksum isn't taken for a pass that recorded none" with scenari
     expect ran.exit_code == 3
     expect ran.stderr.starts_with("retouch: orders/acme/checksums/acme.1 is damaged")
 
-    befall(:first, :passed_again, :a)
+    befall(:a_jpg, :passed_again, :a)
     _ = ok("release acme")
   })
 }

@@ -5,7 +5,7 @@ import server/scenarios { CommandResult, main_host, power_loss, read_file, remov
 import /src/checksums
 import /src/main { by_hand, failure, ok, refusal, retouch, with_line, work_at }
 import /src/scenarios/helpers/acme { AcmeFile, Record, pass_with, write_passed_order }
-import /src/scenarios/helpers/changes { Tampering, lose, open_in_editor, tamper_with }
+import /src/scenarios/helpers/changes { change, open_in_editor, tamperings }
 import /src/scenarios/helpers/files {
   Contents, contents, delivered, digest, files_in, holding_own_names,
 }
@@ -39,7 +39,7 @@ test "a pass records each second file that it can read, and no other file" with 
 
 test "a second file that changes during a pass doesn't stop it" with scenarios {
   set_time_limit(120s)
-  tampering = each(Tampering.all)
+  tampering = each(tamperings)
   at_each_file_operation(
     "pass mita",
     arrange: () => {
@@ -51,7 +51,7 @@ test "a second file that changes during a pass doesn't stop it" with scenarios {
     interfere: () => {
       is_held = holds_at(:inspection, :mita)
       if is_held {
-        tamper_with("line/inspection/workers/mita/acme.1/a.psd", tampering)
+        change("line/inspection/workers/mita/acme.1/a.psd", tampering)
       }
 
       is_held
@@ -164,7 +164,7 @@ test "a second --also is a bad command line, and changes nothing" with scenarios
 test "release --also names each image whose second file isn't a regular file" with scenarios {
   with_line(() => {
     pass_with([("a.jpg", "a.psd"), ("b.jpg", "b.psd"), ("c.jpg", "c.PSD")])
-    lose("line/orders/acme/passed/acme.1/a.psd", each(:removed, :now_a_folder, :now_a_link))
+    change("line/orders/acme/passed/acme.1/a.psd", each(:removed, :now_a_folder, :now_a_link))
     write_file("line/orders/acme/passed/acme.1/layers.psd", "a.psd")
     before = contents()
 
