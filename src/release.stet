@@ -1,5 +1,11 @@
-// Releases an order. Copying photos is slow, so that's done under the office's own lock, and the
-// workers only wait for the turn that closes the order.
+// Releases an order, in these steps. Copying photos is slow, so that's done under the office's own
+// lock, and the workers don't wait for it.
+//
+// 1. `release_order` finds that every image has passed, and makes a Plan (plan.stet).
+// 2. `carry_out` refuses the order for any flaw that shows without copying (audit.stet).
+// 3. `write_delivery` discards any old copies (copies.stet), and makes and verifies new ones. It
+//    keeps a Receipt for each (receipts.stet).
+// 4. `close_order` checks the receipts in a turn at the line, and moves the order to released/.
 import io
 import ./audit { Undeliverable, is_seen_fit, refuse_if_any, refuse_if_at_fault, second_file_flaws }
 import ./checksums { Checksum, Standard }
@@ -56,7 +62,7 @@ pub fn release_order(folder: io.Folder, order: Str, also: Extension?) {
   }
 }
 
-// Writes the delivery, and closes the order.
+// Checks the order, writes its delivery, and closes it.
 fn carry_out(folder: io.Folder, plan: Plan) {
   // By the time that the order is closed, the delivery has a copy of each image's photo, and of any
   // second file that was asked for. The copies are on the disk, and haven't been discarded.
@@ -82,61 +88,6 @@ spec fn has_filled(plan: Plan) -> Bool {
     and after copy_file returned _ {
       io.Folder.sync_tree(path: plan.delivery()) returned _ and io.Folder.remove never called
     }
-}
-
-// Takes the order off the line, if it and its delivery are still as they were when it was copied.
-fn close_order(folder: io.Folder, plan: Plan, receipts: [Receipt]) {
-  // The only thing that's renamed is this order's folder.
-  claim before io.Folder.rename_new(_, from, to, durable, into) {
-    from == layout.order_folder(plan.order)
-      and to == layout.released_folder(plan.order)
-      and durable
-      and into is none
-  }
-
-  claim if succeeds { io.Folder.rename_new returned _ }
-
-  // In the turn that renames it, each of its images has been found to have passed, and to be in the
-  // plan. Each second file has been found fit for a customer, whatever its checksum says.
-  claim before io.Folder.rename_new(_, _, _, _, _) {
-    shared_folder.take_turn returned _ and after shared_folder.take_turn returned _ {
-      last survey.read_line returned line
-        and line.images.any(image => image.order == plan.order)
-        and every image in line.images {
-          if image.order == plan.order {
-            image.place is :passed
-              and plan.images.has(image)
-              and if second_files.name_for(image.photo, plan.also) is some(name) {
-                is_seen_fit(image, name)
-              }
-          }
-        }
-    }
-  }
-
-  // The delivery has been looked at again since the wait for that turn.
-  claim before io.Folder.rename_new(_, _, _, _, _) {
-    after shared_folder.take_turn returned _ { last are_copies_unchanged returned true }
-  }
-
-  Plan { order, images, .. } = plan
-
-  // No command moves an image that has passed, but a person may have while the photos were copied.
-  // It may even have been reworked, and have passed again.
-  turn = shared_folder.take_turn(folder)
-  if survey.read_line(folder).images_to_release(order) != images { fail Refusal.changed(order) }
-
-  originals = stat_originals(folder, plan.files())
-  if not are_originals_unchanged(receipts, originals) { fail Refusal.changed(order) }
-  if not are_passes_unchanged(folder, plan, receipts) { fail Refusal.changed(order) }
-
-  // An editor may have opened a second file, and not yet written to it.
-  flaws = second_file_flaws(folder, plan, originals)
-  if not flaws.is_empty() { fail Undeliverable { flaws } }
-
-  // This comes last, since any later change to the delivery goes out with it.
-  if not are_copies_unchanged(folder, plan, receipts) { fail Refusal.changed(order) }
-  turn.change(() => folder.rename_new(layout.order_folder(order), layout.released_folder(order)))
 }
 
 // Writes the delivery anew, and makes it durable. If it fails, its copies are discarded, since they
@@ -306,4 +257,59 @@ fn copy_out(folder: io.Folder, file: DeliveredFile, standard: Standard) -> Stamp
 
     fail e
   }
+}
+
+// Takes the order off the line, if it and its delivery are still as they were when it was copied.
+fn close_order(folder: io.Folder, plan: Plan, receipts: [Receipt]) {
+  // The only thing that's renamed is this order's folder.
+  claim before io.Folder.rename_new(_, from, to, durable, into) {
+    from == layout.order_folder(plan.order)
+      and to == layout.released_folder(plan.order)
+      and durable
+      and into is none
+  }
+
+  claim if succeeds { io.Folder.rename_new returned _ }
+
+  // In the turn that renames it, each of its images has been found to have passed, and to be in the
+  // plan. Each second file has been found fit for a customer, whatever its checksum says.
+  claim before io.Folder.rename_new(_, _, _, _, _) {
+    shared_folder.take_turn returned _ and after shared_folder.take_turn returned _ {
+      last survey.read_line returned line
+        and line.images.any(image => image.order == plan.order)
+        and every image in line.images {
+          if image.order == plan.order {
+            image.place is :passed
+              and plan.images.has(image)
+              and if second_files.name_for(image.photo, plan.also) is some(name) {
+                is_seen_fit(image, name)
+              }
+          }
+        }
+    }
+  }
+
+  // The delivery has been looked at again since the wait for that turn.
+  claim before io.Folder.rename_new(_, _, _, _, _) {
+    after shared_folder.take_turn returned _ { last are_copies_unchanged returned true }
+  }
+
+  Plan { order, images, .. } = plan
+
+  // No command moves an image that has passed, but a person may have while the photos were copied.
+  // It may even have been reworked, and have passed again.
+  turn = shared_folder.take_turn(folder)
+  if survey.read_line(folder).images_to_release(order) != images { fail Refusal.changed(order) }
+
+  originals = stat_originals(folder, plan.files())
+  if not are_originals_unchanged(receipts, originals) { fail Refusal.changed(order) }
+  if not are_passes_unchanged(folder, plan, receipts) { fail Refusal.changed(order) }
+
+  // An editor may have opened a second file, and not yet written to it.
+  flaws = second_file_flaws(folder, plan, originals)
+  if not flaws.is_empty() { fail Undeliverable { flaws } }
+
+  // This comes last, since any later change to the delivery goes out with it.
+  if not are_copies_unchanged(folder, plan, receipts) { fail Refusal.changed(order) }
+  turn.change(() => folder.rename_new(layout.order_folder(order), layout.released_folder(order)))
 }
